@@ -1,0 +1,15 @@
+# Notes
+
+## Open questions about the spec
+- **May grout end exactly where a screen begins?** It's accepted, since no length of the screen is covered, and the report warns of it. The spec gives no clearance.
+- **May clay seal lie against a screen?** The spec forbids only grout, so it's accepted, and the report warns of it.
+- **Is the hole below the casing part of the annulus?** It's taken not to be, so it may be left open, as in a bedrock well, and the report shows that. A layer that does reach there is figured at the hole's full width.
+- **Can one casing sit inside another?** The spec speaks of one pipe, so two casing diameters at one depth are rejected.
+
+## Rules that must always hold
+1. I'm never short: the bags cover the true volume and my allowance for waste. Nor am I told to buy a whole bag more than that takes.
+2. Every depth is figured with its own hole diameter and the casing's outside diameter there, even within one layer.
+3. A design that leaves any of the annulus unfilled, or fills any of it twice, is rejected.
+4. A design that puts grout against any part of a screen is rejected.
+5. A rejection names all the depths at fault and no others, and a sound design is never rejected.
+6. A line that can't be understood is never skipped or guessed at. I get no shopping list until it's mended.
