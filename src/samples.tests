@@ -1,0 +1,22 @@
+// Short ways to write designs in tests.
+import ./design { Depth, Design, Diameter, Layer, Material, Section, Span }
+
+pub fn span(top: Depth, bottom: Depth) -> Span { Span { top, bottom } }
+
+pub fn section(top: Depth, bottom: Depth, diameter: Diameter) -> Section {
+  Section { span: span(top, bottom), diameter }
+}
+
+pub fn layer(material: Material, top: Depth, bottom: Depth) -> Layer {
+  Layer { span: span(top, bottom), material }
+}
+
+// A sound well. Its grout crosses a change in the hole, and its gravel a change in the casing.
+pub fn sound_well() -> Design {
+  Design {
+    holes: [section(0, 20, 12), section(20, 100, 10)],
+    casings: [section(0, 70, 6), section(70, 100, 4)],
+    screens: [span(80, 95)],
+    layers: [layer(:grout, 0, 60), layer(:seal, 60, 65), layer(:gravel, 65, 100)],
+  }
+}
