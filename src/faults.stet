@@ -1,0 +1,136 @@
+// The reasons to reject a design, and the depths at which each applies.
+import ./design { Depth, Design, Span }
+import ./profile { Level, Piece }
+
+pub table Fault     | message: Str {
+  no_hole           | "no hole diameter is given"
+  hole_twice        | "more than one hole diameter is given"
+  no_casing         | "no casing diameter is given"
+  casing_twice      | "more than one casing diameter is given"
+  casing_too_wide   | "the casing is as wide as the hole or wider"
+  screen_off_casing | "a screen has no casing line to give its diameter"
+  unfilled          | "the annulus is unfilled"
+  filled_twice      | "the annulus is filled more than once"
+  grout_on_screen   | "grout is against a screen"
+}
+
+pub data Finding { fault: Fault, span: Span }
+
+pub fn Fault.is_at(self, level: Level) -> Bool {
+  match self {
+    :no_hole => level.holes.is_empty()
+    :hole_twice => level.holes.size > 1
+    :no_casing => level.casings.is_empty() and not level.is_below_casing and not level.has_screen
+    :casing_twice => level.casings.size > 1
+    :casing_too_wide => level.casings.any(casing => level.holes.any(hole => casing >= hole))
+    :screen_off_casing => level.has_screen and level.casings.is_empty()
+    :unfilled => level.materials.is_empty() and level.holes.size > 0 and level.casings.size > 0
+    :filled_twice => level.materials.size > 1
+    :grout_on_screen => level.has_screen and level.materials.has(:grout)
+  }
+}
+
+// The same rules in terms of the driller's own lines, with no pieces or levels.
+pub spec fn is_at_fault(design: Design, fault: Fault, depth: Depth) -> Bool {
+  opaque
+  holes = design.holes.count(hole => hole.span.covers(depth))
+  casings = design.casings.count(pipe => pipe.span.covers(depth))
+  layers = design.layers.count(layer => layer.span.covers(depth))
+  is_screened = design.screens.any(screen => screen.covers(depth))
+  match fault {
+    :no_hole => holes == 0 and profile.all_spans(design).any(span => depth < span.bottom)
+    :hole_twice => holes > 1
+    :no_casing =>
+      casings == 0 and not is_screened and design.casings.any(pipe => depth < pipe.span.top)
+    :casing_twice => casings > 1
+    :casing_too_wide => any hole in design.holes {
+      any pipe in design.casings {
+        hole.span.covers(depth) and pipe.span.covers(depth) and pipe.diameter >= hole.diameter
+      }
+    }
+    :screen_off_casing => is_screened and casings == 0
+    :unfilled => holes > 0 and casings > 0 and layers == 0
+    :filled_twice => layers > 1
+    :grout_on_screen => is_screened
+      and design.layers.any(layer => layer.material == :grout and layer.span.covers(depth))
+  }
+}
+
+proof fn rules_agree(design: Design, fault: Fault, depth: Depth) {
+  claim is_at_fault(design, fault, depth)
+      == (profile.all_spans(design).any(span => depth < span.bottom)
+        and fault.is_at(profile.level_at(design, depth))) by {
+    cases fault
+  }
+}
+
+// Returns the stretches that have the fault, with neighboring pieces joined into one.
+fn spans_with(fault: Fault, pieces: [Piece]) -> List<Span> {
+  claim every depth: Depth {
+    result.any(span => span.covers(depth))
+      == pieces.any(piece => piece.span.covers(depth) and fault.is_at(piece.level))
+  }
+
+  var spans = List<Span>()
+  for at, piece in pieces {
+    invariant every depth: Depth {
+      spans.any(span => span.covers(depth))
+        == pieces[..at].any(done => done.span.covers(depth) and fault.is_at(done.level))
+    }
+
+    if not fault.is_at(piece.level) { continue }
+    if spans.last() is some(above) and above.bottom == piece.span.top {
+      spans[spans.size - 1] = Span { top: above.top, bottom: piece.span.bottom }
+    } else {
+      spans.push(piece.span)
+    }
+  }
+
+  spans
+}
+
+// Returns all that's wrong with a design, from the top down.
+pub fn find(design: Design) -> List<Finding> {
+  claim every finding in result {
+    every depth: Depth {
+      if finding.span.covers(depth) { is_at_fault(design, finding.fault, depth) }
+    }
+  }
+
+  claim every fault: Fault {
+    every depth: Depth {
+      if is_at_fault(design, fault, depth) { names(result, fault, depth) }
+    }
+  }
+
+  pieces = profile.cut(design)
+  var findings = List<Finding>()
+  for at, fault in Fault.all {
+    invariant every finding in findings {
+      every depth: Depth {
+        if finding.span.covers(depth) { is_at_fault(design, finding.fault, depth) }
+      }
+    }
+
+    invariant every done in Fault.all[..at] {
+      every depth: Depth {
+        if is_at_fault(design, done, depth) { names(findings, done, depth) }
+      }
+    }
+
+    spans = spans_with(fault, pieces)
+    prove every depth: Depth {
+      spans.any(span => span.covers(depth)) == is_at_fault(design, fault, depth)
+    } by {
+      rules_agree(design, fault, depth)
+    }
+
+    findings.append(spans.map(span => Finding { fault, span }))
+  }
+
+  findings.sorted_by(finding => finding.span.top)
+}
+
+pub spec fn names(findings: [Finding], fault: Fault, depth: Depth) -> Bool {
+  any finding in findings { finding.fault == fault and finding.span.covers(depth) }
+}

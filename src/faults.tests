@@ -1,0 +1,65 @@
+import ./design { Layer }
+import ./samples { layer, section, sound_well, span }
+
+fn finding(fault: Fault, top: Depth, bottom: Depth) -> Finding {
+  Finding { fault, span: span(top, bottom) }
+}
+
+fn with_layers(layers: List<Layer>) -> List<Finding> { find(Design { ..sound_well(), layers }) }
+
+expect find(sound_well()) == []
+
+test "gaps at the top, in the middle and at the bottom are all named" {
+  expect with_layers([layer(:gravel, 65, 99), layer(:grout, 2, 60)])
+    == [finding(:unfilled, 0, 2), finding(:unfilled, 60, 65), finding(:unfilled, 99, 100)]
+}
+
+test "a gap that crosses changes of diameter is named once" {
+  expect with_layers([]) == [finding(:unfilled, 0, 100)]
+}
+
+test "the smallest gap and the smallest overlap count" {
+  expect with_layers([layer(:grout, 0, 59.999999), layer(:gravel, 60, 100)])
+    == [finding(:unfilled, 59.999999, 60)]
+  expect with_layers([layer(:grout, 0, 60.000001), layer(:gravel, 60, 100)])
+    == [finding(:filled_twice, 60, 60.000001)]
+}
+
+test "a layer inside another fills it twice, even with the same material" {
+  expect with_layers([layer(:gravel, 0, 100), layer(:gravel, 10, 30)])
+    == [finding(:filled_twice, 10, 30)]
+}
+
+test "grout may not lie against any part of a screen" {
+  expect with_layers([layer(:grout, 0, 81), layer(:gravel, 81, 100)])
+    == [finding(:grout_on_screen, 80, 81)]
+  expect with_layers([layer(:gravel, 0, 94), layer(:grout, 94, 100)])
+    == [finding(:grout_on_screen, 94, 95)]
+  expect with_layers([layer(:grout, 0, 100)]) == [finding(:grout_on_screen, 80, 95)]
+  expect with_layers([layer(:gravel, 0, 100), layer(:grout, 85, 86)])
+    == [finding(:filled_twice, 85, 86), finding(:grout_on_screen, 85, 86)]
+}
+
+test "grout may meet the ends of a screen" {
+  expect with_layers([layer(:grout, 0, 80), layer(:gravel, 80, 95), layer(:grout, 95, 100)]) == []
+}
+
+test "the hole below the casing may be left open" {
+  expect find(Design { ..sound_well(), holes: [section(0, 300, 10)] }) == []
+}
+
+test "the hole has one diameter at each depth that's used" {
+  holes = [section(1, 30, 12), section(20, 90, 10)]
+  expect find(Design { ..sound_well(), holes })
+    == [finding(:no_hole, 0, 1), finding(:hole_twice, 20, 30), finding(:no_hole, 90, 100)]
+}
+
+test "the casing is one pipe that fits the hole and takes in the screens" {
+  casings = [section(5, 50, 10), section(45, 85, 4)]
+  expect find(Design { ..sound_well(), casings }) == [
+    finding(:no_casing, 0, 5),
+    finding(:casing_too_wide, 20, 50),
+    finding(:casing_twice, 45, 50),
+    finding(:screen_off_casing, 85, 95),
+  ]
+}
