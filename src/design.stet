@@ -5,6 +5,13 @@ pub type Length = Decimal(6)
 pub type Depth = Length where it >= 0
 pub type Diameter = Length where it > 0
 
+// The last column is how many times a squared diameter by a depth goes into the unit of volume.
+// There are 144 square inches in a square foot, and a square millimeter by a meter is a milliliter.
+pub table Units | depth: Str | diameter: Str | volume: Str | scale: Int {
+  us            | "ft"       | "in"          | "cu ft"     | 144
+  metric        | "m"        | "mm"          | "L"         | 1000
+}
+
 pub type Material = gravel | seal | grout
 
 // A stretch of the well. It includes its top but not its bottom, so two that meet don't overlap.
@@ -16,6 +23,10 @@ pub fn Span.covers(self, depth: Depth) -> Bool { @top <= depth < @bottom }
 pub data Section { span: Span, diameter: Diameter }
 
 pub data Layer { span: Span, material: Material }
+
+pub type Quantity = Decimal(6)
+pub type BagVolume = Quantity where it > 0
+pub type Percent = Quantity where it >= 0
 
 // The lists are in no particular order.
 pub data Design {
