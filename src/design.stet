@@ -35,3 +35,9 @@ pub data Design {
   screens: List<Span>,
   layers: List<Layer>,
 }
+
+// What one bag of a material fills, and how much extra to allow.
+pub data Supply { bag_volume: BagVolume, waste: Percent }
+
+pub data Job { units: Units, design: Design, supplies: Map<Material, Supply> }
+  where design.layers.all(layer => supplies.has(layer.material))

@@ -1,0 +1,44 @@
+import ./design { Layer }
+import ./samples { layer, section, sound_well, span }
+
+fn job_for(design: Design) -> Job {
+  supplies = Map.of(Material.all, material => (material, Supply { bag_volume: 0.5, waste: 10 }))
+  Job { units: :us, design, supplies }
+}
+
+fn bags(design: Design) -> List<(Material, Int?)> {
+  of(job_for(design)).orders.map(each_order => (each_order.material, each_order.bags.to_int()))
+}
+
+test "a layer that crosses a change of either diameter is figured piece by piece" {
+  rows = of(job_for(sound_well())).rows
+  expect rows.map(row => row.volume().hundredths(:us).to_int())
+    == [1179, 1397, 175, 175, 459, 688, 230]
+
+  // Grout is 11.781 + 13.963 cubic feet, and gravel 1.745 + 13.744.
+  expect bags(sound_well()) == [(:gravel, 35), (:seal, 4), (:grout, 57)]
+}
+
+test "cutting a layer into many takes no more bags" {
+  thin = List<Layer>.filled_by(100, foot => layer(:gravel, Depth(foot), Depth(foot + 1)))
+  expect bags(Design { ..sound_well(), layers: thin })
+    == bags(Design { ..sound_well(), layers: [layer(:gravel, 0, 100)] })
+}
+
+test "below the casing, a layer fills the whole hole, and open hole takes nothing" {
+  // 2.356 cubic feet around the casing, and 3.142 below it.
+  design = Design {
+    holes: [section(0, 50, 12)],
+    casings: [section(0, 4, 6)],
+    screens: [],
+    layers: [layer(:grout, 0, 8)],
+  }
+
+  expect bags(design) == [(:grout, 13)]
+  expect of(job_for(design)).rows.map(row => row.material) == [:grout, :grout, none]
+}
+
+test "a faulty design gets no estimate" {
+  design = Design { ..sound_well(), layers: [layer(:gravel, 1, 100)] }
+  expect of(job_for(design)) fails Rejected { findings: [Finding { fault: :unfilled, .. }] }
+}
