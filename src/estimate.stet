@@ -1,50 +1,34 @@
 // Turns a job into volumes by depth and bags to buy, or rejects it.
 import big { Integer }
-import ./design { Depth, Design, Diameter, Job, Material, Span, Supply }
-import ./faults { Fault, Finding }
-import ./profile { Piece }
+import ./design { Depth, Job, Material, Supply }
+import ./faults { Finding }
+import ./rows { Row }
+import ./true_volume
 import ./volume { Volume }
-
-// A piece of a sound design. Only the hole below the casing has no casing, or no material.
-pub data Row {
-  span: Span,
-  hole: Diameter,
-  casing: Diameter?,
-  has_screen: Bool,
-  material: Material?,
-}
-
-// The room between the hole's wall and the casing.
-pub fn Row.volume(self) -> Volume { volume.ring(@span, @hole, @casing else 0) }
 
 pub data Order { material: Material, supply: Supply, volume: Volume, bags: Integer }
 pub data Estimate { rows: List<Row>, orders: List<Order> }
 pub data Rejected { findings: List<Finding> }
 
-fn row_of(piece: Piece) -> Row {
-  [hole] = piece.level.holes else panic("a sound design has one hole diameter at each depth")
-  Row {
-    span: piece.span,
-    hole,
-    casing: piece.level.casings.first(),
-    has_screen: piece.level.has_screen,
-    material: piece.level.materials.first(),
-  }
-}
-
-fn total(rows: [Row], material: Material) -> Volume {
-  var sum = Volume.zero()
-  for row in rows {
-    if row.material == material { sum = sum.plus(row.volume()) }
-  }
-
-  sum
+// The order is for the material's true volume down to `floor`, and has the fewest bags that hold
+// that and the waste, by the figures in the job.
+spec fn is_right(order: Order, job: Job, floor: Depth) -> Bool {
+  needed = true_volume.above(job.design, order.material, floor)
+  Supply { bag_volume, waste } = order.supply
+  job.supplies.get(order.material) == order.supply
+    and order.volume.measure.value() == needed
+    and volume.is_enough(order.bags.value(), needed, job.units, bag_volume, waste)
+    and not volume.is_enough(order.bags.value() - 1, needed, job.units, bag_volume, waste)
 }
 
 // Bags are counted from the material's total, since an open bag carries over to the next piece.
-fn order(job: Job, rows: [Row], material: Material) -> Order {
+fn order_for(job: Job, all_rows: [Row], material: Material) -> Order {
+  proved require rows.accounts_for(all_rows, job.design)
+  claim result.material == material and is_right(result, job, rows.reach(all_rows))
+
   supply = job.supplies.get(material) else panic("a job has a supply for each layer")
-  needed = total(rows, material)
+  needed = rows.total(all_rows, material)
+  proof rows.add_up(all_rows, job.design, material, all_rows.size)
   Order {
     material,
     supply,
@@ -54,10 +38,40 @@ fn order(job: Job, rows: [Row], material: Material) -> Order {
 }
 
 pub fn of(job: Job) -> Estimate {
-  findings = faults.find(job.design)
-  if not findings.is_empty() { fail Rejected { findings } }
+  claim succeeds == faults.is_sound(job.design)
+  claim if succeeds { rows.accounts_for(result.rows, job.design) }
+  claim if succeeds {
+    every order in result.orders { is_right(order, job, rows.reach(result.rows)) }
+  }
 
-  rows = profile.cut(job.design).map(row_of)
-  used = Material.all.filter(material => job.design.layers.any(layer => layer.material == material))
-  Estimate { rows, orders: used.map(material => order(job, rows, material)) }
+  claim if succeeds {
+    every layer in job.design.layers {
+      result.orders.any(order => order.material == layer.material)
+    }
+  }
+
+  claim if fails Rejected(rejected) { rejected.findings == faults.find(job.design) }
+
+  findings = faults.find(job.design)
+  if not findings.is_empty() {
+    prove faults.is_at_fault(job.design, findings[0].fault, findings[0].span.top)
+    fail Rejected { findings }
+  }
+
+  all_rows = rows.of(job.design)
+  var orders = List<Order>()
+  for at, material in Material.all {
+    invariant every order in orders { is_right(order, job, rows.reach(all_rows)) }
+    invariant every layer in job.design.layers {
+      if Material.all[..at].has(layer.material) {
+        orders.any(order => order.material == layer.material)
+      }
+    }
+
+    if job.design.layers.any(layer => layer.material == material) {
+      orders.push(order_for(job, all_rows, material))
+    }
+  }
+
+  Estimate { rows: all_rows, orders }
 }

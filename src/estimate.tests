@@ -1,4 +1,4 @@
-import ./design { Layer }
+import ./design { Design, Layer }
 import ./samples { layer, section, sound_well, span }
 
 fn job_for(design: Design) -> Job {
@@ -7,12 +7,12 @@ fn job_for(design: Design) -> Job {
 }
 
 fn bags(design: Design) -> List<(Material, Int?)> {
-  of(job_for(design)).orders.map(each_order => (each_order.material, each_order.bags.to_int()))
+  of(job_for(design)).orders.map(order => (order.material, order.bags.to_int()))
 }
 
 test "a layer that crosses a change of either diameter is figured piece by piece" {
-  rows = of(job_for(sound_well())).rows
-  expect rows.map(row => row.volume().hundredths(:us).to_int())
+  estimate = of(job_for(sound_well()))
+  expect estimate.rows.map(row => row.volume().hundredths(:us).to_int())
     == [1179, 1397, 175, 175, 459, 688, 230]
 
   // Grout is 11.781 + 13.963 cubic feet, and gravel 1.745 + 13.744.

@@ -1,5 +1,5 @@
 // The reasons to reject a design, and the depths at which each applies.
-import ./design { Depth, Design, Span }
+import ./design { Depth, Design, Layer, Section, Span }
 import ./profile { Level, Piece }
 
 pub table Fault     | message: Str {
@@ -38,7 +38,7 @@ pub spec fn is_at_fault(design: Design, fault: Fault, depth: Depth) -> Bool {
   layers = design.layers.count(layer => layer.span.covers(depth))
   is_screened = design.screens.any(screen => screen.covers(depth))
   match fault {
-    :no_hole => holes == 0 and profile.all_spans(design).any(span => depth < span.bottom)
+    :no_hole => holes == 0 and profile.goes_below(design, depth)
     :hole_twice => holes > 1
     :no_casing =>
       casings == 0 and not is_screened and design.casings.any(pipe => depth < pipe.span.top)
@@ -58,8 +58,7 @@ pub spec fn is_at_fault(design: Design, fault: Fault, depth: Depth) -> Bool {
 
 proof fn rules_agree(design: Design, fault: Fault, depth: Depth) {
   claim is_at_fault(design, fault, depth)
-      == (profile.all_spans(design).any(span => depth < span.bottom)
-        and fault.is_at(profile.level_at(design, depth))) by {
+      == (profile.goes_below(design, depth) and fault.is_at(profile.level_at(design, depth))) by {
     cases fault
   }
 }
@@ -133,4 +132,31 @@ pub fn find(design: Design) -> List<Finding> {
 
 pub spec fn names(findings: [Finding], fault: Fault, depth: Depth) -> Bool {
   any finding in findings { finding.fault == fault and finding.span.covers(depth) }
+}
+
+pub spec fn is_sound(design: Design) -> Bool {
+  every fault: Fault {
+    every depth: Depth { not is_at_fault(design, fault, depth) }
+  }
+}
+
+// These two state the harms directly, in case the rules above leave a way around them.
+
+// No accepted well has a void or a double fill anywhere around its casing.
+pub proof fn casing_is_surrounded_once(design: Design, pipe: Section, depth: Depth) {
+  require is_sound(design), design.casings.has(pipe), pipe.span.covers(depth)
+  claim design.layers.count(layer => layer.span.covers(depth)) == 1
+
+  prove not is_at_fault(design, :no_hole, depth)
+  prove not is_at_fault(design, :unfilled, depth)
+  prove not is_at_fault(design, :filled_twice, depth)
+}
+
+// In an accepted well, each layer of grout is wholly above or wholly below each screen.
+pub proof fn no_screen_is_plugged(design: Design, grout: Layer, screen: Span) {
+  require is_sound(design), design.layers.has(grout), design.screens.has(screen)
+  require grout.material == :grout
+  claim grout.span.bottom <= screen.top or screen.bottom <= grout.span.top
+
+  prove not is_at_fault(design, :grout_on_screen, max(grout.span.top, screen.top))
 }

@@ -1,4 +1,3 @@
-import ./design { Layer }
 import ./samples { layer, section, sound_well, span }
 
 fn finding(fault: Fault, top: Depth, bottom: Depth) -> Finding {

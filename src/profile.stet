@@ -23,7 +23,7 @@ pub fn level_at(design: Design, depth: Depth) -> Level {
   }
 }
 
-pub fn all_spans(design: Design) -> List<Span> {
+fn all_spans(design: Design) -> List<Span> {
   design.holes.map(hole => hole.span)
     + design.casings.map(pipe => pipe.span)
     + design.screens
@@ -45,6 +45,14 @@ fn next_edge(spans: [Span], depth: Depth) -> Depth? {
     .filter(span => span.bottom > depth)
     .map(span => if span.top > depth { span.top } else { span.bottom })
     .min()
+}
+
+// Some line of the design goes deeper than `depth`.
+pub spec fn goes_below(design: Design, depth: Depth) -> Bool {
+  design.holes.any(hole => depth < hole.span.bottom)
+    or design.casings.any(pipe => depth < pipe.span.bottom)
+    or design.screens.any(screen => depth < screen.bottom)
+    or design.layers.any(layer => depth < layer.span.bottom)
 }
 
 // The depth that the pieces reach.
@@ -83,11 +91,14 @@ pub fn cut(design: Design) -> List<Piece> {
   claim is_unbroken(result)
   claim every piece in result { describes(piece, design) }
   claim every depth: Depth {
-    result.any(piece => piece.span.covers(depth))
-      == all_spans(design).any(span => depth < span.bottom)
+    result.any(piece => piece.span.covers(depth)) == goes_below(design, depth)
   }
 
   spans = all_spans(design)
+  prove every depth: Depth {
+    goes_below(design, depth) == spans.any(span => depth < span.bottom)
+  }
+
   var pieces = List<Piece>(), top: Depth = 0
   while next_edge(spans, top) is some(bottom) {
     invariant top == reach(pieces) and is_unbroken(pieces)

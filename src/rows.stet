@@ -1,0 +1,139 @@
+// The volumes by depth of a sound design.
+import ./design { Depth, Design, Diameter, Material, Span }
+import ./faults
+import ./profile { Piece }
+import ./true_volume
+import ./volume { Volume }
+
+// A piece of a sound design. Only the hole below the casing has no casing, or no material.
+pub data Row {
+  span: Span,
+  hole: Diameter,
+  casing: Diameter?,
+  has_screen: Bool,
+  material: Material?,
+}
+
+// The room between the hole's wall and the casing.
+pub fn Row.volume(self) -> Volume {
+  claim if @material is some(material) { result.measure.value() == measure_of(self, material) }
+
+  volume.ring(@span, @hole, @casing else 0)
+}
+
+fn row_of(piece: Piece) -> Row {
+  [hole] = piece.level.holes else panic("a sound design has one hole diameter at each depth")
+  Row {
+    span: piece.span,
+    hole,
+    casing: piece.level.casings.first(),
+    has_screen: piece.level.has_screen,
+    material: piece.level.materials.first(),
+  }
+}
+
+spec fn ring_of(row: Row, material: Material) -> Int {
+  inner = if row.casing is some(casing) { casing.units } else { 0 }
+  if row.material == material { row.hole.units * row.hole.units - inner * inner } else { 0 }
+}
+
+pub spec fn measure_of(row: Row, material: Material) -> Int {
+  ring_of(row, material) * (row.span.bottom.units - row.span.top.units)
+}
+
+// The row holds just as much of each material as the design has between its top and its bottom.
+spec fn is_true_to(row: Row, design: Design) -> Bool {
+  every material: Material {
+    measure_of(row, material)
+      == true_volume.above(design, material, row.span.bottom)
+        - true_volume.above(design, material, row.span.top)
+  }
+}
+
+proof fn row_has_true_ring(design: Design, piece: Piece, material: Material, depth: Depth) {
+  require faults.is_sound(design), profile.level_at(design, depth) == piece.level
+  require piece.level.holes.size == 1
+  claim true_volume.ring_at(design, material, depth) == ring_of(row_of(piece), material)
+
+  prove not faults.is_at_fault(design, :casing_twice, depth)
+  prove not faults.is_at_fault(design, :filled_twice, depth)
+  prove piece.level.casings.size <= 1 and piece.level.materials.size <= 1
+}
+
+pub spec fn reach(rows: [Row]) -> Depth {
+  if rows.size == 0 { 0 } else { rows[rows.size - 1].span.bottom }
+}
+
+// The rows run without a break from the ground to below the last layer, and each is right.
+pub spec fn accounts_for(rows: [Row], design: Design) -> Bool {
+  (every i in 0..rows.size { rows[i].span.top == reach(rows[..i]) })
+    and (every row in rows { is_true_to(row, design) })
+    and every layer in design.layers { layer.span.bottom <= reach(rows) }
+}
+
+pub fn of(design: Design) -> List<Row> {
+  proved require faults.is_sound(design)
+  claim accounts_for(result, design)
+
+  pieces = profile.cut(design)
+  var rows = List<Row>()
+  for at, piece in pieces {
+    invariant rows.size == at and every i in 0..at { rows[i].span == pieces[i].span }
+    invariant every row in rows { is_true_to(row, design) }
+
+    row = row_of(piece)
+    prove is_true_to(row, design) by {
+      prove every material: Material {
+        measure_of(row, material)
+          == true_volume.above(design, material, row.span.bottom)
+            - true_volume.above(design, material, row.span.top)
+      } by {
+        prove every depth: Depth {
+          if row.span.covers(depth) {
+            true_volume.ring_at(design, material, depth) == ring_of(row, material)
+          }
+        } by {
+          if row.span.covers(depth) { row_has_true_ring(design, piece, material, depth) }
+        }
+
+        true_volume.over_even_stretch(
+          design,
+          material,
+          row.span.top,
+          row.span.bottom,
+          ring_of(row, material),
+        )
+      }
+    }
+
+    rows.push(row)
+  }
+
+  prove every layer in design.layers { layer.span.bottom <= profile.reach(pieces) } by {
+    prove profile.goes_below(design, layer.span.bottom - 0.000001)
+    prove pieces.any(piece => piece.span.covers(layer.span.bottom - 0.000001))
+  }
+
+  rows
+}
+
+pub fn total(rows: [Row], material: Material) -> Volume {
+  claim result.measure.value() == rows.sum(row => measure_of(row, material))
+
+  var sum = Volume.zero()
+  for at, row in rows {
+    invariant sum.measure.value() == rows[..at].sum(done => measure_of(done, material))
+
+    if row.material == material { sum = sum.plus(row.volume()) }
+  }
+
+  sum
+}
+
+pub proof fn add_up(rows: [Row], design: Design, material: Material, count: Int) {
+  require accounts_for(rows, design), 0 <= count <= rows.size
+  claim rows[..count].sum(row => measure_of(row, material))
+    == true_volume.above(design, material, reach(rows[..count]))
+
+  if count > 0 { add_up(rows, design, material, count - 1) }
+}
