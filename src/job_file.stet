@@ -1,0 +1,143 @@
+// Reads the driller's file. README.md describes its layout.
+import ./design {
+  BagVolume, Depth, Design, Job, Layer, Length, Material, Percent, Quantity, Section, Span, Supply,
+  Units,
+}
+
+// A mistake has no line if it's about something that the file lacks.
+pub data Mistake { line: Int?, message: Text }
+pub data Invalid { mistakes: List<Mistake> }
+
+type BadLine { message: Text }
+
+fn bad_line(take message: Text) -> BadLine { BadLine { message } }
+
+fn number<T: Decimal>(word: Str, what: Str) -> T {
+  T.read(word) else fail bad_line(
+    "{what} must be a plain number such as 6.625, with at most 12 digits before the point and 6 after, not \"{word}\""
+  )
+}
+
+fn parse_depth(word: Str) -> Depth {
+  Depth.of(number<Length>(word, "a depth")) else fail bad_line(
+    "a depth can't be negative; start anything that stands above the ground at 0"
+  )
+}
+
+fn parse_span(top_word: Str, bottom_word: Str) -> Span {
+  top = parse_depth(top_word)
+  bottom = parse_depth(bottom_word)
+  if bottom <= top {
+    fail bad_line("the bottom, {bottom_word}, must be deeper than the top, {top_word}")
+  }
+
+  Span { top, bottom }
+}
+
+fn parse_section(words: [Str], form: Str) -> Section {
+  [_, top, bottom, width] = words else fail bad_line("expected: {form}")
+  span = parse_span(top, bottom)
+  diameter = number<Length>(width, "a diameter")
+  if diameter <= 0 { fail bad_line("a diameter must be above 0") }
+  Section { span, diameter }
+}
+
+fn parse_bare_span(words: [Str]) -> Span {
+  [_, top, bottom] = words else fail bad_line("expected: {words[0]} TOP BOTTOM")
+  parse_span(top, bottom)
+}
+
+fn parse_units(words: [Str]) -> Units {
+  if words is [_, name] and Units.from_name(name) is some(units) { return units }
+  fail bad_line("expected: units us, or units metric")
+}
+
+fn parse_bag(words: [Str]) -> (Material, Supply) {
+  [_, name, size, "waste", allowance] =
+    words else fail bad_line("expected: bag MATERIAL VOLUME waste PERCENT%")
+  material = Material.from_name(name)
+    else fail bad_line("the material must be gravel, seal or grout, not \"{name}\"")
+  bag_volume = BagVolume.of(number<Quantity>(size, "a bag's volume"))
+    else fail bad_line("a bag's volume must be above 0")
+
+  // Without the sign, someone who wrote 0.15 for 15% would be left short.
+  percent = allowance.strip_suffix("%") else fail bad_line("waste needs a percent sign, as in 15%")
+  waste =
+    Percent.of(number<Quantity>(percent, "waste")) else fail bad_line("waste can't be negative")
+  (material, Supply { bag_volume, waste })
+}
+
+// What the lines have said so far.
+type Draft {
+  units: Units? = none,
+  design: Design = Design { holes: [], casings: [], screens: [], layers: [] },
+  supplies: Map<Material, Supply> = Map(),
+}
+
+fn Draft.add(edit self, words: [Str]) {
+  keyword = words.first() else return
+  match keyword {
+    "units" => {
+      units = parse_units(words)
+      if @units is not none { fail bad_line("the units were already given") }
+      @units = units
+    }
+    "hole" => @design.holes.push(parse_section(words, "hole TOP BOTTOM DIAMETER"))
+    "casing" => @design.casings.push(parse_section(words, "casing TOP BOTTOM OUTSIDE_DIAMETER"))
+    "screen" => @design.screens.push(parse_bare_span(words))
+    "bag" => {
+      (material, supply) = parse_bag(words)
+      if @supplies.has(material) {
+        fail bad_line("the bag for {material.name} was already given")
+      }
+
+      @supplies[material] = supply
+    }
+    else => {
+      material = Material.from_name(keyword) else fail bad_line(
+        "a line must start with units, hole, casing, screen, gravel, seal, grout or bag, not \"{keyword}\""
+      )
+      @design.layers.push(Layer { span: parse_bare_span(words), material })
+    }
+  }
+}
+
+// Returns a message for each line that the file needs and doesn't have.
+fn Draft.lacks(self) -> List<Text> {
+  var messages = List<Text>()
+  if @units is none {
+    messages.push("there's no units line; add units us, or units metric")
+  }
+
+  if @design.holes.is_empty() { messages.push("there's no hole line") }
+  if @design.casings.is_empty() { messages.push("there's no casing line") }
+  for material in Material.all {
+    if @design.layers.any(layer => layer.material == material) and not @supplies.has(material) {
+      messages.push("there's no bag line for {material.name}")
+    }
+  }
+
+  messages
+}
+
+// Fails with every line that's wrong, or if none is, with all that's missing.
+pub fn parse(text: Str) -> Job {
+  var draft = Draft {}, mistakes = List<Mistake>()
+  for index, line in text.trim_prefix("\u{feff}").lines() {
+    (content, _) = line.cut('#')
+    lowered = content.lower_ascii()
+    draft.add(lowered.words().list()) catch e {
+      mistakes.push(Mistake { line: index + 1, message: e.message })
+    }
+  }
+
+  // A line that couldn't be read would look missing as well.
+  if mistakes.is_empty() {
+    mistakes = draft.lacks().map(message => Mistake { line: none, message })
+  }
+
+  if not mistakes.is_empty() { fail Invalid { mistakes } }
+
+  units = draft.units else panic("a file with no units lacks them")
+  Job { units, design: draft.design, supplies: draft.supplies }
+}

@@ -1,0 +1,77 @@
+import ./samples { layer, section, span }
+
+const smallest = "units us\nhole 0 10 8\ncasing 0 10 4\n"
+
+fn mistakes_in(text: Str) -> List<Mistake> {
+  _ = parse(text) catch e { return e.mistakes }
+  []
+}
+
+test "every kind of line is read" {
+  job = parse("""
+    bag grout 16.5 waste 12.5%
+    units metric
+    hole 0 30.25 250
+    casing 0 30 168.3
+    screen 24 29
+    grout 0 20
+    """)
+  expect job.units == :metric
+  expect job.design == Design {
+    holes: [section(0, 30.25, 250)],
+    casings: [section(0, 30, 168.3)],
+    screens: [span(24, 29)],
+    layers: [layer(:grout, 0, 20)],
+  }
+
+  expect job.supplies.get(:grout) == Supply { bag_volume: 16.5, waste: 12.5 }
+}
+
+test "comments, capitals, tabs and what Windows editors add make no difference" {
+  text = "\u{feff}# A well\r\n\r\nUNITS US\r\n\tHole\t0 10  8#reamed\r\ncasing 0 10 4 # PVC"
+  expect parse(text) == parse(smallest)
+}
+
+table WrongLine      | text: Str               | says: Str {
+  keyword            | "gravl 0 5"             | "not \"gravl\""
+  too_few            | "hole 0 5"              | "expected: hole TOP BOTTOM DIAMETER"
+  too_many           | "screen 0 5 4"          | "expected: screen TOP BOTTOM"
+  unit_on_number     | "casing 0 5 6in"        | "a diameter must be a plain number"
+  comma              | "seal 0 1,200"          | "a depth must be a plain number"
+  too_fine           | "seal 0 1.0000001"      | "a depth must be a plain number"
+  too_large          | "seal 0 99999999999999" | "a depth must be a plain number"
+  negative_depth     | "casing -2 5 4"         | "a depth can't be negative"
+  upside_down        | "grout 5 2"             | "the bottom, 2, must be deeper than the top, 5"
+  no_height          | "grout 5 5.0"           | "must be deeper"
+  no_width           | "hole 0 5 0"            | "a diameter must be above 0"
+  unknown_units      | "units feet"            | "expected: units us"
+  units_again        | "units us"              | "the units were already given"
+  no_waste           | "bag seal 1"            | "expected: bag MATERIAL"
+  unknown_material   | "bag sand 1 waste 5%"   | "not \"sand\""
+  empty_bag          | "bag seal 0 waste 5%"   | "a bag's volume must be above 0"
+  fraction_for_waste | "bag seal 1 waste 0.15" | "waste needs a percent sign"
+  negative_waste     | "bag seal 1 waste -5%"  | "waste can't be negative"
+}
+
+test "a wrong line is refused, with its number and the reason" {
+  wrong = each(WrongLine.all)
+  expect mistakes_in(smallest + wrong.text) is [mistake]
+    and mistake.line == 4
+    and mistake.message.contains(wrong.says)
+}
+
+test "a material has one bag line" {
+  expect mistakes_in(smallest + "bag seal 1 waste 5%\nbag seal 2 waste 5%")
+    == [Mistake { line: 5, message: "the bag for seal was already given" }]
+}
+
+expect mistakes_in("x\n\nunits us\ny").map(mistake => mistake.line) == [1, 4]
+
+test "all that's missing is listed" {
+  expect mistakes_in("seal 0 5").map(mistake => mistake.message) == [
+    "there's no units line; add units us, or units metric",
+    "there's no hole line",
+    "there's no casing line",
+    "there's no bag line for seal",
+  ]
+}
