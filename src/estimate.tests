@@ -1,10 +1,5 @@
 import ./design { Design, Layer }
-import ./samples { layer, section, sound_well, span }
-
-fn job_for(design: Design) -> Job {
-  supplies = Map.of(Material.all, material => (material, Supply { bag_volume: 0.5, waste: 10 }))
-  Job { units: :us, design, supplies }
-}
+import ./samples { job_for, layer, section, sound_well, span }
 
 fn bags(design: Design) -> List<(Material, Int?)> {
   of(job_for(design)).orders.map(order => (order.material, order.bags.to_int()))

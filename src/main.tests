@@ -59,6 +59,34 @@ test "a metric job, from standard input" with scenarios {
   })
 }
 
+test "cautions follow the bags" with scenarios {
+  input = "units us\nhole 0 50 12\ncasing 0 8 6\nscreen 4 8\ngrout 0 4\nseal 4 8\n"
+    + "bag seal 1 waste 0%\nbag grout 1 waste 0%\n"
+  expected = """
+    Volumes by depth
+    From  To  Hole  Casing  Material  Volume
+      ft  ft    in      in             cu ft
+       0   4    12       6  grout       2.36
+       4   8    12       6  seal        2.36  screen
+       8  50    12    none  open           -
+
+    Bags to buy
+    Material  Volume  Waste  With waste  Per bag  Bags
+               cu ft      %       cu ft    cu ft
+    seal        2.36      0        2.36        1     3
+    grout       2.36      0        2.36        1     3
+
+    Check before you load
+      at 4 ft, grout meets the end of a screen with nothing between
+      from 4 to 8 ft, seal is against a screen
+      from 8 to 50 ft, the hole is left open; no bags allow for fill that falls in
+
+    """
+  with_tool(() => {
+    expect run_command("-", input: input) == CommandResult { stdout: expected }
+  })
+}
+
 test "a rejection names the depths, and prints no bags" with scenarios {
   input = farm_text().replace("grout     0     140", "grout 3 157.5")
   stderr = """

@@ -1,6 +1,7 @@
 // The words and tables that the driller sees.
 import big { Integer }
 import unicode
+import ./cautions { Caution }
 import ./design { Span, Units }
 import ./estimate { Estimate, Order }
 import ./faults { Finding }
@@ -60,8 +61,24 @@ fn bag_table(orders: [Order], units: Units) -> Text {
   unicode.format_table(cells, [:left, :right, :right, :right, :right, :right])
 }
 
+fn describe(caution: Caution, units: Units) -> Text {
+  match caution {
+    :grout_meets_screen(depth) =>
+      "at {plain(depth)} {units.depth}, grout meets the end of a screen with nothing between"
+    :seal_on_screen(span) => "{depths(span, units)}, seal is against a screen"
+    :open_hole(span) =>
+      "{depths(span, units)}, the hole is left open; no bags allow for fill that falls in"
+  }
+}
+
 pub fn of_estimate(result: Estimate, units: Units) -> Text {
-  "Volumes by depth\n{depth_table(result.rows, units)}\nBags to buy\n{bag_table(result.orders, units)}"
+  var text = "Volumes by depth\n{depth_table(result.rows, units)}"
+  text.add("\nBags to buy\n{bag_table(result.orders, units)}")
+
+  found = cautions.find(result.rows)
+  if not found.is_empty() { text.add("\nCheck before you load\n") }
+  for caution in found { text.add("  {describe(caution, units)}\n") }
+  text
 }
 
 pub fn of_rejection(findings: [Finding], units: Units) -> Text {

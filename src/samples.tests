@@ -1,5 +1,5 @@
 // Short ways to write designs in tests.
-import ./design { Depth, Design, Diameter, Layer, Material, Section, Span }
+import ./design { Depth, Design, Diameter, Job, Layer, Material, Section, Span, Supply }
 
 pub fn span(top: Depth, bottom: Depth) -> Span { Span { top, bottom } }
 
@@ -19,4 +19,9 @@ pub fn sound_well() -> Design {
     screens: [span(80, 95)],
     layers: [layer(:grout, 0, 60), layer(:seal, 60, 65), layer(:gravel, 65, 100)],
   }
+}
+
+pub fn job_for(design: Design) -> Job {
+  supplies = Map.of(Material.all, material => (material, Supply { bag_volume: 0.5, waste: 10 }))
+  Job { units: :us, design, supplies }
 }
