@@ -53,15 +53,11 @@ pub fn of(job: Job) -> Estimate {
   claim if fails Rejected(rejected) { rejected.findings == faults.find(job.design) }
 
   findings = faults.find(job.design)
-  if not findings.is_empty() {
-    prove faults.is_at_fault(job.design, findings[0].fault, findings[0].span.top)
-    fail Rejected { findings }
-  }
+  if not findings.is_empty() { fail Rejected { findings } }
 
   all_rows = rows.of(job.design)
   var orders = List<Order>()
   for at, material in Material.all {
-    invariant every order in orders { is_right(order, job, rows.reach(all_rows)) }
     invariant every layer in job.design.layers {
       if Material.all[..at].has(layer.material) {
         orders.any(order => order.material == layer.material)

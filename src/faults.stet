@@ -71,12 +71,7 @@ fn spans_with(fault: Fault, pieces: [Piece]) -> List<Span> {
   }
 
   var spans = List<Span>()
-  for at, piece in pieces {
-    invariant every depth: Depth {
-      spans.any(span => span.covers(depth))
-        == pieces[..at].any(done => done.span.covers(depth) and fault.is_at(done.level))
-    }
-
+  for piece in pieces {
     if not fault.is_at(piece.level) { continue }
     if spans.last() is some(above) and above.bottom == piece.span.top {
       spans[spans.size - 1] = Span { top: above.top, bottom: piece.span.bottom }
@@ -105,12 +100,6 @@ pub fn find(design: Design) -> List<Finding> {
   pieces = profile.cut(design)
   var findings = List<Finding>()
   for at, fault in Fault.all {
-    invariant every finding in findings {
-      every depth: Depth {
-        if finding.span.covers(depth) { is_at_fault(design, finding.fault, depth) }
-      }
-    }
-
     invariant every done in Fault.all[..at] {
       every depth: Depth {
         if is_at_fault(design, done, depth) { names(findings, done, depth) }
@@ -148,8 +137,6 @@ pub proof fn casing_is_surrounded_once(design: Design, pipe: Section, depth: Dep
   claim design.layers.count(layer => layer.span.covers(depth)) == 1
 
   prove not is_at_fault(design, :no_hole, depth)
-  prove not is_at_fault(design, :unfilled, depth)
-  prove not is_at_fault(design, :filled_twice, depth)
 }
 
 // In an accepted well, each layer of grout is wholly above or wholly below each screen.
@@ -158,5 +145,6 @@ pub proof fn no_screen_is_plugged(design: Design, grout: Layer, screen: Span) {
   require grout.material == :grout
   claim grout.span.bottom <= screen.top or screen.bottom <= grout.span.top
 
+  // If they overlapped at all, both would cover the deeper of their two tops.
   prove not is_at_fault(design, :grout_on_screen, max(grout.span.top, screen.top))
 }

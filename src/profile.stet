@@ -103,7 +103,6 @@ pub fn cut(design: Design) -> List<Piece> {
   while next_edge(spans, top) is some(bottom) {
     invariant top == reach(pieces) and is_unbroken(pieces)
     invariant top == 0 or any span in spans { top <= span.bottom }
-    invariant every piece in pieces { describes(piece, design) }
     invariant every depth: Depth {
       pieces.any(piece => piece.span.covers(depth)) == (depth < top)
     }

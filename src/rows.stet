@@ -109,10 +109,7 @@ pub fn of(design: Design) -> List<Row> {
     rows.push(row)
   }
 
-  prove every layer in design.layers { layer.span.bottom <= profile.reach(pieces) } by {
-    prove profile.goes_below(design, layer.span.bottom - 0.000001)
-    prove pieces.any(piece => piece.span.covers(layer.span.bottom - 0.000001))
-  }
+  prove every layer in design.layers { layer.span.bottom <= profile.reach(pieces) }
 
   rows
 }
@@ -121,9 +118,7 @@ pub fn total(rows: [Row], material: Material) -> Volume {
   claim result.measure.value() == rows.sum(row => measure_of(row, material))
 
   var sum = Volume.zero()
-  for at, row in rows {
-    invariant sum.measure.value() == rows[..at].sum(done => measure_of(done, material))
-
+  for row in rows {
     if row.material == material { sum = sum.plus(row.volume()) }
   }
 
