@@ -33,8 +33,9 @@ fn print_mistake(mistake: Mistake) {
 }
 
 fn main() -> u8 {
-  // Nothing reaches standard output unless the file was understood and the design accepted.
+  // Only --help is printed unless the file was understood and the design accepted.
   claim before io.write_stdout(_) { job_file.parse returned _ and estimate.of returned _ }
+  claim never uses Stdout except [io.write_stdout, cli.read, cli.report]
 
   options = cli.read<Options>("annulus") catch e { return cli.report(e) }
   bytes = io.reader_or_stdin(options.file.path()).read_all() catch e {
