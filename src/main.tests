@@ -102,6 +102,66 @@ test "a rejection names the depths, and prints no bags" with scenarios {
   })
 }
 
+test "each fault has its own words, and the file's units" with scenarios {
+  (units, depth) = each(("us", "ft"), ("metric", "m"))
+  input = """
+    units {units}
+    hole 0.5 20 10
+    hole 18 60 9
+    casing 0 10 6
+    casing 12 30 6
+    casing 28 35 6
+    casing 35 40 9
+    screen 50 55.25
+    gravel 0 22
+    gravel 24 45
+    grout 44 51
+    bag gravel 1 waste 0%
+    bag grout 1 waste 0%
+    """
+  stderr = """
+    annulus: the design is rejected:
+      from 0 to 0.5 {depth}, no hole diameter is given
+      from 10 to 12 {depth}, no casing diameter is given
+      from 18 to 20 {depth}, more than one hole diameter is given
+      from 22 to 24 {depth}, the annulus is unfilled
+      from 28 to 30 {depth}, more than one casing diameter is given
+      from 35 to 40 {depth}, the casing is as wide as the hole or wider
+      from 44 to 45 {depth}, the annulus is filled more than once
+      from 50 to 55.25 {depth}, a screen has no casing line to give its diameter
+      from 50 to 51 {depth}, grout is against a screen
+
+    """
+  with_tool(() => {
+    expect run_command("-", input: input) == CommandResult { exit_code: 1, stderr }
+  })
+}
+
+test "a metric job's cautions are in meters" with scenarios {
+  input = "units metric\nhole 0 15 300\ncasing 0 2.5 150\nscreen 1.2 2.5\n"
+    + "grout 0 1.2\nseal 1.2 2.5\nbag seal 20 waste 0%\nbag grout 25 waste 0%\n"
+  ending = """
+
+    Check before you load
+      at 1.2 m, grout meets the end of a screen with nothing between
+      from 1.2 to 2.5 m, seal is against a screen
+      from 2.5 to 15 m, the hole is left open; no bags allow for fill that falls in
+
+    """
+  with_tool(() => {
+    expect run_command("-", input: input).stdout.ends_with(ending)
+  })
+}
+
+test "a screen that starts inside another still keeps grout out" with scenarios {
+  input = "units us\nhole 0 100 10\ncasing 0 100 6\nscreen 60 80\nscreen 70 95\n"
+    + "gravel 0 85\ngrout 85 100\nbag gravel 1 waste 0%\nbag grout 1 waste 0%\n"
+  stderr = "annulus: the design is rejected:\n  from 85 to 95 ft, grout is against a screen\n"
+  with_tool(() => {
+    expect run_command("-", input: input) == CommandResult { exit_code: 1, stderr }
+  })
+}
+
 test "mistakes in the file, or no file, exit with 2" with scenarios {
   with_tool(() => {
     expect run_command("-", input: "units us\nhole 0 9\nseal 4 2") == CommandResult {
