@@ -19,6 +19,7 @@
 - Two layers that overlap fill the annulus twice even if they're the same material. Screens may overlap each other.
 - A negative depth is a mistake. Casing that stands above the ground is entered from 0.
 - A number with more than six places is a mistake, and is never rounded. So is one above 9,223,372,036,854.775807, which can't be held.
+- A line ends with LF or CR LF. Any other line break inside a comment, such as a lone CR, is a mistake, since what follows it may look like a line of its own.
 - A second `units` line, or a second `bag` line for a material, is a mistake. A `bag` line for a material that isn't used is ignored.
 - Every line with a mistake is listed at once. Missing lines are listed only when the others are right, and the design is judged after that.
 - Mistakes and rejections go to standard error. Cautions end the report, and don't change the exit code.

@@ -67,6 +67,19 @@ fn parse_bag(words: [Str]) -> (Material, Supply) {
   (material, Supply { bag_volume, waste })
 }
 
+// Only a line feed ends a line here, but an editor may show any of these as ending one.
+const other_line_breaks: List<Text> = ["\r", "\u{b}", "\u{c}", "\u{85}", "\u{2028}", "\u{2029}"]
+
+// Returns the line in lower case, without its comment.
+fn content_of(line: Str) -> Text {
+  (content, comment) = line.cut('#')
+  if comment is some(remark) and other_line_breaks.any(mark => remark.trim_end().contains(mark)) {
+    fail bad_line("the comment has an unusual line break that could hide a line; retype the break")
+  }
+
+  content.lower_ascii()
+}
+
 // What the lines have said so far.
 type Draft {
   units: Units? = none,
@@ -74,7 +87,9 @@ type Draft {
   supplies: Map<Material, Supply> = Map(),
 }
 
-fn Draft.add(edit self, words: [Str]) {
+fn Draft.add(edit self, line: Str) {
+  content = content_of(line)
+  words = content.words().list()
   keyword = words.first() else return
   match keyword {
     "units" => {
@@ -124,9 +139,7 @@ fn Draft.lacks(self) -> List<Text> {
 pub fn parse(text: Str) -> Job {
   var draft = Draft {}, mistakes = List<Mistake>()
   for index, line in text.trim_prefix("\u{feff}").lines() {
-    (content, _) = line.cut('#')
-    lowered = content.lower_ascii()
-    draft.add(lowered.words().list()) catch e {
+    draft.add(line) catch e {
       mistakes.push(Mistake { line: index + 1, message: e.message })
     }
   }

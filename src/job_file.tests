@@ -32,6 +32,21 @@ test "comments, capitals, tabs and what Windows editors add make no difference" 
   expect parse(text) == parse(smallest)
 }
 
+test "a line can't hide in the comment before it" {
+  // An editor may show any of these as the end of the line.
+  line_break = each("\r", "\u{b}", "\u{c}", "\u{85}", "\u{2028}", "\u{2029}")
+  expect mistakes_in("{smallest}# slotted{line_break}screen 5 6\n") == [
+    Mistake {
+      line: 4,
+      message: "the comment has an unusual line break that could hide a line; retype the break",
+    },
+  ]
+}
+
+test "a doubled carriage return after a comment hides nothing" {
+  expect parse("# A well\r\r\n{smallest}") == parse(smallest)
+}
+
 table WrongLine      | text: Str               | says: Str {
   keyword            | "gravl 0 5"             | "not \"gravl\""
   too_few            | "hole 0 5"              | "expected: hole TOP BOTTOM DIAMETER"
