@@ -18,7 +18,7 @@
 - A design is also rejected, with the depths named, where the hole or the casing has no diameter or more than one, where the casing is as wide as the hole, and where a screen lies outside the casing lines.
 - Two layers that overlap fill the annulus twice even if they're the same material. Screens may overlap each other.
 - A negative depth is a mistake. Casing that stands above the ground is entered from 0.
-- A number with more than six places is a mistake, and is never rounded. So is one above 9,223,372,036,854.775807, which can't be held.
+- A number with more than six places is a mistake, and is never rounded. So is one with an exponent, such as 1e8, and one above 9,223,372,036,854.775807, which can't be held.
 - A line ends with LF or CR LF. Any other line break inside a comment, such as a lone CR, is a mistake, since what follows it may look like a line of its own.
 - A second `units` line, or a second `bag` line for a material, is a mistake. A `bag` line for a material that isn't used is ignored.
 - Every line with a mistake is listed at once. Missing lines are listed only when the others are right, and the design is judged after that.

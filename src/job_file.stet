@@ -12,8 +12,16 @@ type BadLine { message: Text }
 
 fn bad_line(take message: Text) -> BadLine { BadLine { message } }
 
+// `read` would also take any number of final zeros, and an exponent, so a typo of 1e8 for 1.8 would
+// make one bag seem to be enough. The word is in lower case.
+fn is_plain(word: Str) -> Bool {
+  (_, fraction) = word.cut('.')
+  not word.has('e') and (fraction else "").size <= 6
+}
+
 fn number<T: Decimal>(word: Str, what: Str) -> T {
-  T.read(word) else fail bad_line(
+  if is_plain(word) and T.read(word) is some(value) { return value }
+  fail bad_line(
     "{what} must be a plain number such as 6.625, with at most 12 digits before the point and 6 after, not \"{word}\""
   )
 }

@@ -54,6 +54,8 @@ table WrongLine      | text: Str               | says: Str {
   unit_on_number     | "casing 0 5 6in"        | "a diameter must be a plain number"
   comma              | "seal 0 1,200"          | "a depth must be a plain number"
   too_fine           | "seal 0 1.0000001"      | "a depth must be a plain number"
+  seventh_zero       | "seal 0 1.0000000"      | "a depth must be a plain number"
+  exponent           | "bag seal 1e8 waste 5%" | "a bag's volume must be a plain number"
   too_large          | "seal 0 99999999999999" | "a depth must be a plain number"
   negative_depth     | "casing -2 5 4"         | "a depth can't be negative"
   upside_down        | "grout 5 2"             | "the bottom, 2, must be deeper than the top, 5"
