@@ -1,7 +1,7 @@
 // These tests run the real main on a simulated machine.
-import math { pi }
 import tasks
 import server/scenarios { CommandResult, run_command, start_command, write_file }
+import ./model { Choice, Outcome, Well }
 
 const farm: [u8] = embed "../examples/farm.well"
 
@@ -207,109 +207,28 @@ test "a reader that goes away ends the tool with 3" with scenarios {
   })
 }
 
-// The model below is written from the spec, a foot at a time and in floating point. It calls
-// nothing of the program's but main.
-
-type Fill = gravel | seal | grout
-type HoleInches = Int where 8 <= it <= 10
-type PipeInches = Int where 4 <= it <= 6
-data Foot { hole: HoleInches, pipe: PipeInches, fill: Fill, is_screen: Bool, slip: Slip }
-
-// Most feet have no slip, so that many wells are sound.
-type Slip = Int where 0 <= it <= 11
-
-fn Foot.fills(self) -> List<Fill> {
-  match @slip {
-    10 => []
-    11 => [@fill, :grout]
-    else => [@fill]
-  }
+fn outcome_of(well: Well) -> Outcome {
+  ran = run_command("-", input: well.file())
+  report = ran.stdout.lines().map(line => line.words().list().join(" ")).join("\n")
+  Outcome { exit_code: ran.exit_code, report, stderr: ran.stderr }
 }
 
-// Returns the top and bottom of each run of feet that pass the test.
-fn runs(feet: [Foot], is_in: fn(Foot) -> Bool) -> List<(Int, Int)> {
-  var found = List<(Int, Int)>(), top = 0
-  for at, foot in feet {
-    if not is_in(foot) {
-      top = at + 1
-    } else if at + 1 == feet.size or not is_in(feet[at + 1]) {
-      found.push((top, at + 1))
-    }
-  }
-
-  found
+test "any well is judged as the model judges it" (well: Well) with scenarios {
+  with_tool(() => { expect outcome_of(well) == well.outcome() })
 }
 
-// Each line is as long as it can be, so layers cross changes of diameter, and lines of one kind
-// are out of order.
-fn file_for(feet: [Foot]) -> Text {
-  var text = "units us\n"
-  for inches in 4..=10 {
-    for (top, bottom) in runs(feet, foot => foot.hole == inches) {
-      text.add("hole {top} {bottom} {inches}\n")
-    }
-
-    for (top, bottom) in runs(feet, foot => foot.pipe == inches) {
-      text.add("casing {top} {bottom} {inches}\n")
-    }
-  }
-
-  for (top, bottom) in runs(feet, foot => foot.is_screen) { text.add("screen {top} {bottom}\n") }
-  for fill in Fill.all {
-    text.add("bag {fill.name} 0.03 waste 7%\n")
-    for index in 0..2 {
-      for (top, bottom) in runs(feet, foot => foot.fills().get(index) == fill) {
-        text.add("{fill.name} {top} {bottom}\n")
-      }
-    }
-  }
-
-  text
-}
-
-fn complaints(feet: [Foot], words: Str, is_wrong: fn(Foot) -> Bool) -> List<Text> {
-  runs(feet, is_wrong).map(((top, bottom)) => "  from {top} to {bottom} ft, {words}")
-}
-
-fn expect_as_modeled(feet: [Foot]) {
-  wrong = complaints(feet, "the annulus is unfilled", foot => foot.fills().is_empty())
-    + complaints(feet, "the annulus is filled more than once", foot => foot.fills().size > 1)
-    + complaints(
-      feet,
-      "grout is against a screen",
-      foot => foot.is_screen and foot.fills().has(:grout),
-    )
-  outcome = run_command("-", input: file_for(feet))
-  if not wrong.is_empty() {
-    expect outcome.exit_code == 1 and outcome.stdout == ""
-    expect outcome.stderr.lines()[1..].sorted().join("\n") == wrong.sorted().join("\n")
-    return
-  }
-
-  expect outcome.exit_code == 0 and outcome.stderr == ""
-  for fill in Fill.all {
-    var cubic_feet = 0.0
-    for foot in feet {
-      if foot.fill == fill {
-        cubic_feet += pi * ((F64(foot.hole) / 24.0).powi(2) - (F64(foot.pipe) / 24.0).powi(2))
-      }
-    }
-
-    line = outcome.stdout.lines().first_where(line => line.starts_with(fill.name)) else "0"
-    expect line.words().last() == "{(cubic_feet * 1.07 / 0.03).ceil()}"
-  }
-}
-
-test "any well is judged as the model judges it" (first: Foot, rest: List<Foot>) with scenarios {
-  with_tool(() => expect_as_modeled([first] + rest))
-}
-
-test "a sound well takes the model's bags" (first: Foot, rest: List<Foot>) with scenarios {
-  feet = ([first] + rest).map(foot => Foot {
-    ..foot,
-    slip: 0,
-    is_screen: foot.is_screen and foot.fill != :grout,
+test "a sound well gets the model's whole report" (well: Well) with scenarios {
+  sound = well.mended()
+  with_tool(() => {
+    outcome = outcome_of(sound)
+    expect outcome.exit_code == 0 and outcome == sound.outcome()
   })
+}
 
-  with_tool(() => expect_as_modeled(feet))
+// Among many slips, one that the program overlooked wouldn't get a well accepted.
+test "a well with one odd slice is judged as the model judges it" (well: Well, odd: Choice, at: u8)
+    with scenarios {
+  var nearly_sound = well.mended()
+  nearly_sound.rest.insert(Int(at) % (well.rest.size + 1), odd)
+  with_tool(() => { expect outcome_of(nearly_sound) == nearly_sound.outcome() })
 }

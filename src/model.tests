@@ -1,0 +1,302 @@
+// A model of the whole command, written from SPEC.md, NOTES.md and README.md. It goes down the well
+// a slice at a time, in floating point, and uses none of the program's code.
+import math { pi }
+import random
+
+// Numbers from the file are held in millionths.
+const million = 1_000_000
+
+table System | depth: Str | diameter: Str | volume: Str | holes: [Int; 3]                         | pipes: [Int; 3] {
+  us         | "ft"       | "in"          | "cu ft"     | [8_000_000, 9_875_000, 12_250_000]      | [4_000_000, 4_500_000, 6_625_000]
+  metric     | "m"        | "mm"          | "L"         | [200_000_000, 250_800_000, 311_150_000] | [100_000_000, 114_300_000, 168_275_000]
+}
+
+const heights = [1_000_000, 100_000, 2_500_000, 1, 30_480_000, 333_333]
+const bag_sizes = [30_000, 500_000, 1_180_000, 25_000_000, 12_345]
+const wastes = [7_000_000, 0, 12_500_000, 150_000_000, 1]
+
+type Fill = gravel | seal | grout
+type Width = Int where 0 <= it < 3
+type Slip = no_hole | two_holes | no_pipe | two_pipes | tight_pipe | no_fill | extra_fill(Fill)
+
+// The choices for one slice. Two screens run independently, so that screens overlap.
+pub data Choice {
+  height: u8,
+  hole: Width,
+  pipe: Width,
+  fill: Fill,
+  screens: (Bool, Bool),
+  slip: Slip?,
+}
+
+pub data Bag { size: u8, waste: u8 }
+
+pub data Well {
+  system: System,
+  first: Choice,
+  rest: List<Choice>,
+  below_casing: List<Choice>,
+  bags: [Bag; 3],
+  line_order: u16,
+}
+
+// Takes out the slips, except that the hole below the casing may be left open.
+pub fn Well.mended(self) -> Well {
+  Well {
+    ..self,
+    first: @first.mended(),
+    rest: @rest.map(choice => choice.mended()),
+    below_casing: @below_casing.map(choice => Choice {
+      ..choice,
+      screens: (false, false),
+      slip: choice.slip.map(_ => Slip.no_fill),
+    }),
+  }
+}
+
+fn Choice.mended(self) -> Choice {
+  Choice { ..self, slip: none, screens: if @fill == :grout { (false, false) } else { @screens } }
+}
+
+// What the file puts in one slice.
+data Contents { holes: List<Int>, pipes: List<Int>, fills: List<Fill>, screens: (Bool, Bool) }
+data Stretch { top: Int, bottom: Int, has: Contents }
+
+fn Contents.is_screened(self) -> Bool { @screens.0 or @screens.1 }
+
+fn Contents.is_bare(self) -> Bool {
+  @holes.is_empty() and @pipes.is_empty() and @fills.is_empty() and not @is_screened()
+}
+
+fn Choice.contents(self, system: System, is_cased: Bool) -> Contents {
+  var has = Contents {
+    holes: [system.holes[@hole]],
+    pipes: if is_cased { [system.pipes[@pipe]] } else { [] },
+    fills: [@fill],
+    screens: @screens,
+  }
+
+  slip = @slip else return has
+  match slip {
+    :no_hole => has.holes.clear()
+    :two_holes => has.holes.push(system.holes[@pipe])
+    :no_pipe => has.pipes.clear()
+    :two_pipes => has.pipes.push(system.pipes[@hole])
+    :tight_pipe => has.pipes = [system.holes[@pipe]]
+    :no_fill => has.fills.clear()
+    :extra_fill(fill) => has.fills.push(fill)
+  }
+
+  has
+}
+
+// Slices with the same contents are joined, so each of a sound well's stretches is one row.
+fn Well.stretches(self) -> List<Stretch> {
+  var found = List<Stretch>(), top = 0
+  for at, choice in [@first] + @rest + @below_casing {
+    has = choice.contents(@system, at <= @rest.size)
+    bottom = top + heights[Int(choice.height) % heights.size]
+    if found.last() is some(above) and above.has == has {
+      found[found.size - 1].bottom = bottom
+    } else {
+      found.push(Stretch { top, bottom, has })
+    }
+
+    top = bottom
+  }
+
+  found
+}
+
+fn Well.bag_size(self, fill: Fill) -> Int { bag_sizes[Int(@bags[Int(fill)].size) % bag_sizes.size] }
+fn Well.waste(self, fill: Fill) -> Int { wastes[Int(@bags[Int(fill)].waste) % wastes.size] }
+
+fn written(millionths: Int) -> Text {
+  var text = "{millionths / million}.{(millionths % million).zero_pad(6)}"
+  while text.ends_with("0") { text.truncate(text.size - 1) }
+  text.trim_suffix(".")
+}
+
+// Returns the top and bottom of each run of stretches that pass the test.
+fn runs(stretches: [Stretch], is_in: fn(Stretch) -> Bool) -> List<(Int, Int)> {
+  var found = List<(Int, Int)>(), top = 0
+  for at, stretch in stretches {
+    if not is_in(stretch) {
+      top = stretch.bottom
+    } else if at + 1 == stretches.size or not is_in(stretches[at + 1]) {
+      found.push((top, stretch.bottom))
+    }
+  }
+
+  found
+}
+
+// Each line is as long as it can be, so layers cross changes of diameter. The lines are shuffled.
+pub fn Well.file(self) -> Text {
+  stretches = @stretches()
+  var lines: List<Text> = ["units {@system.name}"]
+  for index in 0..2 {
+    for width in @system.holes[..] + @system.pipes[..] {
+      lines += lines_for(stretches, "hole", written(width), has => has.holes.get(index) == width)
+      lines += lines_for(stretches, "casing", written(width), has => has.pipes.get(index) == width)
+    }
+
+    for fill in Fill.all {
+      lines += lines_for(stretches, fill.name, "", has => has.fills.get(index) == fill)
+    }
+  }
+
+  lines += lines_for(stretches, "screen", "", has => has.screens.0)
+  lines += lines_for(stretches, "screen", "", has => has.screens.1)
+  for fill in Fill.all {
+    lines.push("bag {fill.name} {written(@bag_size(fill))} waste {written(@waste(fill))}%")
+  }
+
+  var rng = random.new(@line_order)
+  rng.shuffle(edit lines)
+  lines.join("\n")
+}
+
+fn lines_for(
+  stretches: [Stretch],
+  keyword: Str,
+  ending: Str,
+  is_in: fn(Contents) -> Bool,
+) -> List<Text> {
+  runs(stretches, stretch => is_in(stretch.has))
+    .map(((top, bottom)) => "{keyword} {written(top)} {written(bottom)} {ending}")
+}
+
+table Wrong    | words: Str {
+  no_hole      | "no hole diameter is given"
+  two_holes    | "more than one hole diameter is given"
+  no_pipe      | "no casing diameter is given"
+  two_pipes    | "more than one casing diameter is given"
+  tight_pipe   | "the casing is as wide as the hole or wider"
+  loose_screen | "a screen has no casing line to give its diameter"
+  gap          | "the annulus is unfilled"
+  overlap      | "the annulus is filled more than once"
+  plugged      | "grout is against a screen"
+}
+
+fn Wrong.is_in(self, stretch: Stretch, stretches: [Stretch]) -> Bool {
+  has = stretch.has
+  from_here = stretches.filter(other => other.top >= stretch.top)
+  match self {
+    :no_hole => has.holes.size == 0 and not from_here.all(other => other.has.is_bare())
+    :two_holes => has.holes.size == 2
+    :no_pipe => has.pipes.size == 0
+      and not has.is_screened()
+      and from_here.any(other => other.has.pipes.size > 0)
+    :two_pipes => has.pipes.size == 2
+    :tight_pipe => has.pipes.max() is some(pipe) and has.holes.min() is some(hole) and pipe >= hole
+    :loose_screen => has.is_screened() and has.pipes.size == 0
+    :gap => has.fills.size == 0 and has.holes.size > 0 and has.pipes.size > 0
+    :overlap => has.fills.size == 2
+    :plugged => has.is_screened() and has.fills.has(:grout)
+  }
+}
+
+fn Well.depths(self, top: Int, bottom: Int) -> Text {
+  "from {written(top)} to {written(bottom)} {@system.depth}"
+}
+
+fn Well.complaints(self) -> List<Text> {
+  stretches = @stretches()
+  var found = List<(Int, Text)>()
+  for wrong in Wrong.all {
+    for (top, bottom) in runs(stretches, stretch => wrong.is_in(stretch, stretches)) {
+      found.push((top, "  {@depths(top, bottom)}, {wrong.words}\n"))
+    }
+  }
+
+  found.sorted_by(((top, _)) => top).map(((_, line)) => line)
+}
+
+fn real(millionths: Int) -> F64 { F64(millionths) / 1e6 }
+
+// In cubic feet or liters.
+fn Well.volume(self, stretch: Stretch) -> F64 {
+  // A foot is 12 inches, a meter is 1,000 millimeters, and a cubic meter is 1,000 liters.
+  (per_depth, per_cube) = if @system == :us { (12.0, 1.0) } else { (1000.0, 1000.0) }
+  outer = real(stretch.has.holes[0]) / 2.0 / per_depth
+  inner = real(stretch.has.pipes.first() else 0) / 2.0 / per_depth
+  pi * (outer * outer - inner * inner) * real(stretch.bottom - stretch.top) * per_cube
+}
+
+fn rounded_up(volume: F64) -> Text { ((volume * 100.0).ceil() / 100.0).to_fixed(2) }
+
+fn Well.row(self, stretch: Stretch) -> Text {
+  has = stretch.has
+  pipe = has.pipes.first().map(width => written(width)) else "none"
+  fill = has.fills.first().map(fill => "{fill.name} {rounded_up(@volume(stretch))}") else "open -"
+  screen = if has.is_screened() { " screen" } else { "" }
+  "{written(stretch.top)} {written(stretch.bottom)} {written(has.holes[0])} {pipe} {fill}{screen}"
+}
+
+fn Well.order(self, fill: Fill, filled: [Stretch]) -> Text {
+  volume = filled.sum(stretch => @volume(stretch))
+  with_waste = volume * (1.0 + real(@waste(fill)) / 100.0)
+  bags = (with_waste / real(@bag_size(fill))).ceil()
+  "{fill.name} {rounded_up(volume)} {written(@waste(fill))} {rounded_up(with_waste)} "
+    + "{written(@bag_size(fill))} {bags}"
+}
+
+fn Well.cautions(self, stretches: [Stretch]) -> List<Text> {
+  var lines = List<Text>()
+  for at, stretch in stretches {
+    pair = stretches[max(at - 1, 0)..at + 1]
+    if pair.any(one => one.has.is_screened()) and pair.any(one => one.has.fills.has(:grout)) {
+      place = "at {written(stretch.top)} {@system.depth}"
+      lines.push("{place}, grout meets the end of a screen with nothing between")
+    }
+
+    depths = @depths(stretch.top, stretch.bottom)
+    if stretch.has.is_screened() and stretch.has.fills.has(:seal) {
+      lines.push("{depths}, seal is against a screen")
+    }
+
+    if stretch.has.fills.is_empty() {
+      lines.push("{depths}, the hole is left open; no bags allow for fill that falls in")
+    }
+  }
+
+  lines
+}
+
+fn Well.report(self) -> Text {
+  stretches = @stretches().filter(stretch => not stretch.has.is_bare())
+  (depth, diameter, volume) = (@system.depth, @system.diameter, @system.volume)
+  var lines: List<Text> = ["Volumes by depth", "From To Hole Casing Material Volume"]
+  lines.push("{depth} {depth} {diameter} {diameter} {volume}")
+  for stretch in stretches { lines.push(@row(stretch)) }
+
+  lines += ["", "Bags to buy", "Material Volume Waste With waste Per bag Bags"]
+  lines.push("{volume} % {volume} {volume}")
+  for fill in Fill.all {
+    filled = stretches.filter(stretch => stretch.has.fills.has(fill))
+    if not filled.is_empty() { lines.push(@order(fill, filled)) }
+  }
+
+  cautions = @cautions(stretches)
+  if not cautions.is_empty() { lines += ["", "Check before you load"] + cautions }
+  lines.join("\n")
+}
+
+// The report has one space between words, since the model doesn't line up columns.
+pub data Outcome { exit_code: Int = 0, report: Text = "", stderr: Text = "" }
+
+pub fn Well.outcome(self) -> Outcome {
+  stretches = @stretches()
+  var lacks = ""
+  if stretches.all(one => one.has.holes.is_empty()) { lacks.add("annulus: there's no hole line\n") }
+  if stretches.all(one => one.has.pipes.is_empty()) {
+    lacks.add("annulus: there's no casing line\n")
+  }
+
+  if not lacks.is_empty() { return Outcome { exit_code: 2, stderr: lacks } }
+
+  complaints = @complaints().join("")
+  if complaints.is_empty() { return Outcome { report: @report() } }
+  Outcome { exit_code: 1, stderr: "annulus: the design is rejected:\n{complaints}" }
+}
