@@ -2,6 +2,7 @@
 import big { Integer }
 import ./design { Depth, Job, Material, Supply }
 import ./faults { Finding }
+import ./profile
 import ./rows { Row }
 import ./true_volume
 import ./volume { Volume }
@@ -40,6 +41,17 @@ fn order_for(job: Job, all_rows: [Row], material: Material) -> Order {
 pub fn of(job: Job) -> Estimate {
   claim succeeds == faults.is_sound(job.design)
   claim if succeeds { rows.accounts_for(result.rows, job.design) }
+  claim if succeeds {
+    every row in result.rows { rows.shows(row, job.design) and rows.is_safe(row) }
+  }
+
+  // The rows end where the deepest line does.
+  claim if succeeds {
+    every depth: Depth {
+      (depth < rows.reach(result.rows)) == profile.goes_below(job.design, depth)
+    }
+  }
+
   claim if succeeds {
     every order in result.orders { is_right(order, job, rows.reach(result.rows)) }
   }

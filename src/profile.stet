@@ -94,6 +94,8 @@ pub fn cut(design: Design) -> List<Piece> {
     result.any(piece => piece.span.covers(depth)) == goes_below(design, depth)
   }
 
+  claim every depth: Depth { (depth < reach(result)) == goes_below(design, depth) }
+
   spans = all_spans(design)
   prove every depth: Depth {
     goes_below(design, depth) == spans.any(span => depth < span.bottom)

@@ -60,6 +60,45 @@ proof fn row_has_true_ring(design: Design, piece: Piece, material: Material, dep
   prove piece.level.casings.size <= 1 and piece.level.materials.size <= 1
 }
 
+// The row shows what the driller's own lines put at this depth, and nothing that they don't.
+spec fn shows_at(row: Row, design: Design, depth: Depth) -> Bool {
+  holes = design.holes.filter(hole => hole.span.covers(depth)).map(hole => hole.diameter)
+  casings = design.casings.filter(pipe => pipe.span.covers(depth)).map(pipe => pipe.diameter)
+  materials = design.layers.filter(layer => layer.span.covers(depth)).map(layer => layer.material)
+  holes == [row.hole]
+    and (if row.casing is some(casing) { casings == [casing] } else { casings.size == 0 })
+    and (if row.material is some(material) { materials == [material] } else { materials.size == 0 })
+    and row.has_screen == design.screens.any(screen => screen.covers(depth))
+}
+
+pub spec fn shows(row: Row, design: Design) -> Bool {
+  opaque
+  every depth: Depth {
+    if row.span.covers(depth) { shows_at(row, design, depth) }
+  }
+}
+
+// The harms, as the driller would see them in the table: no room around the casing, nothing in that
+// room, or grout on a screen.
+pub spec fn is_safe(row: Row) -> Bool {
+  (if row.casing is some(casing) { casing < row.hole and row.material is not none })
+    and not (row.has_screen and row.material == :grout)
+}
+
+proof fn row_shows_level(design: Design, piece: Piece, depth: Depth) {
+  require faults.is_sound(design), profile.level_at(design, depth) == piece.level
+  require piece.level.holes.size == 1
+  claim shows_at(row_of(piece), design, depth)
+  claim is_safe(row_of(piece))
+
+  prove not faults.is_at_fault(design, :casing_twice, depth)
+  prove not faults.is_at_fault(design, :filled_twice, depth)
+  prove not faults.is_at_fault(design, :casing_too_wide, depth)
+  prove not faults.is_at_fault(design, :unfilled, depth)
+  prove not faults.is_at_fault(design, :grout_on_screen, depth)
+  prove piece.level.casings.size <= 1 and piece.level.materials.size <= 1
+}
+
 pub spec fn reach(rows: [Row]) -> Depth {
   if rows.size == 0 { 0 } else { rows[rows.size - 1].span.bottom }
 }
@@ -74,14 +113,24 @@ pub spec fn accounts_for(rows: [Row], design: Design) -> Bool {
 pub fn of(design: Design) -> List<Row> {
   proved require faults.is_sound(design)
   claim accounts_for(result, design)
+  claim every row in result { shows(row, design) and is_safe(row) }
+  claim every depth: Depth { (depth < reach(result)) == profile.goes_below(design, depth) }
 
   pieces = profile.cut(design)
   var rows = List<Row>()
   for at, piece in pieces {
     invariant rows.size == at and every i in 0..at { rows[i].span == pieces[i].span }
     invariant every row in rows { is_true_to(row, design) }
+    invariant every row in rows { shows(row, design) and is_safe(row) }
 
     row = row_of(piece)
+    prove is_safe(row) by { row_shows_level(design, piece, piece.span.top) }
+    prove every depth: Depth {
+      if row.span.covers(depth) { shows_at(row, design, depth) }
+    } by {
+      if row.span.covers(depth) { row_shows_level(design, piece, depth) }
+    }
+
     prove is_true_to(row, design) by {
       prove every material: Material {
         measure_of(row, material)
