@@ -62,6 +62,14 @@ pub fn of(job: Job) -> Estimate {
     }
   }
 
+  // No material is ordered twice, and none that isn't used.
+  claim if succeeds {
+    every material: Material {
+      result.orders.count(order => order.material == material)
+        == if job.design.layers.any(layer => layer.material == material) { 1 } else { 0 }
+    }
+  }
+
   claim if fails Rejected(rejected) { rejected.findings == faults.find(job.design) }
 
   findings = faults.find(job.design)
@@ -74,6 +82,15 @@ pub fn of(job: Job) -> Estimate {
       if Material.all[..at].has(layer.material) {
         orders.any(order => order.material == layer.material)
       }
+    }
+
+    invariant every done: Material {
+      orders.count(order => order.material == done)
+        == if Int(done) < at and job.design.layers.any(layer => layer.material == done) {
+          1
+        } else {
+          0
+        }
     }
 
     if job.design.layers.any(layer => layer.material == material) {
