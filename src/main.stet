@@ -4,6 +4,7 @@
 import cli
 import io
 import printf
+import ./design { Job }
 import ./estimate
 import ./job_file { Mistake }
 import ./report
@@ -32,10 +33,44 @@ fn print_mistake(mistake: Mistake) {
   io.print_error("annulus: {place}{printf.replace_control_chars(mistake.message)}")
 }
 
+// The job is the one in the whole of the input.
+spec fn was_read(job: Job) -> Bool {
+  any io.Reader.read_all(_, _) returned bytes {
+    any job_file.parse(text) returned parsed {
+      text == bytes.utf8_lossy() and identical(parsed, job)
+    }
+  }
+}
+
 fn main() -> u8 {
-  // Only --help is printed unless the file was understood and the design accepted.
-  claim before io.write_stdout(_) { job_file.parse returned _ and estimate.of returned _ }
+  // Apart from --help, all that's printed is the report of that job's estimate, in that job's
+  // units.
+  claim before io.write_stdout(written) {
+    any estimate.of(job) returned figures {
+      was_read(job) and written == report.of_estimate(figures, job.units).bytes
+    }
+  }
+
+  claim io.write_stdout.calls.size <= 1
   claim never uses Stdout except [io.write_stdout, cli.read, cli.report]
+
+  // A job that's understood is always judged, and the driller always hears the verdict.
+  claim after io.Reader.read_all(_, _) returned _ { job_file.parse called }
+  claim before estimate.of(job) { was_read(job) }
+  claim after job_file.parse(_) returned _ { estimate.of called }
+  claim after estimate.of(_) returned _ { io.write_stdout called }
+  claim after estimate.of(job) failed rejected {
+    any io.print_error(text) returned _ {
+      text == "annulus: {report.of_rejection(rejected.findings, job.units)}"
+    }
+  }
+
+  // A script can go by the exit code.
+  claim if job_file.parse failed _ { result == 2 }
+  claim if estimate.of failed _ { result == 1 }
+  claim if io.write_stdout failed _ { result == 3 }
+  claim if io.write_stdout returned _ { result == 0 }
+  claim if result == 0 { io.write_stdout returned _ or cli.read failed _ }
 
   options = cli.read<Options>("annulus") catch e { return cli.report(e) }
   bytes = io.reader_or_stdin(options.file.path()).read_all() catch e {
