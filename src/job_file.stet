@@ -8,6 +8,16 @@ import ./design {
 pub data Mistake { line: Int?, message: Text }
 pub data Invalid { mistakes: List<Mistake> }
 
+// What one line says.
+pub type Entry =
+  | blank
+  | units(Units)
+  | hole(Section)
+  | casing(Section)
+  | screen(Span)
+  | layer(Layer)
+  | bag(Material, Supply)
+
 type BadLine { message: Text }
 
 fn bad_line(take message: Text) -> BadLine { BadLine { message } }
@@ -88,6 +98,31 @@ fn content_of(line: Str) -> Text {
   content.lower_ascii()
 }
 
+fn parse_words(words: [Str]) -> Entry {
+  keyword = words.first() else return :blank
+  match keyword {
+    "units" => :units(parse_units(words))
+    "hole" => :hole(parse_section(words, "hole TOP BOTTOM DIAMETER"))
+    "casing" => :casing(parse_section(words, "casing TOP BOTTOM OUTSIDE_DIAMETER"))
+    "screen" => :screen(parse_bare_span(words))
+    "bag" => {
+      (material, supply) = parse_bag(words)
+      :bag(material, supply)
+    }
+    else => {
+      material = Material.from_name(keyword) else fail bad_line(
+        "a line must start with units, hole, casing, screen, gravel, seal, grout or bag, not \"{keyword}\""
+      )
+      :layer(Layer { span: parse_bare_span(words), material })
+    }
+  }
+}
+
+fn parse_line(line: Str) -> Entry {
+  content = content_of(line)
+  parse_words(content.words().list())
+}
+
 // What the lines have said so far.
 type Draft {
   units: Units? = none,
@@ -95,32 +130,23 @@ type Draft {
   supplies: Map<Material, Supply> = Map(),
 }
 
-fn Draft.add(edit self, line: Str) {
-  content = content_of(line)
-  words = content.words().list()
-  keyword = words.first() else return
-  match keyword {
-    "units" => {
-      units = parse_units(words)
+fn Draft.add(edit self, entry: Entry) {
+  match entry {
+    :blank => {}
+    :units(units) => {
       if @units is not none { fail bad_line("the units were already given") }
       @units = units
     }
-    "hole" => @design.holes.push(parse_section(words, "hole TOP BOTTOM DIAMETER"))
-    "casing" => @design.casings.push(parse_section(words, "casing TOP BOTTOM OUTSIDE_DIAMETER"))
-    "screen" => @design.screens.push(parse_bare_span(words))
-    "bag" => {
-      (material, supply) = parse_bag(words)
+    :hole(section) => @design.holes.push(section)
+    :casing(section) => @design.casings.push(section)
+    :screen(span) => @design.screens.push(span)
+    :layer(layer) => @design.layers.push(layer)
+    :bag(material, supply) => {
       if @supplies.has(material) {
         fail bad_line("the bag for {material.name} was already given")
       }
 
       @supplies[material] = supply
-    }
-    else => {
-      material = Material.from_name(keyword) else fail bad_line(
-        "a line must start with units, hole, casing, screen, gravel, seal, grout or bag, not \"{keyword}\""
-      )
-      @design.layers.push(Layer { span: parse_bare_span(words), material })
     }
   }
 }
@@ -147,7 +173,7 @@ fn Draft.lacks(self) -> List<Text> {
 pub fn parse(text: Str) -> Job {
   var draft = Draft {}, mistakes = List<Mistake>()
   for index, line in text.trim_prefix("\u{feff}").lines() {
-    draft.add(line) catch e {
+    draft.add(parse_line(line)) catch e {
       mistakes.push(Mistake { line: index + 1, message: e.message })
     }
   }
