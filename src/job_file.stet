@@ -3,6 +3,7 @@ import ./design {
   BagVolume, Depth, Design, Job, Layer, Length, Material, Percent, Quantity, Section, Span, Supply,
   Units,
 }
+import ./true_reading
 
 // A mistake has no line if it's about something that the file lacks.
 pub data Mistake { line: Int?, message: Text }
@@ -99,6 +100,12 @@ fn content_of(line: Str) -> Text {
 }
 
 fn parse_words(words: [Str]) -> Entry {
+  claim if succeeds {
+    true_reading.of_words(words) == result
+  } else {
+    true_reading.of_words(words) is none
+  }
+
   keyword = words.first() else return :blank
   match keyword {
     "units" => :units(parse_units(words))
@@ -119,6 +126,12 @@ fn parse_words(words: [Str]) -> Entry {
 }
 
 fn parse_line(line: Str) -> Entry {
+  claim if succeeds {
+    true_reading.of_line(line) == result
+  } else {
+    true_reading.of_line(line) is none
+  }
+
   content = content_of(line)
   parse_words(content.words().list())
 }

@@ -1,0 +1,70 @@
+// What a file means, for the claims in job_file.stet. It's written from README.md and NOTES.md, and
+// calls nothing of the reader's. Each function returns none for what can't be understood.
+import ./design { Layer, Length, Material, Quantity, Section, Span, Supply, Units }
+import ./job_file { Entry }
+
+// A decimal with up to six places, and no exponent.
+pub spec fn number<T: Decimal>(word: Str) -> T? {
+  if word.has('e') { return none }
+  if word.find('.') is some(point) and word.size > point + 7 { return none }
+  T.read(word)
+}
+
+pub spec fn span(top_word: Str, bottom_word: Str) -> Span? {
+  top = try number<Length>(top_word)
+  bottom = try number<Length>(bottom_word)
+  if 0 <= top < bottom { Span { top, bottom } } else { none }
+}
+
+pub spec fn section(top: Str, bottom: Str, width: Str) -> Section? {
+  diameter = try number<Length>(width)
+  if diameter > 0 { Section { span: try span(top, bottom), diameter } } else { none }
+}
+
+pub spec fn material(word: Str) -> Material? {
+  match word {
+    "gravel" => :gravel
+    "seal" => :seal
+    "grout" => :grout
+    else => none
+  }
+}
+
+pub spec fn supply(size: Str, allowance: Str) -> Supply? {
+  bag_volume = try number<Quantity>(size)
+  waste = try number<Quantity>(try allowance.strip_suffix("%"))
+  if bag_volume > 0 and waste >= 0 { Supply { bag_volume, waste } } else { none }
+}
+
+pub spec fn of_words(words: [Str]) -> Entry? {
+  opaque
+  match words {
+    [] => :blank
+    ["units", "us"] => :units(:us)
+    ["units", "metric"] => :units(:metric)
+    ["hole", top, bottom, width] => :hole(try section(top, bottom, width))
+    ["casing", top, bottom, width] => :casing(try section(top, bottom, width))
+    ["screen", top, bottom] => :screen(try span(top, bottom))
+    ["bag", name, size, "waste", allowance] => :bag(try material(name), try supply(size, allowance))
+    [name, top, bottom] =>
+      :layer(Layer { span: try span(top, bottom), material: try material(name) })
+    else => none
+  }
+}
+
+pub spec fn hides_a_line(comment: Str) -> Bool {
+  text = comment.trim_end()
+  text.contains("\r")
+    or text.contains("\u{b}")
+    or text.contains("\u{c}")
+    or text.contains("\u{85}")
+    or text.contains("\u{2028}")
+    or text.contains("\u{2029}")
+}
+
+pub spec fn of_line(line: Str) -> Entry? {
+  opaque
+  (content, comment) = line.cut('#')
+  if comment is some(remark) and hides_a_line(remark) { return none }
+  of_words(content.lower_ascii().words().list())
+}
