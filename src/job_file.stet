@@ -3,6 +3,7 @@ import ./design {
   BagVolume, Depth, Design, Job, Layer, Length, Material, Percent, Quantity, Section, Span, Supply,
   Units,
 }
+import ./faults
 import ./true_reading
 
 // A mistake has no line if it's about something that the file lacks.
@@ -184,8 +185,22 @@ fn Draft.lacks(self) -> List<Text> {
 
 // Fails with every line that's wrong, or if none is, with all that's missing.
 pub fn parse(text: Str) -> Job {
+  spec entries = true_reading.of_text(text)
+
+  // No line is skipped or lost.
+  claim if succeeds {
+    every entry in entries { entry is not none }
+  }
+
+  claim if succeeds { true_reading.is_design_of(result.design, entries) }
+
   var draft = Draft {}, mistakes = List<Mistake>()
   for index, line in text.trim_prefix("\u{feff}").lines() {
+    invariant true_reading.is_design_of(draft.design, entries[..index])
+    invariant if mistakes.is_empty() {
+      every entry in entries[..index] { entry is not none }
+    }
+
     draft.add(parse_line(line)) catch e {
       mistakes.push(Mistake { line: index + 1, message: e.message })
     }
@@ -200,4 +215,16 @@ pub fn parse(text: Str) -> Job {
 
   units = draft.units else panic("a file with no units lacks them")
   Job { units, design: draft.design, supplies: draft.supplies }
+}
+
+// The harm, in terms of the file itself: if it's accepted, no grout line overlaps a screen line.
+pub proof fn no_screen_line_is_plugged(text: Str, job: Job, grout: Layer, screen: Span) {
+  entries = true_reading.of_text(text)
+
+  require parse(text) returns parsed and identical(parsed, job), faults.is_sound(job.design)
+  require entries.has(:layer(grout)), entries.has(:screen(screen)), grout.material == :grout
+
+  claim grout.span.bottom <= screen.top or screen.bottom <= grout.span.top
+
+  faults.no_screen_is_plugged(job.design, grout, screen)
 }

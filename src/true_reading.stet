@@ -1,6 +1,6 @@
 // What a file means, for the claims in job_file.stet. It's written from README.md and NOTES.md, and
 // calls nothing of the reader's. Each function returns none for what can't be understood.
-import ./design { Layer, Length, Material, Quantity, Section, Span, Supply, Units }
+import ./design { Design, Layer, Length, Material, Quantity, Section, Span, Supply, Units }
 import ./job_file { Entry }
 
 // A decimal with up to six places, and no exponent.
@@ -67,4 +67,33 @@ pub spec fn of_line(line: Str) -> Entry? {
   (content, comment) = line.cut('#')
   if comment is some(remark) and hides_a_line(remark) { return none }
   of_words(content.lower_ascii().words().list())
+}
+
+// What each line says, in order. A byte order mark isn't part of the first.
+pub spec fn of_text(text: Str) -> List<Entry?> {
+  text.trim_prefix("\u{feff}").lines().map(line => of_line(line))
+}
+
+pub spec fn holes(entries: [Entry?]) -> List<Section> {
+  entries.filter_map(entry => if entry is some(:hole(hole)) { hole } else { none })
+}
+
+pub spec fn casings(entries: [Entry?]) -> List<Section> {
+  entries.filter_map(entry => if entry is some(:casing(pipe)) { pipe } else { none })
+}
+
+pub spec fn screens(entries: [Entry?]) -> List<Span> {
+  entries.filter_map(entry => if entry is some(:screen(screen)) { screen } else { none })
+}
+
+pub spec fn layers(entries: [Entry?]) -> List<Layer> {
+  entries.filter_map(entry => if entry is some(:layer(layer)) { layer } else { none })
+}
+
+// The design has every hole, casing, screen and layer that the lines give, and no others.
+pub spec fn is_design_of(design: Design, entries: [Entry?]) -> Bool {
+  design.holes == holes(entries)
+    and design.casings == casings(entries)
+    and design.screens == screens(entries)
+    and design.layers == layers(entries)
 }
