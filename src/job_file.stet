@@ -183,6 +183,18 @@ fn Draft.lacks(self) -> List<Text> {
   messages
 }
 
+// Of the first `count` lines, the mistakes name all the wrong ones. They name no other line.
+spec fn names_wrong_lines(mistakes: [Mistake], entries: [Entry?], count: Int) -> Bool {
+  (every index in 0..count {
+    if true_reading.is_wrong(entries, index) {
+      any mistake in mistakes { mistake.line is some(line) and line == index + 1 }
+    }
+  })
+    and every mistake in mistakes {
+      if mistake.line is some(line) { true_reading.is_wrong(entries, line - 1) }
+    }
+}
+
 // Fails with every line that's wrong, or if none is, with all that's missing.
 pub fn parse(text: Str) -> Job {
   spec entries = true_reading.of_text(text)
@@ -193,6 +205,14 @@ pub fn parse(text: Str) -> Job {
   }
 
   claim if succeeds { true_reading.is_design_of(result.design, entries) }
+  claim if succeeds { entries.has(:units(result.units)) }
+  claim if succeeds { true_reading.are_supplies_of(result.supplies, entries) }
+
+  // A file is refused only for a reason, and the lines that are named are just the wrong ones.
+  claim succeeds == true_reading.is_valid(entries)
+  claim if fails Invalid(invalid) {
+    invalid.mistakes.size > 0 and names_wrong_lines(invalid.mistakes, entries, entries.size)
+  }
 
   var draft = Draft {}, mistakes = List<Mistake>()
   for index, line in text.trim_prefix("\u{feff}").lines() {
@@ -200,6 +220,16 @@ pub fn parse(text: Str) -> Job {
     invariant if mistakes.is_empty() {
       every entry in entries[..index] { entry is not none }
     }
+
+    invariant if draft.units is some(units) {
+      entries[..index].has(:units(units))
+    } else {
+      not true_reading.has_units(entries[..index])
+    }
+
+    invariant true_reading.are_supplies_of(draft.supplies, entries[..index])
+    invariant names_wrong_lines(mistakes, entries, index)
+    invariant mistakes.is_empty() == every at in 0..index { not true_reading.is_wrong(entries, at) }
 
     draft.add(parse_line(line)) catch e {
       mistakes.push(Mistake { line: index + 1, message: e.message })

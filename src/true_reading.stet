@@ -97,3 +97,42 @@ pub spec fn is_design_of(design: Design, entries: [Entry?]) -> Bool {
     and design.screens == screens(entries)
     and design.layers == layers(entries)
 }
+
+pub spec fn has_units(entries: [Entry?]) -> Bool {
+  any entry in entries { entry is some(:units(_)) }
+}
+
+pub spec fn has_bag(entries: [Entry?], wanted: Material) -> Bool {
+  any entry in entries { entry is some(:bag(given, _)) and given == wanted }
+}
+
+// The line at this index can't be understood, or gives what an earlier line did.
+pub spec fn is_wrong(entries: [Entry?], index: Int) -> Bool {
+  if not 0 <= index < entries.size { return false }
+  match entries[index] {
+    none => true
+    some(:units(_)) => has_units(entries[..index])
+    some(:bag(given, _)) => has_bag(entries[..index], given)
+    else => false
+  }
+}
+
+// No line is wrong, and none that's needed is missing.
+pub spec fn is_valid(entries: [Entry?]) -> Bool {
+  (every index in 0..entries.size { not is_wrong(entries, index) })
+    and has_units(entries)
+    and holes(entries).size > 0
+    and casings(entries).size > 0
+    and every layer in layers(entries) { has_bag(entries, layer.material) }
+}
+
+// There's a supply for each material that has a bag line, and it's what that line gives.
+pub spec fn are_supplies_of(supplies: Map<Material, Supply>, entries: [Entry?]) -> Bool {
+  every name: Material {
+    if supplies.get(name) is some(given) {
+      entries.has(:bag(name, given))
+    } else {
+      not has_bag(entries, name)
+    }
+  }
+}
