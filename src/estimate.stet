@@ -24,7 +24,7 @@ spec fn is_right(order: Order, job: Job, floor: Depth) -> Bool {
 
 // Bags are counted from the material's total, since an open bag carries over to the next piece.
 fn order_for(job: Job, all_rows: [Row], material: Material) -> Order {
-  proved require rows.accounts_for(all_rows, job.design)
+  proved require rows.accounts_for(all_rows, job.design), job.supplies.has(material)
   claim result.material == material and is_right(result, job, rows.reach(all_rows))
 
   supply = job.supplies.get(material) else panic("a job has a supply for each layer")

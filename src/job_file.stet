@@ -63,6 +63,8 @@ fn parse_section(words: [Str], form: Str) -> Section {
 }
 
 fn parse_bare_span(words: [Str]) -> Span {
+  require words.size > 0
+
   [_, top, bottom] = words else fail bad_line("expected: {words[0]} TOP BOTTOM")
   parse_span(top, bottom)
 }

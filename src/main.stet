@@ -1,6 +1,8 @@
 // annulus FILE
 //
 // Reads a well's design, and prints the volumes by depth and the bags to buy.
+must not panic
+
 import cli
 import io
 import printf

@@ -22,6 +22,8 @@ pub fn Row.volume(self) -> Volume {
 }
 
 fn row_of(piece: Piece) -> Row {
+  proved require piece.level.holes.size == 1
+
   [hole] = piece.level.holes else panic("a sound design has one hole diameter at each depth")
   Row {
     span: piece.span,
@@ -30,6 +32,14 @@ fn row_of(piece: Piece) -> Row {
     has_screen: piece.level.has_screen,
     material: piece.level.materials.first(),
   }
+}
+
+proof fn has_one_hole(design: Design, depth: Depth) {
+  require faults.is_sound(design), profile.goes_below(design, depth)
+  claim profile.level_at(design, depth).holes.size == 1
+
+  prove not faults.is_at_fault(design, :no_hole, depth)
+  prove not faults.is_at_fault(design, :hole_twice, depth)
 }
 
 spec fn ring_of(row: Row, material: Material) -> Int {
@@ -122,6 +132,11 @@ pub fn of(design: Design) -> List<Row> {
     invariant rows.size == at and every i in 0..at { rows[i].span == pieces[i].span }
     invariant every row in rows { is_true_to(row, design) }
     invariant every row in rows { shows(row, design) and is_safe(row) }
+
+    prove piece.level.holes.size == 1 by {
+      prove piece.span.covers(piece.span.top)
+      has_one_hole(design, piece.span.top)
+    }
 
     row = row_of(piece)
     prove is_safe(row) by { row_shows_level(design, piece, piece.span.top) }
