@@ -17,7 +17,12 @@ pub type Material = gravel | seal | grout
 // A stretch of the well. It includes its top but not its bottom, so two that meet don't overlap.
 pub data Span { top: Depth, bottom: Depth } where top < bottom
 
-pub fn Span.covers(self, depth: Depth) -> Bool { @top <= depth < @bottom }
+pub fn Span.covers(self, depth: Depth) -> Bool {
+  // The other claims call this too, so they would share a slip in it.
+  claim result == (not depth < @top and not depth >= @bottom)
+
+  @top <= depth < @bottom
+}
 
 // A stretch of hole or casing. For casing, the diameter is the outside one.
 pub data Section { span: Span, diameter: Diameter }
