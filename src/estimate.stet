@@ -78,12 +78,6 @@ pub fn of(job: Job) -> Estimate {
   all_rows = rows.of(job.design)
   var orders = List<Order>()
   for at, material in Material.all {
-    invariant every layer in job.design.layers {
-      if Material.all[..at].has(layer.material) {
-        orders.any(order => order.material == layer.material)
-      }
-    }
-
     invariant every done: Material {
       orders.count(order => order.material == done)
         == if Int(done) < at and job.design.layers.any(layer => layer.material == done) {

@@ -97,6 +97,8 @@ pub fn cut(design: Design) -> List<Piece> {
   claim every depth: Depth { (depth < reach(result)) == goes_below(design, depth) }
 
   spans = all_spans(design)
+
+  // The loop runs until no span goes deeper, which is just where the design ends.
   prove every depth: Depth {
     goes_below(design, depth) == spans.any(span => depth < span.bottom)
   }

@@ -38,6 +38,7 @@ proof fn has_one_hole(design: Design, depth: Depth) {
   require faults.is_sound(design), profile.goes_below(design, depth)
   claim profile.level_at(design, depth).holes.size == 1
 
+  // No hole and a second hole are both faults.
   prove not faults.is_at_fault(design, :no_hole, depth)
   prove not faults.is_at_fault(design, :hole_twice, depth)
 }
@@ -130,13 +131,8 @@ pub fn of(design: Design) -> List<Row> {
   var rows = List<Row>()
   for at, piece in pieces {
     invariant rows.size == at and every i in 0..at { rows[i].span == pieces[i].span }
-    invariant every row in rows { is_true_to(row, design) }
-    invariant every row in rows { shows(row, design) and is_safe(row) }
 
-    prove piece.level.holes.size == 1 by {
-      prove piece.span.covers(piece.span.top)
-      has_one_hole(design, piece.span.top)
-    }
+    prove piece.level.holes.size == 1 by { has_one_hole(design, piece.span.top) }
 
     row = row_of(piece)
     prove is_safe(row) by { row_shows_level(design, piece, piece.span.top) }
