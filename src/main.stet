@@ -44,6 +44,8 @@ spec fn was_read(job: Job) -> Bool {
   }
 }
 
+spec fn is_unreadable() -> Bool { io.reader_or_stdin failed _ or io.Reader.read_all failed _ }
+
 fn main() -> u8 {
   // Apart from --help, all that's printed is the report of that job's estimate, in that job's
   // units.
@@ -58,6 +60,7 @@ fn main() -> u8 {
 
   // A job that's understood is always judged, and the driller always hears the verdict.
   claim after io.Reader.read_all(_, _) returned _ { job_file.parse called }
+  claim job_file.parse called or cli.read failed _ or is_unreadable()
   claim before estimate.of(job) { was_read(job) }
   claim after job_file.parse(_) returned _ { estimate.of called }
   claim after estimate.of(_) returned _ { io.write_stdout called }
@@ -68,7 +71,7 @@ fn main() -> u8 {
   }
 
   // A script can go by the exit code.
-  claim if job_file.parse failed _ { result == 2 }
+  claim if is_unreadable() or job_file.parse failed _ { result == 2 }
   claim if estimate.of failed _ { result == 1 }
   claim if io.write_stdout failed _ { result == 3 }
   claim if io.write_stdout returned _ { result == 0 }
