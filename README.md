@@ -78,11 +78,33 @@ Lines may come in any order, capitals don't matter, and `#` starts a comment. Nu
 Each printed volume is rounded up by itself, so the rows may add up to a little more than the total. Bags are counted from the exact total.
 
 ## What's proved and what's tested
-Proved, for every design, from the point where the file has been read to the point where the figures are laid out:
-- A design is rejected exactly when it has one of the faults in src/faults.stet at some depth, and the rejection has all those depths and no others.
-- An accepted design has exactly one layer at each depth along its casing, and no grout overlaps a screen.
-- Each row's volume, and each material's total, is what you'd get by adding up the ring between the hole and the casing at every depth.
-- Each material that's used is ordered, in the fewest bags that hold its volume and its waste. Pi is taken as 3.141592653589793239.
-- No report is written unless the file was read without a mistake and the design was accepted.
+These are proved for every input.
 
-Only tested: reading the file, the report's wording and layout, its cautions, the joining of neighboring faults into one stretch, the exit codes, and that the figure for pi is above the true one. The tests compare the whole command with a model that works a foot at a time. That the program doesn't crash is also only tested, on damaged files, 10,000 lines and the largest numbers.
+**Reading the file.** src/true_reading.stet says what each line means.
+- Every hole, casing, screen and layer line reaches the design with its own numbers, and nothing else does. The units, bag volumes and waste are the file's.
+- A file is refused exactly when a line can't be understood, a `units` or `bag` line is repeated, or a needed line is missing. The reader names every wrong line, and no other.
+
+**Judging the design.** src/faults.stet says what each fault is.
+- A design is rejected exactly when it has a fault at some depth, and the rejection has all those depths and no others.
+- An accepted design has exactly one layer at each depth along its casing, and no grout line in its file overlaps a screen line.
+
+**The figures.** src/true_volume.stet says what a volume is.
+- The rows run without a break from the ground to the end of the deepest line. Each has the hole, casing, material and screen that the file gives at every depth in it.
+- Each row's volume, and each material's total, is what you'd get by adding up the ring between the hole and the casing at every depth.
+- Each material that's used is ordered once, in the fewest bags that hold its volume and its waste. No other is ordered. Pi is taken as 3.141592653589793239.
+
+**The command.**
+- Any input that can be read is either refused or judged. Apart from `--help`, all that goes to standard output is one report, made from the estimate for that input and in its units. A rejection is made from that input's faults, in its units, and goes to standard error.
+- The exit code is 0 once the report is written, 1 for a rejection, 2 for a file that can't be read or has a mistake, and 3 if the write fails.
+- No input makes it panic. That doesn't cover running out of memory or time.
+
+The proofs stop where figures become text. They say which figures and units src/report.stet is given, but not what it does with them. They also rely on Stet's own libraries for splitting lines and words, reading decimals and large numbers.
+
+**Only tested:**
+- The text of the report and of a rejection: its words, its units' names, its layout and which figure goes in which column.
+- The cautions, the order of the faults, and the joining of neighboring faults into one stretch.
+- Printing the mistakes in a file, their words, and which missing lines are listed.
+- That the input is the file named on the command line, and that the figure for pi is above the true one.
+- That 10,000 lines, and the largest numbers, get an answer.
+
+The tests compare the whole command with a separate model, src/model.tests, on generated wells. Those have both units, fractional depths, every fault, overlapping screens and hole below the casing, and every word and figure of the output has to match.
