@@ -27,3 +27,25 @@ bag grout 0.000001 waste $largest%
 END
 "$PROGRAM" wide > out
 grep -Eq '^grout .* 56839308889954741175662675347398542652176700154055173$' out
+
+# A caliper log of a 1,000 m hole, with a diameter for each centimeter. It takes under a second.
+awk 'BEGIN {
+  print "units metric\nbag grout 25 waste 10%\ncasing 0 1000 150\ngrout 0 1000"
+  for (cm = 0; cm < 100000; cm++) print "hole", cm / 100, (cm + 1) / 100, 250 + cm % 2 * 10
+}' > caliper
+timeout 20 "$PROGRAM" caliper > out || { echo "the caliper log ended with $?"; exit 1; }
+grep -Eq '^grout +33418\.70 +10 +36760\.57 +25 +1471$' out
+
+# Readings that were all entered from the ground, so that each line overlaps every other.
+awk 'BEGIN {
+  print "units us\nbag grout 1 waste 10%\ngrout 0 10000"
+  for (foot = 1; foot <= 10000; foot++) print "hole 0", foot, 10 "\ncasing 0", foot, 6
+}' > overlapping
+code=0
+timeout 20 "$PROGRAM" overlapping 2> err || code=$?
+[ "$code" = 1 ] || { echo "the overlapping lines ended with $code"; exit 1; }
+diff - err <<END
+annulus: the design is rejected:
+  from 0 to 9999 ft, more than one hole diameter is given
+  from 0 to 9999 ft, more than one casing diameter is given
+END
