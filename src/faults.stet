@@ -18,15 +18,15 @@ pub data Finding { fault: Fault, span: Span }
 
 pub fn Fault.is_at(self, level: Level) -> Bool {
   match self {
-    :no_hole => level.holes.is_empty()
-    :hole_twice => level.holes.size > 1
-    :no_casing => level.casings.is_empty() and not level.is_below_casing and not level.has_screen
-    :casing_twice => level.casings.size > 1
-    :casing_too_wide => level.casings.any(casing => level.holes.any(hole => casing >= hole))
-    :screen_off_casing => level.has_screen and level.casings.is_empty()
-    :unfilled => level.materials.is_empty() and level.holes.size > 0 and level.casings.size > 0
-    :filled_twice => level.materials.size > 1
-    :grout_on_screen => level.has_screen and level.materials.has(:grout)
+    :no_hole => level.hole is none
+    :hole_twice => level.has_second_hole
+    :no_casing => level.casing is none and not level.is_below_casing and not level.has_screen
+    :casing_twice => level.has_second_casing
+    :casing_too_wide => level.casing is some(casing) and level.hole is some(hole) and casing >= hole
+    :screen_off_casing => level.has_screen and level.casing is none
+    :unfilled => level.material is none and level.hole is not none and level.casing is not none
+    :filled_twice => level.has_second_layer
+    :grout_on_screen => level.has_screen and level.has_grout
   }
 }
 

@@ -1,50 +1,69 @@
 // Cuts a design into pieces, at each depth where anything starts or ends. Both the checks and the
 // volumes are worked out from these pieces.
+//
+// Each line is cut by itself, and the results are laid over one another in pairs, as in a merge
+// sort. So the work for n lines grows as n log n.
 import ./design { Depth, Design, Diameter, Material, Span }
 
-// All that a design puts at one depth. Where it's sound, no list has more than one item.
+// What a design puts at one depth. It stays this small however many lines overlap there.
+// Where the design is sound, there's no second of anything.
 pub data Level {
-  holes: List<Diameter>,
-  casings: List<Diameter>,
-  materials: List<Material>,
-  has_screen: Bool,
-  is_below_casing: Bool,
+  hole: Diameter? = none,      // the narrowest
+  casing: Diameter? = none,    // the widest
+  material: Material? = none,  // the first in the file
+  has_second_hole: Bool = false,
+  has_second_casing: Bool = false,
+  has_second_layer: Bool = false,
+  has_grout: Bool = false,
+  has_screen: Bool = false,
+  is_below_casing: Bool = true,
+}
+
+// What two sets of lines put at a depth between them.
+fn Level.plus(self, other: Level) -> Level {
+  var both = Level {
+    hole: @hole else other.hole,
+    casing: @casing else other.casing,
+    material: @material else other.material,
+    has_second_hole: @has_second_hole or other.has_second_hole,
+    has_second_casing: @has_second_casing or other.has_second_casing,
+    has_second_layer: @has_second_layer or other.has_second_layer,
+    has_grout: @has_grout or other.has_grout,
+    has_screen: @has_screen or other.has_screen,
+    is_below_casing: @is_below_casing and other.is_below_casing,
+  }
+
+  if @hole is some(one) and other.hole is some(another) {
+    both.hole = min(one, another)
+    both.has_second_hole = true
+  }
+
+  if @casing is some(one) and other.casing is some(another) {
+    both.casing = max(one, another)
+    both.has_second_casing = true
+  }
+
+  if @material is not none and other.material is not none { both.has_second_layer = true }
+  both
 }
 
 pub data Piece { span: Span, level: Level }
 
-pub fn level_at(design: Design, depth: Depth) -> Level {
+pub spec fn level_at(design: Design, depth: Depth) -> Level {
+  holes = design.holes.filter(hole => hole.span.covers(depth)).map(hole => hole.diameter)
+  casings = design.casings.filter(pipe => pipe.span.covers(depth)).map(pipe => pipe.diameter)
+  materials = design.layers.filter(layer => layer.span.covers(depth)).map(layer => layer.material)
   Level {
-    holes: design.holes.filter(hole => hole.span.covers(depth)).map(hole => hole.diameter),
-    casings: design.casings.filter(pipe => pipe.span.covers(depth)).map(pipe => pipe.diameter),
-    materials: design.layers.filter(layer => layer.span.covers(depth)).map(layer => layer.material),
+    hole: holes.min(),
+    casing: casings.max(),
+    material: materials.first(),
+    has_second_hole: holes.size > 1,
+    has_second_casing: casings.size > 1,
+    has_second_layer: materials.size > 1,
+    has_grout: materials.has(:grout),
     has_screen: design.screens.any(screen => screen.covers(depth)),
     is_below_casing: design.casings.all(pipe => pipe.span.bottom <= depth),
   }
-}
-
-fn all_spans(design: Design) -> List<Span> {
-  design.holes.map(hole => hole.span)
-    + design.casings.map(pipe => pipe.span)
-    + design.screens
-    + design.layers.map(layer => layer.span)
-}
-
-// Returns the first depth below `depth` at which a span starts or ends.
-fn next_edge(spans: [Span], depth: Depth) -> Depth? {
-  claim (result is none) == every span in spans { span.bottom <= depth }
-  claim if result is some(edge) {
-    depth < edge
-      and every span in spans {
-        not depth < span.top < edge and not depth < span.bottom < edge
-      }
-      and any span in spans { edge <= span.bottom }
-  }
-
-  spans
-    .filter(span => span.bottom > depth)
-    .map(span => if span.top > depth { span.top } else { span.bottom })
-    .min()
 }
 
 // Some line of the design goes deeper than `depth`.
@@ -72,18 +91,175 @@ pub spec fn describes(piece: Piece, design: Design) -> Bool {
   }
 }
 
-// Nothing changes between one edge and the next.
-proof fn is_level_between_edges(design: Design, top: Depth, depth: Depth) {
-  require top <= depth
-  require every span in all_spans(design) {
-    not top < span.top <= depth and not top < span.bottom <= depth
+// What the pieces put at a depth. Below the last, there's nothing.
+spec fn level_in(pieces: [Piece], depth: Depth) -> Level {
+  last = pieces.last() else return Level {}
+  if last.span.covers(depth) { last.level } else { level_in(pieces[..pieces.size - 1], depth) }
+}
+
+// A cut is a list of pieces. This is what all of them put at a depth between them.
+spec fn level_in_all(cuts: [List<Piece>], depth: Depth) -> Level {
+  last = cuts.last() else return Level {}
+  level_in_all(cuts[..cuts.size - 1], depth).plus(level_in(last, depth))
+}
+
+spec fn any_goes_below(cuts: [List<Piece>], depth: Depth) -> Bool {
+  any pieces in cuts { depth < reach(pieces) }
+}
+
+// Between them, the cuts have all that the design has, and nothing else.
+spec fn are_cuts_of(cuts: [List<Piece>], design: Design) -> Bool {
+  (every pieces in cuts { is_unbroken(pieces) })
+    and (every depth: Depth { level_in_all(cuts, depth) == level_at(design, depth) })
+    and every depth: Depth { any_goes_below(cuts, depth) == goes_below(design, depth) }
+}
+
+// Unbroken pieces cover each depth down to their reach just once.
+proof fn is_covered_once(pieces: [Piece], depth: Depth) {
+  require is_unbroken(pieces)
+  claim pieces.any(piece => piece.span.covers(depth)) == (depth < reach(pieces))
+  claim every piece in pieces {
+    if piece.span.covers(depth) { level_in(pieces, depth) == piece.level }
   }
 
-  claim level_at(design, depth) == level_at(design, top)
+  claim if depth >= reach(pieces) { level_in(pieces, depth) == Level {} }
 
-  filter_same(design.holes, hole => hole.span.covers(depth), hole => hole.span.covers(top))
-  filter_same(design.casings, pipe => pipe.span.covers(depth), pipe => pipe.span.covers(top))
-  filter_same(design.layers, layer => layer.span.covers(depth), layer => layer.span.covers(top))
+  if pieces.size > 0 { is_covered_once(pieces[..pieces.size - 1], depth) }
+}
+
+// Cuts one line, which puts `inside` along its span, and `above` between there and the ground.
+fn cut_line(span: Span, inside: Level, above: Level = Level {}) -> List<Piece> {
+  claim is_unbroken(result) and reach(result) == span.bottom
+  claim every depth: Depth {
+    level_in(result, depth)
+      == if depth < span.top { above } else if depth < span.bottom { inside } else { Level {} }
+  }
+
+  own = Piece { span, level: inside }
+  if span.top == 0 { return [own] }
+  [Piece { span: Span { top: 0, bottom: span.top }, level: above }, own]
+}
+
+// Returns a cut for each line of the design.
+fn cut_lines(design: Design) -> List<List<Piece>> {
+  claim are_cuts_of(result, design)
+
+  var cuts = List<List<Piece>>()
+  for at, hole in design.holes {
+    invariant are_cuts_of(cuts, Design {
+      holes: design.holes[..at],
+      casings: [],
+      screens: [],
+      layers: [],
+    })
+
+    cuts.push(cut_line(hole.span, Level { hole: hole.diameter }))
+  }
+
+  for at, pipe in design.casings {
+    invariant are_cuts_of(cuts, Design {
+      ..design,
+      casings: design.casings[..at],
+      screens: [],
+      layers: [],
+    })
+
+    above = Level { is_below_casing: false }
+    cuts.push(cut_line(pipe.span, Level { ..above, casing: pipe.diameter }, above))
+  }
+
+  for at, screen in design.screens {
+    invariant are_cuts_of(cuts, Design { ..design, screens: design.screens[..at], layers: [] })
+
+    cuts.push(cut_line(screen, Level { has_screen: true }))
+  }
+
+  for at, layer in design.layers {
+    invariant are_cuts_of(cuts, Design { ..design, layers: design.layers[..at] })
+
+    filled = Level { material: layer.material, has_grout: layer.material == :grout }
+    cuts.push(cut_line(layer.span, filled))
+  }
+
+  cuts
+}
+
+// Cuts wherever either does, and adds up their levels.
+fn overlay(first: [Piece], second: [Piece]) -> List<Piece> {
+  proved require is_unbroken(first), is_unbroken(second)
+  claim is_unbroken(result) and reach(result) == max(reach(first), reach(second))
+  claim every depth: Depth {
+    level_in(result, depth) == level_in(first, depth).plus(level_in(second, depth))
+  }
+
+  var pieces = List<Piece>(), top: Depth = 0, i = 0, j = 0
+  while i < first.size or j < second.size {
+    decreases first.size - i + second.size - j
+    invariant 0 <= i <= first.size and 0 <= j <= second.size
+    invariant is_unbroken(pieces) and top == reach(pieces)
+    invariant top == max(reach(first[..i]), reach(second[..j]))
+    invariant if i < first.size { top < first[i].span.bottom }
+    invariant if j < second.size { top < second[j].span.bottom }
+    invariant every depth: Depth {
+      level_in(pieces, depth)
+        == if depth < top { level_in(first, depth).plus(level_in(second, depth)) } else { Level {} }
+    }
+
+    // One that has run out adds nothing to the other's piece.
+    a = first.get(i) else Piece { span: second[j].span, level: Level {} }
+    b = second.get(j) else Piece { span: a.span, level: Level {} }
+    bottom = min(a.span.bottom, b.span.bottom)
+    prove every depth: Depth {
+      if top <= depth < bottom {
+        level_in(first, depth) == a.level and level_in(second, depth) == b.level
+      }
+    } by {
+      is_covered_once(first, depth)
+      is_covered_once(second, depth)
+    }
+
+    pieces.push(Piece { span: Span { top, bottom }, level: a.level.plus(b.level) })
+    if i < first.size and a.span.bottom == bottom { i += 1 }
+    if j < second.size and b.span.bottom == bottom { j += 1 }
+    top = bottom
+  }
+
+  prove every depth: Depth {
+    if depth >= top {
+      level_in(first, depth) == Level {} and level_in(second, depth) == Level {}
+    }
+  } by {
+    is_covered_once(first, depth)
+    is_covered_once(second, depth)
+  }
+
+  pieces
+}
+
+// Lays each second cut over the one before it, which halves their number.
+fn overlay_pairs(cuts: [List<Piece>]) -> List<List<Piece>> {
+  proved require every pieces in cuts { is_unbroken(pieces) }
+  claim result.size == (cuts.size + 1) / 2
+  claim every pieces in result { is_unbroken(pieces) }
+  claim every depth: Depth { level_in_all(result, depth) == level_in_all(cuts, depth) }
+  claim every depth: Depth { any_goes_below(result, depth) == any_goes_below(cuts, depth) }
+
+  var merged = List<List<Piece>>()
+  for at, pieces in cuts {
+    invariant merged.size == (at + 1) / 2
+    invariant every done in merged { is_unbroken(done) }
+    invariant every depth: Depth {
+      level_in_all(merged, depth) == level_in_all(cuts[..at], depth)
+    }
+
+    invariant every depth: Depth {
+      any_goes_below(merged, depth) == any_goes_below(cuts[..at], depth)
+    }
+
+    if at % 2 == 0 { merged.push(pieces) } else { merged[at / 2] = overlay(merged[at / 2], pieces) }
+  }
+
+  merged
 }
 
 // Returns the pieces from the ground to the deepest point that the design mentions.
@@ -96,30 +272,22 @@ pub fn cut(design: Design) -> List<Piece> {
 
   claim every depth: Depth { (depth < reach(result)) == goes_below(design, depth) }
 
-  spans = all_spans(design)
+  var cuts = cut_lines(design)
+  while cuts.size > 1 {
+    invariant are_cuts_of(cuts, design)
 
-  // The loop runs until no span goes deeper, which is just where the design ends.
-  prove every depth: Depth {
-    goes_below(design, depth) == spans.any(span => depth < span.bottom)
+    cuts = overlay_pairs(cuts)
   }
 
-  var pieces = List<Piece>(), top: Depth = 0
-  while next_edge(spans, top) is some(bottom) {
-    invariant top == reach(pieces) and is_unbroken(pieces)
-    invariant top == 0 or any span in spans { top <= span.bottom }
-    invariant every depth: Depth {
-      pieces.any(piece => piece.span.covers(depth)) == (depth < top)
-    }
-
-    piece = Piece { span: Span { top, bottom }, level: level_at(design, top) }
-    prove every depth: Depth {
-      if piece.span.covers(depth) { level_at(design, depth) == piece.level }
-    } by {
-      if piece.span.covers(depth) { is_level_between_edges(design, top, depth) }
-    }
-
-    pieces.push(piece)
-    top = bottom
+  pieces = cuts.first() else []
+  prove every depth: Depth { level_in(pieces, depth) == level_at(design, depth) }
+  prove every depth: Depth {
+    pieces.any(piece => piece.span.covers(depth)) == (depth < reach(pieces))
+      and every piece in pieces {
+        if piece.span.covers(depth) { level_in(pieces, depth) == piece.level }
+      }
+  } by {
+    is_covered_once(pieces, depth)
   }
 
   pieces

@@ -6,9 +6,9 @@ test "a design is cut wherever anything starts or ends" {
   expect pieces[5] == Piece {
     span: span(80, 95),
     level: Level {
-      holes: [10],
-      casings: [4],
-      materials: [:gravel],
+      hole: 10,
+      casing: 4,
+      material: :gravel,
       has_screen: true,
       is_below_casing: false,
     },
@@ -24,7 +24,21 @@ test "gaps and overlaps get pieces of their own, whatever the order" {
   })
 
   expect pieces.map(piece => piece.span) == [span(0, 5), span(5, 15), span(15, 20), span(20, 30)]
-  expect pieces.map(piece => piece.level.materials) == [[], [:grout], [:seal, :grout], [:seal]]
+  expect pieces.map(piece => piece.level.material) == [none, :grout, :seal, :seal]
+  expect pieces.map(piece => piece.level.has_second_layer) == [false, false, true, false]
+  expect pieces.map(piece => piece.level.has_grout) == [false, true, true, false]
 }
 
 expect cut(Design { holes: [], casings: [], screens: [], layers: [] }).is_empty()
+
+test "where lines overlap, the narrowest hole and the widest casing are kept" {
+  pieces = cut(Design {
+    holes: [section(0, 30, 10), section(10, 20, 7), section(0, 30, 9)],
+    casings: [section(0, 30, 4), section(0, 10, 8), section(0, 20, 6)],
+    screens: [],
+    layers: [],
+  })
+
+  expect pieces.map(piece => piece.level.hole) == [9, 7, 9]
+  expect pieces.map(piece => piece.level.casing) == [8, 6, 4]
+}

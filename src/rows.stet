@@ -22,25 +22,23 @@ pub fn Row.volume(self) -> Volume {
 }
 
 fn row_of(piece: Piece) -> Row {
-  proved require piece.level.holes.size == 1
+  proved require piece.level.hole is not none
 
-  [hole] = piece.level.holes else panic("a sound design has one hole diameter at each depth")
+  hole = piece.level.hole else panic("a sound design has a hole diameter at each depth")
   Row {
     span: piece.span,
     hole,
-    casing: piece.level.casings.first(),
+    casing: piece.level.casing,
     has_screen: piece.level.has_screen,
-    material: piece.level.materials.first(),
+    material: piece.level.material,
   }
 }
 
-proof fn has_one_hole(design: Design, depth: Depth) {
+proof fn has_hole(design: Design, depth: Depth) {
   require faults.is_sound(design), profile.goes_below(design, depth)
-  claim profile.level_at(design, depth).holes.size == 1
+  claim profile.level_at(design, depth).hole is not none
 
-  // No hole and a second hole are both faults.
   prove not faults.is_at_fault(design, :no_hole, depth)
-  prove not faults.is_at_fault(design, :hole_twice, depth)
 }
 
 spec fn ring_of(row: Row, material: Material) -> Int {
@@ -63,12 +61,16 @@ spec fn is_true_to(row: Row, design: Design) -> Bool {
 
 proof fn row_has_true_ring(design: Design, piece: Piece, material: Material, depth: Depth) {
   require faults.is_sound(design), profile.level_at(design, depth) == piece.level
-  require piece.level.holes.size == 1
+  require piece.level.hole is not none
   claim true_volume.ring_at(design, material, depth) == ring_of(row_of(piece), material)
 
-  prove not faults.is_at_fault(design, :casing_twice, depth)
-  prove not faults.is_at_fault(design, :filled_twice, depth)
-  prove piece.level.casings.size <= 1 and piece.level.materials.size <= 1
+  row_shows_level(design, piece, depth)
+  row = row_of(piece)
+  prove true_volume.squared_diameter(design.holes, depth) == row.hole.units * row.hole.units
+  prove true_volume.squared_diameter(design.casings, depth)
+    == if row.casing is some(casing) { casing.units * casing.units } else { 0 }
+  prove design.layers.any(layer => layer.material == material and layer.span.covers(depth))
+    == (row.material == material)
 }
 
 // The row shows what the driller's own lines put at this depth, and nothing that they don't.
@@ -98,16 +100,16 @@ pub spec fn is_safe(row: Row) -> Bool {
 
 proof fn row_shows_level(design: Design, piece: Piece, depth: Depth) {
   require faults.is_sound(design), profile.level_at(design, depth) == piece.level
-  require piece.level.holes.size == 1
+  require piece.level.hole is not none
   claim shows_at(row_of(piece), design, depth)
   claim is_safe(row_of(piece))
 
+  prove not faults.is_at_fault(design, :hole_twice, depth)
   prove not faults.is_at_fault(design, :casing_twice, depth)
   prove not faults.is_at_fault(design, :filled_twice, depth)
   prove not faults.is_at_fault(design, :casing_too_wide, depth)
   prove not faults.is_at_fault(design, :unfilled, depth)
   prove not faults.is_at_fault(design, :grout_on_screen, depth)
-  prove piece.level.casings.size <= 1 and piece.level.materials.size <= 1
 }
 
 pub spec fn reach(rows: [Row]) -> Depth {
@@ -132,7 +134,7 @@ pub fn of(design: Design) -> List<Row> {
   for at, piece in pieces {
     invariant rows.size == at and every i in 0..at { rows[i].span == pieces[i].span }
 
-    prove piece.level.holes.size == 1 by { has_one_hole(design, piece.span.top) }
+    prove piece.level.hole is not none by { has_hole(design, piece.span.top) }
 
     row = row_of(piece)
     prove is_safe(row) by { row_shows_level(design, piece, piece.span.top) }
