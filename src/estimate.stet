@@ -39,6 +39,7 @@ fn order_for(job: Job, all_rows: [Row], material: Material) -> Order {
 }
 
 pub fn of(job: Job) -> Estimate {
+  claim terminates
   claim succeeds == faults.is_sound(job.design)
   claim if succeeds { rows.accounts_for(result.rows, job.design) }
   claim if succeeds {

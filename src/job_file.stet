@@ -201,6 +201,8 @@ spec fn names_wrong_lines(mistakes: [Mistake], entries: [Entry?], count: Int) ->
 pub fn parse(text: Str) -> Job {
   spec entries = true_reading.of_text(text)
 
+  claim terminates
+
   // No line is skipped or lost.
   claim if succeeds {
     every entry in entries { entry is not none }

@@ -72,6 +72,8 @@ fn describe(caution: Caution, units: Units) -> Text {
 }
 
 pub fn of_estimate(result: Estimate, units: Units) -> Text {
+  claim terminates
+
   var text = "Volumes by depth\n{depth_table(result.rows, units)}"
   text.add("\nBags to buy\n{bag_table(result.orders, units)}")
 
@@ -82,6 +84,8 @@ pub fn of_estimate(result: Estimate, units: Units) -> Text {
 }
 
 pub fn of_rejection(findings: [Finding], units: Units) -> Text {
+  claim terminates
+
   lines = findings.map(finding => "  {depths(finding.span, units)}, {finding.fault.message}")
   "the design is rejected:\n{lines.join("\n")}"
 }
