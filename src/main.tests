@@ -179,6 +179,32 @@ test "mistakes in the file, or no file, exit with 2" with scenarios {
   })
 }
 
+test "every wrong line is printed, however many there are" (are_wrong: List<Bool>) with scenarios {
+  var input = "", stderr = ""
+  for at, is_wrong in [true] + are_wrong {
+    input.add(if is_wrong { "screen 5\n" } else { "screen 5 6\n" })
+    if is_wrong {
+      stderr.add("annulus: line {at + 1}: expected: screen TOP BOTTOM\n")
+    }
+  }
+
+  with_tool(() => {
+    expect run_command("-", input: input) == CommandResult { exit_code: 2, stderr }
+  })
+}
+
+test "an empty file is told all that it lacks" with scenarios {
+  stderr = """
+    annulus: there's no units line; add units us, or units metric
+    annulus: there's no hole line
+    annulus: there's no casing line
+
+    """
+  with_tool(() => {
+    expect run_command("-", input: "") == CommandResult { exit_code: 2, stderr }
+  })
+}
+
 test "odd bytes do no harm in a comment, and can't reach the terminal" with scenarios {
   with_tool(() => {
     write_file("latin", concat([farm, "# 6", [0xbd], " inch"]))
