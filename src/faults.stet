@@ -58,9 +58,7 @@ pub spec fn is_at_fault(design: Design, fault: Fault, depth: Depth) -> Bool {
 
 proof fn rules_agree(design: Design, fault: Fault, depth: Depth) {
   claim is_at_fault(design, fault, depth)
-      == (profile.goes_below(design, depth) and fault.is_at(profile.level_at(design, depth))) by {
-    cases fault
-  }
+    == (profile.goes_below(design, depth) and fault.is_at(profile.level_at(design, depth)))
 }
 
 // Returns the stretches that have the fault, with neighboring pieces joined into one.

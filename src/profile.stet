@@ -198,8 +198,11 @@ fn overlay(first: [Piece], second: [Piece]) -> List<Piece> {
     invariant 0 <= i <= first.size and 0 <= j <= second.size
     invariant is_unbroken(pieces) and top == reach(pieces)
     invariant top == max(reach(first[..i]), reach(second[..j]))
+
+    // Each one's next piece goes deeper than what's done, so no new piece is empty.
     invariant if i < first.size { top < first[i].span.bottom }
     invariant if j < second.size { top < second[j].span.bottom }
+
     invariant every depth: Depth {
       level_in(pieces, depth)
         == if depth < top { level_in(first, depth).plus(level_in(second, depth)) } else { Level {} }
@@ -247,13 +250,8 @@ fn overlay_pairs(cuts: [List<Piece>]) -> List<List<Piece>> {
   var merged = List<List<Piece>>()
   for at, pieces in cuts {
     invariant merged.size == (at + 1) / 2
-    invariant every done in merged { is_unbroken(done) }
     invariant every depth: Depth {
       level_in_all(merged, depth) == level_in_all(cuts[..at], depth)
-    }
-
-    invariant every depth: Depth {
-      any_goes_below(merged, depth) == any_goes_below(cuts[..at], depth)
     }
 
     if at % 2 == 0 { merged.push(pieces) } else { merged[at / 2] = overlay(merged[at / 2], pieces) }

@@ -38,6 +38,7 @@ proof fn has_hole(design: Design, depth: Depth) {
   require faults.is_sound(design), profile.goes_below(design, depth)
   claim profile.level_at(design, depth).hole is not none
 
+  // A missing hole is a fault.
   prove not faults.is_at_fault(design, :no_hole, depth)
 }
 
@@ -66,9 +67,6 @@ proof fn row_has_true_ring(design: Design, piece: Piece, material: Material, dep
 
   row_shows_level(design, piece, depth)
   row = row_of(piece)
-  prove true_volume.squared_diameter(design.holes, depth) == row.hole.units * row.hole.units
-  prove true_volume.squared_diameter(design.casings, depth)
-    == if row.casing is some(casing) { casing.units * casing.units } else { 0 }
   prove design.layers.any(layer => layer.material == material and layer.span.covers(depth))
     == (row.material == material)
 }

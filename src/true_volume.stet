@@ -2,7 +2,7 @@
 // goes down the well in the smallest step that a depth can take, and adds up the ring at each one.
 import ./design { Depth, Design, Material, Section, Span }
 
-pub spec fn squared_diameter(sections: [Section], depth: Depth) -> Int {
+spec fn squared_diameter(sections: [Section], depth: Depth) -> Int {
   sections
     .filter(section => section.span.covers(depth))
     .sum(section => section.diameter.units * section.diameter.units)
