@@ -1,10 +1,12 @@
 # Notes
 
 ## Open questions about the spec
-- **May grout end exactly where a screen begins?** It's accepted, since no length of the screen is covered, and the report warns of it. The spec gives no clearance.
+- **May grout end exactly where a screen begins?** It's accepted, since no length of the screen is covered, and the report warns of it. The spec gives no clearance, so grout that stops even 0.001 ft short gets no warning. The alternative is a least distance, which the owner would have to give.
 - **May clay seal lie against a screen?** The spec forbids only grout, so it's accepted, and the report warns of it.
-- **Is the hole below the casing part of the annulus?** It's taken not to be, so it may be left open, as in a bedrock well, and the report shows that. A layer that does reach there is figured at the hole's full width.
-- **Can one casing sit inside another?** The spec speaks of one pipe, so two casing diameters at one depth are rejected.
+- **Is the hole below the casing part of the annulus?** It's taken not to be, so it may be left open, as in a bedrock well, and the report shows that. A layer that does reach there is figured at the hole's full width. Open hole is accepted, with a warning, even right under loose gravel or between two layers, and no bags allow for what falls in. Drill the README's well to 202 ft, and it still orders 34 bags of gravel, where filling the hole takes 57. The alternative is to reject open hole under gravel, or above any layer.
+- **Can one casing sit inside another?** The spec speaks of one pipe, so two casing diameters at one depth are rejected. That rules out a well with a surface casing around its main one.
+- **May casing be wider than the hole above it?** It's compared only with the hole at its own depth, so 8 inch casing below a 6 inch hole is accepted with no warning, though it couldn't be lowered there. The alternative is a warning or a rejection.
+- **Should unlikely figures be questioned?** They're taken as given. The README's well under `units metric` orders 7 bags of grout and not 48, and with its gravel bag given as 50, its weight in pounds, it orders 1 bag and not 34. The alternative is a warning outside some range, which the owner would have to give.
 
 ## Rules that must always hold
 1. I'm never short: the bags cover the true volume and my allowance for waste. Nor am I told to buy a whole bag more than that takes.
@@ -18,8 +20,8 @@
 - A design is also rejected, with the depths named, where the hole or the casing has no diameter or more than one, where the casing is as wide as the hole, and where a screen lies outside the casing lines.
 - Two layers that overlap fill the annulus twice even if they're the same material. Screens may overlap each other.
 - A negative depth is a mistake. Casing that stands above the ground is entered from 0.
-- A number with more than six places is a mistake, and is never rounded. So is one with an exponent, such as 1e8, and one above 9,223,372,036,854.775807, which can't be held.
+- A number with more than six places is a mistake, and is never rounded. So is one with an exponent, such as 1e8, and one above 9,223,372,036,854.775807, which can't be held. The message asks for at most 12 digits before the point, since those always fit.
 - A line ends with LF or CR LF. Any other line break inside a comment, such as a lone CR, is a mistake, since what follows it may look like a line of its own.
 - A second `units` line, or a second `bag` line for a material, is a mistake. A `bag` line for a material that isn't used is ignored.
 - Every line with a mistake is listed at once. Missing lines are listed only when the others are right, and the design is judged after that.
-- Mistakes and rejections go to standard error. Cautions end the report, and don't change the exit code.
+- Mistakes and rejections go to standard error. Cautions end the report, and don't change the exit code. A caution is given for each row that it applies to, while neighboring faults are joined.

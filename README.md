@@ -61,7 +61,7 @@ annulus: the design is rejected:
   from 155 to 157.5 ft, grout is against a screen
 ```
 
-It exits with 0 for a report, 1 for a rejected design, 2 for a file that can't be read or has a mistake, and 3 if the report couldn't be written.
+It exits with 0 for a report, 1 for a rejected design, 2 for a wrong command line or a file that can't be read or has a mistake, and 3 if the report couldn't be written.
 
 ## The file
 Lines may come in any order, capitals don't matter, and `#` starts a comment. Numbers are decimals with up to six places, so write 6⅝ as 6.625. Depths are measured down from the ground.
@@ -96,7 +96,7 @@ These are proved for every input.
 **The command.**
 - Any input that can be read is either refused or judged. Apart from `--help`, all that goes to standard output is one report, made from the estimate for that input and in its units. A rejection is made from that input's faults, in its units, and goes to standard error.
 - The exit code is 0 once the report is written, 1 for a rejection, 2 for a file that can't be read or has a mistake, and 3 if the write fails.
-- No input makes it panic. That doesn't cover running out of memory or time.
+- No input makes it panic, or loop forever while it reads the lines, judges them or writes up the answer. That doesn't cover running out of memory, or say how long it takes.
 
 The proofs stop where figures become text. They say which figures and units src/report.stet is given, but not what it does with them. They also rely on Stet's own libraries for splitting lines and words, reading decimals and large numbers.
 
@@ -105,6 +105,6 @@ The proofs stop where figures become text. They say which figures and units src/
 - The cautions, the order of the faults, and the joining of neighboring faults into one stretch.
 - Printing the mistakes in a file, their words, and which missing lines are listed.
 - That the input is the file named on the command line, and that the figure for pi is above the true one.
-- That 10,000 lines, and the largest numbers, get an answer.
+- That 100,000 lines get a prompt answer, whether they lie end to end or overlap, and that the largest numbers get one too.
 
 The tests compare the whole command with a separate model, src/model.tests, on generated wells. Those have both units, fractional depths, every fault, overlapping screens and hole below the casing, and every word and figure of the output has to match.
