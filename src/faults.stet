@@ -127,7 +127,7 @@ pub spec fn is_sound(design: Design) -> Bool {
   }
 }
 
-// These two state the harms directly, in case the rules above leave a way around them.
+// These state the harms directly, in case the rules above leave a way around them.
 
 // No accepted well has a void or a double fill anywhere around its casing.
 pub proof fn casing_is_surrounded_once(design: Design, pipe: Section, depth: Depth) {
@@ -145,4 +145,16 @@ pub proof fn no_screen_is_plugged(design: Design, grout: Layer, screen: Span) {
 
   // If they overlapped at all, both would cover the deeper of their two tops.
   prove not is_at_fault(design, :grout_on_screen, max(grout.span.top, screen.top))
+}
+
+// In an accepted well, gravel has something to lie on: the bottom of the hole, another layer, or
+// rock that comes right in to the end of the casing.
+pub proof fn gravel_is_held_up(design: Design, gravel: Layer, hole: Section) {
+  foot = gravel.span.bottom
+
+  require is_sound(design), design.layers.has(gravel), gravel.material == :gravel
+  require design.holes.has(hole), hole.span.covers(foot)
+
+  claim design.layers.any(layer => layer.span.covers(foot))
+    or design.casings.any(pipe => pipe.span.bottom == foot and pipe.diameter >= hole.diameter)
 }

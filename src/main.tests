@@ -1,7 +1,7 @@
 // These tests run the real main on a simulated machine.
 import tasks
 import server/scenarios { CommandResult, run_command, start_command, write_file }
-import ./model { Choice, Outcome, Well }
+import ./model { Choice, Foot, Outcome, Well }
 
 const farm: [u8] = embed "../examples/farm.well"
 
@@ -373,4 +373,12 @@ test "a well with one odd slice is judged as the model judges it" (well: Well, o
   var nearly_sound = well.mended()
   nearly_sound.rest.insert(Int(at) % (well.rest.size + 1), odd)
   with_tool(() => { expect outcome_of(nearly_sound) == nearly_sound.outcome() })
+}
+
+test "whatever lies around the casing's end is judged as the model judges it" (
+  well: Well,
+  foot: Foot,
+) with scenarios {
+  changed = well.mended().with_foot(foot)
+  with_tool(() => { expect outcome_of(changed) == changed.outcome() })
 }

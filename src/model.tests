@@ -24,6 +24,7 @@ pub data Choice {
   height: u8,
   hole: Width,
   pipe: Width,
+  is_narrow: Bool,  // Below the casing, the hole then has a pipe's width, which may make a ledge.
   fill: Fill,
   screens: (Bool, Bool),
   slip: Slip?,
@@ -40,9 +41,10 @@ pub data Well {
   line_order: u16,
 }
 
-// Takes out the slips, except that the hole below the casing may be left open.
+// Takes out the slips, except that the hole below the casing may be left open where no gravel would
+// fall in.
 pub fn Well.mended(self) -> Well {
-  Well {
+  var well = Well {
     ..self,
     first: @first.mended(),
     rest: @rest.map(choice => choice.mended()),
@@ -50,6 +52,30 @@ pub fn Well.mended(self) -> Well {
       ..choice,
       screens: (false, false),
       slip: choice.slip.map(_ => Slip.no_fill),
+    }),
+  }
+
+  var above = (well.rest.last() else well.first).contents(@system, true)
+  for edit choice in well.below_casing {
+    if spills_into(above, choice.contents(@system, false)) { choice.slip = none }
+    above = choice.contents(@system, false)
+  }
+
+  well
+}
+
+// The casing's last slice, and those below it, which are open unless they're marked as filled.
+pub data Foot { last: Choice, below: List<(Choice, Bool)> }
+
+// Open hole is rare among the slips, so this is how to get plenty of it.
+pub fn Well.with_foot(self, foot: Foot) -> Well {
+  Well {
+    ..self,
+    rest: @rest + [foot.last],
+    below_casing: foot.below.map(((choice, is_filled)) => Choice {
+      ..choice,
+      screens: (false, false),
+      slip: if is_filled { choice.slip } else { Slip.no_fill },
     }),
   }
 }
@@ -68,9 +94,15 @@ fn Contents.is_bare(self) -> Bool {
   @holes.is_empty() and @pipes.is_empty() and @fills.is_empty() and not @is_screened()
 }
 
+// Gravel in one slice would run into the next, if that's below the casing.
+fn spills_into(above: Contents, below: Contents) -> Bool {
+  is_ledge = above.pipes is [pipe] and below.holes is [hole] and hole <= pipe
+  above.fills.has(:gravel) and below.fills.is_empty() and not is_ledge
+}
+
 fn Choice.contents(self, system: System, is_cased: Bool) -> Contents {
   var has = Contents {
-    holes: [system.holes[@hole]],
+    holes: [if @is_narrow and not is_cased { system.pipes[@hole] } else { system.holes[@hole] }],
     pipes: if is_cased { [system.pipes[@pipe]] } else { [] },
     fills: [@fill],
     screens: @screens,
@@ -177,6 +209,15 @@ table Wrong    | words: Str {
   gap          | "the annulus is unfilled"
   overlap      | "the annulus is filled more than once"
   plugged      | "grout is against a screen"
+  undermined   | "the hole is left open under gravel, which would fall in"
+}
+
+// It has no layer, and lies between the casing's end and the deepest depth in the file.
+fn is_open(stretch: Stretch, stretches: [Stretch]) -> Bool {
+  from_here = stretches.filter(other => other.top >= stretch.top)
+  stretch.has.fills.is_empty()
+    and from_here.all(other => other.has.pipes.is_empty())
+    and not from_here.all(other => other.has.is_bare())
 }
 
 fn Wrong.is_in(self, stretch: Stretch, stretches: [Stretch]) -> Bool {
@@ -194,6 +235,10 @@ fn Wrong.is_in(self, stretch: Stretch, stretches: [Stretch]) -> Bool {
     :gap => has.fills.size == 0 and has.holes.size > 0 and has.pipes.size > 0
     :overlap => has.fills.size == 2
     :plugged => has.is_screened() and has.fills.has(:grout)
+    :undermined => is_open(stretch, stretches)
+      and stretches.find_last_where(one => one.top < stretch.top and not is_open(one, stretches))
+        is some(lid)
+      and spills_into(stretches[lid].has, stretches[lid + 1].has)
   }
 }
 
