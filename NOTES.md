@@ -3,7 +3,6 @@
 ## Open questions about the spec
 - **May grout end exactly where a screen begins?** It's accepted, since no length of the screen is covered, and the report warns of it. The spec gives no clearance, so grout that stops even 0.001 ft short gets no warning. The alternative is a least distance, which the owner would have to give.
 - **May clay seal lie against a screen?** The spec forbids only grout, so it's accepted, and the report warns of it.
-- **Is the hole below the casing part of the annulus?** It's taken not to be, so it may be left open, as in a bedrock well, and the report shows that. A layer that does reach there is figured at the hole's full width. Open hole is accepted, with a warning, even right under loose gravel or between two layers, and no bags allow for what falls in. Drill the README's well to 202 ft, and it still orders 34 bags of gravel, where filling the hole takes 57. The alternative is to reject open hole under gravel, or above any layer.
 - **Can one casing sit inside another?** The spec speaks of one pipe, so two casing diameters at one depth are rejected. That rules out a well with a surface casing around its main one.
 - **May casing be wider than the hole above it?** It's compared only with the hole at its own depth, so 8 inch casing below a 6 inch hole is accepted with no warning, though it couldn't be lowered there. The alternative is a warning or a rejection.
 - **Should unlikely figures be questioned?** They're taken as given. The README's well under `units metric` orders 7 bags of grout and not 48, and with its gravel bag given as 50, its weight in pounds, it orders 1 bag and not 34. The alternative is a warning outside some range, which the owner would have to give.
@@ -15,9 +14,12 @@
 4. A design that puts grout against any part of a screen is rejected.
 5. A rejection names all the depths at fault and no others, and a sound design is never rejected.
 6. A line that can't be understood is never skipped or guessed at. I get no shopping list until it's mended.
+7. I never get a shopping list for gravel that lies directly on open hole, unless the casing stands on a ledge.
 
 ## Other rules
 - A design is also rejected, with the depths named, where the hole or the casing has no diameter or more than one, where the casing is as wide as the hole, and where a screen lies outside the casing lines.
+- The casing's end is the bottom of its deepest line. Where the hole just below it, or the casing just above it, has no diameter or more than one, there's no ledge.
+- Faults are listed from the top down. Open hole under gravel comes last among those that start at one depth.
 - Two layers that overlap fill the annulus twice even if they're the same material. Screens may overlap each other.
 - A negative depth is a mistake. Casing that stands above the ground is entered from 0.
 - A number with more than six places is a mistake, and is never rounded. So is one with an exponent, such as 1e8, and one above 9,223,372,036,854.775807, which can't be held. The message asks for at most 12 digits before the point, since those always fit.

@@ -1,6 +1,6 @@
 # annulus
 
-Works out the gravel, clay seal and cement grout around a well's casing, and the bags to buy. It rejects a design that leaves part of the annulus unfilled, fills it twice or puts grout against a screen.
+Works out the gravel, clay seal and cement grout around a well's casing, and the bags to buy. It rejects a design that leaves part of the annulus unfilled, fills it twice, puts grout against a screen or leaves open hole under gravel.
 
     stet build
     tmp/main examples/farm.well
@@ -77,6 +77,12 @@ Lines may come in any order, capitals don't matter, and `#` starts a comment. Nu
 
 Each printed volume is rounded up by itself, so the rows may add up to a little more than the total. Bags are counted from the exact total.
 
+## Open hole
+Below the casing's end, the hole needn't be filled. An open stretch runs down to the next layer, or to the deepest depth in the file.
+- If gravel ends exactly at its top, the gravel would fall in. The design is rejected, and the whole stretch is named once.
+- The exception is a casing that stands on a ledge and shuts the gravel out: the stretch starts exactly at the casing's end, and the hole just below is no wider than the casing just above.
+- Open hole under a ledge, grout or seal is accepted with a caution, even with a layer deeper down. No bags allow for it.
+
 ## What's proved and what's tested
 These are proved for every input.
 
@@ -87,6 +93,7 @@ These are proved for every input.
 **Judging the design.** src/faults.stet says what each fault is.
 - A design is rejected exactly when it has a fault at some depth, and the rejection has all those depths and no others.
 - An accepted design has exactly one layer at each depth along its casing, and no grout line in its file overlaps a screen line.
+- Under each layer of gravel in an accepted design is another layer, the bottom of the hole, or a ledge: a hole no wider than a casing line that ends just there.
 
 **The figures.** src/true_volume.stet says what a volume is.
 - The rows run without a break from the ground to the end of the deepest line. Each has the hole, casing, material and screen that the file gives at every depth in it.
@@ -107,4 +114,4 @@ The proofs stop where figures become text. They say which figures and units src/
 - That the input is the file named on the command line, and that the figure for pi is above the true one.
 - That 100,000 lines get a prompt answer, whether they lie end to end or overlap, and that the largest numbers get one too.
 
-The tests compare the whole command with a separate model, src/model.tests, on generated wells. Those have both units, fractional depths, every fault, overlapping screens and hole below the casing, and every word and figure of the output has to match.
+The tests compare the whole command with a separate model, src/model.tests, on generated wells. Those have both units, fractional depths, every fault, overlapping screens, ledges and open hole below the casing, and every word and figure of the output has to match.

@@ -1,4 +1,4 @@
-import ./design { Design, Layer }
+import ./design { Design, Layer, Section }
 import ./samples { job_for, layer, section, sound_well, span }
 import ./estimate
 
@@ -18,6 +18,6 @@ test "seal against a screen" {
 }
 
 test "open hole below the casing" {
-  expect cautions_for(Design { ..sound_well(), holes: [section(0, 130, 10)] })
-    == [:open_hole(span(100, 130))]
+  holes: List<Section> = [section(0, 100, 10), section(100, 130, 4)]
+  expect cautions_for(Design { ..sound_well(), holes }) == [:open_hole(span(100, 130))]
 }

@@ -2,6 +2,7 @@
 import ./design { Depth, Design, Layer, Section, Span }
 import ./profile { Level, Piece }
 
+// Faults that start at one depth are listed in this order.
 pub table Fault     | message: Str {
   no_hole           | "no hole diameter is given"
   hole_twice        | "more than one hole diameter is given"
@@ -12,11 +13,22 @@ pub table Fault     | message: Str {
   unfilled          | "the annulus is unfilled"
   filled_twice      | "the annulus is filled more than once"
   grout_on_screen   | "grout is against a screen"
+  open_under_gravel | "the hole is left open under gravel, which would fall in"
 }
 
 pub data Finding { fault: Fault, span: Span }
 
-pub fn Fault.is_at(self, level: Level) -> Bool {
+// The casing just above is at least as wide as the hole just below, and each has a single diameter.
+fn is_ledge(above: Level, below: Level) -> Bool {
+  above.casing is some(casing)
+    and not above.has_second_casing
+    and below.hole is some(hole)
+    and not below.has_second_hole
+    and hole <= casing
+}
+
+// `above` is the level just above this one, and `is_above_too` says whether that has the fault.
+pub fn Fault.is_at(self, level: Level, above: Level, is_above_too: Bool) -> Bool {
   match self {
     :no_hole => level.hole is none
     :hole_twice => level.has_second_hole
@@ -27,7 +39,25 @@ pub fn Fault.is_at(self, level: Level) -> Bool {
     :unfilled => level.material is none and level.hole is not none and level.casing is not none
     :filled_twice => level.has_second_layer
     :grout_on_screen => level.has_screen and level.has_grout
+    :open_under_gravel => level.is_below_casing
+      and level.material is none
+      and (is_above_too or (above.has_gravel and not is_ledge(above, level)))
   }
+}
+
+// All from `top` down to `depth` is below the casing's end, and no layer covers any of it.
+spec fn is_open(design: Design, top: Depth, depth: Depth) -> Bool {
+  top <= depth
+    and profile.goes_below(design, depth)
+    and design.casings.all(pipe => pipe.span.bottom <= top)
+    and design.layers.all(layer => layer.span.bottom <= top or depth < layer.span.top)
+}
+
+// Just one casing line ends at this depth, and the one hole line below it is no wider.
+spec fn stands_on_ledge(design: Design, depth: Depth) -> Bool {
+  design.casings.filter(pipe => pipe.span.bottom == depth) is [pipe]
+    and design.holes.filter(hole => hole.span.covers(depth)) is [hole]
+    and hole.diameter <= pipe.diameter
 }
 
 // The same rules in terms of the driller's own lines, with no pieces or levels.
@@ -53,26 +83,85 @@ pub spec fn is_at_fault(design: Design, fault: Fault, depth: Depth) -> Bool {
     :filled_twice => layers > 1
     :grout_on_screen => is_screened
       and design.layers.any(layer => layer.material == :grout and layer.span.covers(depth))
+    :open_under_gravel => any layer in design.layers {
+      layer.material == :gravel
+        and is_open(design, layer.span.bottom, depth)
+        and not stands_on_ledge(design, layer.span.bottom)
+    }
   }
+}
+
+// The smallest step that a depth can take.
+const step: Depth = 0.000001
+
+spec fn level_above(design: Design, depth: Depth) -> Level {
+  if depth == 0 { Level {} } else { profile.level_at(design, depth - step) }
+}
+
+spec fn is_at_fault_above(design: Design, fault: Fault, depth: Depth) -> Bool {
+  depth > 0 and is_at_fault(design, fault, depth - step)
 }
 
 proof fn rules_agree(design: Design, fault: Fault, depth: Depth) {
   claim is_at_fault(design, fault, depth)
-    == (profile.goes_below(design, depth) and fault.is_at(profile.level_at(design, depth)))
+    == (profile.goes_below(design, depth)
+      and fault.is_at(
+        profile.level_at(design, depth),
+        level_above(design, depth),
+        is_at_fault_above(design, fault, depth),
+      ))
+}
+
+// A piece has a fault all the way down, or not at all.
+proof fn is_even(design: Design, fault: Fault, piece: Piece, depth: Depth) {
+  require profile.describes(piece, design), piece.span.covers(depth)
+  require profile.goes_below(design, depth)
+  claim is_at_fault(design, fault, depth) == is_at_fault(design, fault, piece.span.top)
+
+  if depth > piece.span.top {
+    is_even(design, fault, piece, depth - step)
+    rules_agree(design, fault, depth - step)
+    rules_agree(design, fault, depth)
+  }
 }
 
 // Returns the stretches that have the fault, with neighboring pieces joined into one.
-fn spans_with(fault: Fault, pieces: [Piece]) -> List<Span> {
-  claim every depth: Depth {
-    result.any(span => span.covers(depth))
-      == pieces.any(piece => piece.span.covers(depth) and fault.is_at(piece.level))
+fn spans_with(fault: Fault, pieces: [Piece], design: ProofOnly<Design>) -> List<Span> {
+  proved require profile.is_unbroken(pieces)
+  proved require every piece in pieces { profile.describes(piece, design) }
+  proved require every depth: Depth {
+    pieces.any(piece => piece.span.covers(depth)) == profile.goes_below(design, depth)
+      and (depth < profile.reach(pieces)) == profile.goes_below(design, depth)
   }
 
-  var spans = List<Span>()
-  for piece in pieces {
-    if not fault.is_at(piece.level) { continue }
-    if spans.last() is some(above) and above.bottom == piece.span.top {
-      spans[spans.size - 1] = Span { top: above.top, bottom: piece.span.bottom }
+  claim every depth: Depth {
+    result.any(span => span.covers(depth)) == is_at_fault(design, fault, depth)
+  }
+
+  var spans = List<Span>(), above = Level {}, has_fault = false
+  for at, piece in pieces {
+    invariant above == level_above(design, profile.reach(pieces[..at]))
+    invariant has_fault == is_at_fault_above(design, fault, profile.reach(pieces[..at]))
+    invariant every depth: Depth {
+      spans.any(span => span.covers(depth))
+        == (depth < profile.reach(pieces[..at]) and is_at_fault(design, fault, depth))
+    }
+
+    has_fault = fault.is_at(piece.level, above, has_fault)
+    prove has_fault == is_at_fault(design, fault, piece.span.top) by {
+      rules_agree(design, fault, piece.span.top)
+    }
+
+    prove every depth: Depth {
+      if piece.span.covers(depth) { is_at_fault(design, fault, depth) == has_fault }
+    } by {
+      if piece.span.covers(depth) { is_even(design, fault, piece, depth) }
+    }
+
+    above = piece.level
+    if not has_fault { continue }
+    if spans.last() is some(last) and last.bottom == piece.span.top {
+      spans[spans.size - 1] = Span { top: last.top, bottom: piece.span.bottom }
     } else {
       spans.push(piece.span)
     }
@@ -104,13 +193,7 @@ pub fn find(design: Design) -> List<Finding> {
       }
     }
 
-    spans = spans_with(fault, pieces)
-    prove every depth: Depth {
-      spans.any(span => span.covers(depth)) == is_at_fault(design, fault, depth)
-    } by {
-      rules_agree(design, fault, depth)
-    }
-
+    spans = spans_with(fault, pieces, proof_only(design))
     findings.append(spans.map(span => Finding { fault, span }))
   }
 

@@ -1,3 +1,4 @@
+import ./design { Material }
 import ./samples { layer, section, sound_well, span }
 
 fn finding(fault: Fault, top: Depth, bottom: Depth) -> Finding {
@@ -43,8 +44,10 @@ test "grout may meet the ends of a screen" {
   expect with_layers([layer(:grout, 0, 80), layer(:gravel, 80, 95), layer(:grout, 95, 100)]) == []
 }
 
-test "the hole below the casing may be left open" {
-  expect find(Design { ..sound_well(), holes: [section(0, 300, 10)] }) == []
+test "the hole below the casing may be left open, but not under gravel" {
+  deeper = Design { ..sound_well(), holes: [section(0, 300, 10)] }
+  expect find(deeper) == [finding(:open_under_gravel, 100, 300)]
+  expect find(Design { ..deeper, layers: [layer(:seal, 0, 100)] }) == []
 }
 
 test "the hole has one diameter at each depth that's used" {
@@ -61,4 +64,52 @@ test "the casing is one pipe that fits the hole and takes in the screens" {
     finding(:casing_twice, 45, 50),
     finding(:screen_off_casing, 85, 95),
   ]
+}
+
+// The sound well's casing is 4 wide where it ends, at 100, and so does its gravel.
+fn drilled_on(holes: List<Section>, layers: List<Layer> = []) -> Design {
+  well = sound_well()
+  Design { ..well, holes: well.holes + holes, layers: well.layers + layers }
+}
+
+test "open hole under gravel is named once, down to the next layer or the deepest depth" {
+  holes: List<Section> = [section(100, 120, 10), section(120, 150, 3)]
+  expect find(drilled_on(holes)) == [finding(:open_under_gravel, 100, 150)]
+  expect find(drilled_on(holes, [layer(:seal, 100.000001, 110), layer(:gravel, 130, 140)]))
+    == [finding(:open_under_gravel, 100, 100.000001), finding(:open_under_gravel, 140, 150)]
+}
+
+test "open hole may lie under grout, seal or a ledge, even with a layer deeper down" {
+  plug = layer(:gravel, 140, 150)
+  lid = layer(each(Material.grout, Material.seal), 100, 100.000001)
+  expect find(drilled_on([section(100, 150, 10)], [lid, plug])) == []
+  expect find(drilled_on([section(100, 110, 4), section(110, 150, 10)], [plug])) == []
+}
+
+test "a ledge is no wider than the casing, and exactly at its end" {
+  expect find(drilled_on([section(100, 150, 4.000001)])) == [finding(:open_under_gravel, 100, 150)]
+  expect find(drilled_on([section(100, 150, 4)], [layer(:gravel, 100, 100.000001)]))
+    == [finding(:open_under_gravel, 100.000001, 150)]
+}
+
+test "a ledge needs a single diameter for both, and its fault is listed last" {
+  open = finding(:open_under_gravel, 100, 150)
+  expect find(drilled_on([section(110, 150, 4)])) == [finding(:no_hole, 100, 110), open]
+  expect find(drilled_on([section(100, 150, 4), section(100, 110, 4)]))
+    == [finding(:hole_twice, 100, 110), open]
+
+  var doubled = drilled_on([section(100, 150, 4)])
+  doubled.casings.push(section(99, 100, 4))
+  expect find(doubled) == [finding(:casing_twice, 99, 100), open]
+}
+
+test "gravel falls in even if another layer overlaps it" {
+  layers: List<Layer> = [layer(:seal, 100, 110), layer(:gravel, 105, 110)]
+  expect find(drilled_on([section(100, 150, 10)], layers))
+    == [finding(:filled_twice, 105, 110), finding(:open_under_gravel, 110, 150)]
+}
+
+test "gravel that stops short of the casing's end leaves only a gap" {
+  expect find(Design { ..drilled_on([section(100, 150, 10)]), layers: [layer(:gravel, 0, 99)] })
+    == [finding(:unfilled, 99, 100)]
 }

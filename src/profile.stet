@@ -14,6 +14,7 @@ pub data Level {
   has_second_hole: Bool = false,
   has_second_casing: Bool = false,
   has_second_layer: Bool = false,
+  has_gravel: Bool = false,
   has_grout: Bool = false,
   has_screen: Bool = false,
   is_below_casing: Bool = true,
@@ -28,6 +29,7 @@ fn Level.plus(self, other: Level) -> Level {
     has_second_hole: @has_second_hole or other.has_second_hole,
     has_second_casing: @has_second_casing or other.has_second_casing,
     has_second_layer: @has_second_layer or other.has_second_layer,
+    has_gravel: @has_gravel or other.has_gravel,
     has_grout: @has_grout or other.has_grout,
     has_screen: @has_screen or other.has_screen,
     is_below_casing: @is_below_casing and other.is_below_casing,
@@ -60,6 +62,7 @@ pub spec fn level_at(design: Design, depth: Depth) -> Level {
     has_second_hole: holes.size > 1,
     has_second_casing: casings.size > 1,
     has_second_layer: materials.size > 1,
+    has_gravel: materials.has(:gravel),
     has_grout: materials.has(:grout),
     has_screen: design.screens.any(screen => screen.covers(depth)),
     is_below_casing: design.casings.all(pipe => pipe.span.bottom <= depth),
@@ -177,7 +180,12 @@ fn cut_lines(design: Design) -> List<List<Piece>> {
   for at, layer in design.layers {
     invariant are_cuts_of(cuts, Design { ..design, layers: design.layers[..at] })
 
-    filled = Level { material: layer.material, has_grout: layer.material == :grout }
+    filled = Level {
+      material: layer.material,
+      has_gravel: layer.material == :gravel,
+      has_grout: layer.material == :grout,
+    }
+
     cuts.push(cut_line(layer.span, filled))
   }
 

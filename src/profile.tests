@@ -9,6 +9,7 @@ test "a design is cut wherever anything starts or ends" {
       hole: 10,
       casing: 4,
       material: :gravel,
+      has_gravel: true,
       has_screen: true,
       is_below_casing: false,
     },

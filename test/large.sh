@@ -49,3 +49,19 @@ annulus: the design is rejected:
   from 0 to 9999 ft, more than one hole diameter is given
   from 0 to 9999 ft, more than one casing diameter is given
 END
+
+# 50,000 layers of gravel over open hole, and below the last a stretch with 50,000 diameters.
+awk 'BEGIN {
+  print "units us\nbag gravel 0.5 waste 10%\ncasing 0 0.5 6"
+  for (foot = 0; foot < 100000; foot++) print "hole", foot, foot + 1, 10 + foot % 2
+  for (foot = 0; foot < 50000; foot++) print "gravel", foot, foot ".5"
+}' > undermined
+code=0
+timeout 20 "$PROGRAM" undermined 2> err || code=$?
+[ "$code" = 1 ] || { echo "the gravel over open hole ended with $code"; exit 1; }
+awk 'BEGIN {
+  print "annulus: the design is rejected:"
+  words = "ft, the hole is left open under gravel, which would fall in"
+  for (foot = 0; foot < 49999; foot++) print "  from", foot ".5", "to", foot + 1, words
+  print "  from 49999.5 to 100000", words
+}' | cmp - err
