@@ -5,7 +5,6 @@
 - **May clay seal lie against a screen?** The spec forbids only grout, so it's accepted, and the report warns of it.
 - **Can one casing sit inside another?** The spec speaks of one pipe, so two casing diameters at one depth are rejected. That rules out a well with a surface casing around its main one.
 - **May casing be wider than the hole above it?** It's compared only with the hole at its own depth, so 8 inch casing below a 6 inch hole is accepted with no warning, though it couldn't be lowered there. The alternative is a warning or a rejection.
-- **Should unlikely figures be questioned?** They're taken as given. The README's well under `units metric` orders 7 bags of grout and not 48, and with its gravel bag given as 50, its weight in pounds, it orders 1 bag and not 34. The alternative is a warning outside some range, which the owner would have to give.
 
 ## Rules that must always hold
 1. I'm never short: the bags cover the true volume and my allowance for waste. Nor am I told to buy a whole bag more than that takes.
@@ -26,4 +25,5 @@
 - A line ends with LF or CR LF. Any other line break inside a comment, such as a lone CR, is a mistake, since what follows it may look like a line of its own.
 - A second `units` line, or a second `bag` line for a material, is a mistake. A `bag` line for a material that isn't used is ignored.
 - Every line with a mistake is listed at once. Missing lines are listed only when the others are right, and the design is judged after that.
-- Mistakes and rejections go to standard error. Cautions end the report, and don't change the exit code. A caution is given for each row that it applies to, while neighboring faults are joined.
+- Mistakes and rejections go to standard error. Cautions end the report, and don't change the exit code. A caution about depths is given for each row that it applies to, while neighboring faults are joined.
+- Unlikely figures are questioned, but still used as given. Those cautions come before the others: the one on the units, given once, and then one for each bag that's used, in the order gravel, seal, grout.
