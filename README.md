@@ -83,6 +83,15 @@ Below the casing's end, the hole needn't be filled. An open stretch runs down to
 - The exception is a casing that stands on a ledge and shuts the gravel out: the stretch starts exactly at the casing's end, and the hole just below is no wider than the casing just above.
 - Open hole under a ledge, grout or seal is accepted with a caution, even with a layer deeper down. No bags allow for it.
 
+## Unlikely figures
+The report questions these, under "Check before you load". That changes no figure and no exit code.
+
+| What's questioned | `units us` | `units metric` | The likely slip |
+|-|-|-|-|
+| Any hole diameter | over 60 in | under 50 mm | The wrong units line |
+
+A figure exactly at a limit gets no caution.
+
 ## What's proved and what's tested
 These are proved for every input.
 
@@ -114,4 +123,4 @@ The proofs stop where figures become text. They say which figures and units src/
 - That the input is the file named on the command line, and that the figure for pi is above the true one.
 - That 100,000 lines get a prompt answer, whether they lie end to end or overlap, and that the largest numbers get one too.
 
-The tests compare the whole command with a separate model, src/model.tests, on generated wells. Those have both units, fractional depths, every fault, overlapping screens, ledges and open hole below the casing, and every word and figure of the output has to match.
+The tests compare the whole command with a separate model, src/model.tests, on generated wells. Those have both units, the wrong units line, fractional depths, every fault, overlapping screens, ledges and open hole below the casing, and every word and figure of the output has to match.

@@ -1,15 +1,34 @@
 // Things that the spec allows, but that a driller should look at twice.
-import ./design { Depth, Span }
+import ./design { Depth, Diameter, Span, Units }
+import ./estimate { Estimate }
 import ./rows { Row }
 
-pub type Caution = grout_meets_screen(Depth) | seal_on_screen(Span) | open_hole(Span)
+pub type Caution =
+  | hole_over(limit: Diameter)
+  | hole_under(limit: Diameter)
+  | grout_meets_screen(Depth)
+  | seal_on_screen(Span)
+  | open_hole(Span)
+
+// Millimeters that are read as inches make a hole very wide, and the reverse makes it very narrow.
+const widest_in_inches: Diameter = 60
+const narrowest_in_millimeters: Diameter = 50
+
+fn about_units(all_rows: [Row], units: Units) -> Caution? {
+  match units {
+    :us if all_rows.any(row => row.hole > widest_in_inches) => :hole_over(widest_in_inches)
+    :metric if all_rows.any(row => row.hole < narrowest_in_millimeters) =>
+      :hole_under(narrowest_in_millimeters)
+    :us | :metric => none
+  }
+}
 
 fn is_grout_beside_screen(row: Row, neighbor: Row) -> Bool {
   row.material == :grout and neighbor.has_screen
 }
 
 // Returns the cautions from the top down.
-pub fn find(all_rows: [Row]) -> List<Caution> {
+fn about_depths(all_rows: [Row]) -> List<Caution> {
   var cautions = List<Caution>()
   for at, row in all_rows {
     if all_rows.get(at - 1) is some(above)
@@ -22,4 +41,11 @@ pub fn find(all_rows: [Row]) -> List<Caution> {
   }
 
   cautions
+}
+
+// Unlikely figures come first, since they put the whole report in doubt.
+pub fn find(result: Estimate, units: Units) -> List<Caution> {
+  var cautions = List<Caution>()
+  if about_units(result.rows, units) is some(caution) { cautions.push(caution) }
+  cautions + about_depths(result.rows)
 }

@@ -1,8 +1,7 @@
-import ./design { Design, Layer, Section }
+import ./design { Design, Job, Layer, Section }
 import ./samples { job_for, layer, section, sound_well, span }
-import ./estimate
 
-fn cautions_for(design: Design) -> List<Caution> { find(estimate.of(job_for(design)).rows) }
+fn cautions_for(design: Design) -> List<Caution> { find(estimate.of(job_for(design)), :us) }
 
 expect cautions_for(sound_well()) == []
 
@@ -20,4 +19,23 @@ test "seal against a screen" {
 test "open hole below the casing" {
   holes: List<Section> = [section(0, 100, 10), section(100, 130, 4)]
   expect cautions_for(Design { ..sound_well(), holes }) == [:open_hole(span(100, 130))]
+}
+
+// The hole is likely in either units, apart from its last two stretches, which are below the
+// casing.
+fn with_hole(units: Units, diameter: Diameter) -> List<Caution> {
+  design = Design {
+    ..sound_well(),
+    holes: [section(0, 100, 55), section(100, 110, diameter), section(110, 120, diameter)],
+    layers: [layer(:gravel, 0, 120)],
+  }
+
+  find(estimate.of(Job { ..job_for(design), units }), units)
+}
+
+test "a hole past the limit for its units is questioned once, and one at the limit isn't" {
+  expect with_hole(:us, each(0.000001, 49, 60)) == []
+  expect with_hole(:us, 60.000001) == [:hole_over(60)]
+  expect with_hole(:metric, each(50, 61, 5000)) == []
+  expect with_hole(:metric, 49.999999) == [:hole_under(50)]
 }

@@ -88,6 +88,37 @@ test "cautions follow the bags" with scenarios {
   })
 }
 
+test "inches under a metric units line are questioned" with scenarios {
+  input = farm_text().replace("units us", "units metric")
+  expected = """
+    Volumes by depth
+    From   To   Hole  Casing  Material  Volume
+       m    m     mm      mm                 L
+       0   20  12.25   6.625  grout       1.67
+      20  140  9.875   6.625  grout       5.06
+     140  145  9.875   6.625  seal        0.22
+     145  150  9.875   6.625  gravel      0.22
+     150  155  9.875     4.5  gravel      0.31
+     155  175  9.875     4.5  gravel      1.22  screen
+     175  180  9.875     4.5  gravel      0.31
+     180  182  9.875    none  gravel      0.16
+
+    Bags to buy
+    Material  Volume  Waste  With waste  Per bag  Bags
+                   L      %           L        L
+    gravel      2.19     10        2.41      0.5     5
+    seal        0.22     10        0.24      0.7     1
+    grout       6.73     20        8.07     1.18     7
+
+    Check before you load
+      a hole diameter is under 50 mm; check the units line
+
+    """
+  with_tool(() => {
+    expect run_command("-", input: input) == CommandResult { stdout: expected }
+  })
+}
+
 test "a rejection names the depths, and prints no bags" with scenarios {
   input = farm_text().replace("grout     0     140", "grout 3 157.5")
   stderr = """

@@ -34,6 +34,7 @@ pub data Bag { size: u8, waste: u8 }
 
 pub data Well {
   system: System,
+  units_line: System,  // If it differs, the diameters are the other system's.
   first: Choice,
   rest: List<Choice>,
   below_casing: List<Choice>,
@@ -166,7 +167,7 @@ fn runs(stretches: [Stretch], is_in: fn(Stretch) -> Bool) -> List<(Int, Int)> {
 // Each line is as long as it can be, so layers cross changes of diameter. The lines are shuffled.
 pub fn Well.file(self) -> Text {
   stretches = @stretches()
-  var lines: List<Text> = ["units {@system.name}"]
+  var lines: List<Text> = ["units {@units_line.name}"]
   for index in 0..2 {
     for width in @system.holes[..] + @system.pipes[..] {
       lines += lines_for(stretches, "hole", written(width), has => has.holes.get(index) == width)
@@ -243,7 +244,7 @@ fn Wrong.is_in(self, stretch: Stretch, stretches: [Stretch]) -> Bool {
 }
 
 fn Well.depths(self, top: Int, bottom: Int) -> Text {
-  "from {written(top)} to {written(bottom)} {@system.depth}"
+  "from {written(top)} to {written(bottom)} {@units_line.depth}"
 }
 
 fn Well.complaints(self) -> List<Text> {
@@ -263,7 +264,7 @@ fn real(millionths: Int) -> F64 { F64(millionths) / 1e6 }
 // In cubic feet or liters.
 fn Well.volume(self, stretch: Stretch) -> F64 {
   // A foot is 12 inches, a meter is 1,000 millimeters, and a cubic meter is 1,000 liters.
-  (per_depth, per_cube) = if @system == :us { (12.0, 1.0) } else { (1000.0, 1000.0) }
+  (per_depth, per_cube) = if @units_line == :us { (12.0, 1.0) } else { (1000.0, 1000.0) }
   outer = real(stretch.has.holes[0]) / 2.0 / per_depth
   inner = real(stretch.has.pipes.first() else 0) / 2.0 / per_depth
   pi * (outer * outer - inner * inner) * real(stretch.bottom - stretch.top) * per_cube
@@ -289,10 +290,19 @@ fn Well.order(self, fill: Fill, filled: [Stretch]) -> Text {
 
 fn Well.cautions(self, stretches: [Stretch]) -> List<Text> {
   var lines = List<Text>()
+  holes = stretches.flat_map(stretch => stretch.has.holes)
+  if @units_line == :us and holes.any(hole => hole > 60 * million) {
+    lines.push("a hole diameter is over 60 in; check the units line")
+  }
+
+  if @units_line == :metric and holes.any(hole => hole < 50 * million) {
+    lines.push("a hole diameter is under 50 mm; check the units line")
+  }
+
   for at, stretch in stretches {
     pair = stretches[max(at - 1, 0)..at + 1]
     if pair.any(one => one.has.is_screened()) and pair.any(one => one.has.fills.has(:grout)) {
-      place = "at {written(stretch.top)} {@system.depth}"
+      place = "at {written(stretch.top)} {@units_line.depth}"
       lines.push("{place}, grout meets the end of a screen with nothing between")
     }
 
@@ -311,7 +321,7 @@ fn Well.cautions(self, stretches: [Stretch]) -> List<Text> {
 
 fn Well.report(self) -> Text {
   stretches = @stretches().filter(stretch => not stretch.has.is_bare())
-  (depth, diameter, volume) = (@system.depth, @system.diameter, @system.volume)
+  (depth, diameter, volume) = (@units_line.depth, @units_line.diameter, @units_line.volume)
   var lines: List<Text> = ["Volumes by depth", "From To Hole Casing Material Volume"]
   lines.push("{depth} {depth} {diameter} {diameter} {volume}")
   for stretch in stretches { lines.push(@row(stretch)) }

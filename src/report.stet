@@ -63,6 +63,10 @@ fn bag_table(orders: [Order], units: Units) -> Text {
 
 fn describe(caution: Caution, units: Units) -> Text {
   match caution {
+    :hole_over(limit) =>
+      "a hole diameter is over {plain(limit)} {units.diameter}; check the units line"
+    :hole_under(limit) =>
+      "a hole diameter is under {plain(limit)} {units.diameter}; check the units line"
     :grout_meets_screen(depth) =>
       "at {plain(depth)} {units.depth}, grout meets the end of a screen with nothing between"
     :seal_on_screen(span) => "{depths(span, units)}, seal is against a screen"
@@ -77,7 +81,7 @@ pub fn of_estimate(result: Estimate, units: Units) -> Text {
   var text = "Volumes by depth\n{depth_table(result.rows, units)}"
   text.add("\nBags to buy\n{bag_table(result.orders, units)}")
 
-  found = cautions.find(result.rows)
+  found = cautions.find(result, units)
   if not found.is_empty() { text.add("\nCheck before you load\n") }
   for caution in found { text.add("  {describe(caution, units)}\n") }
   text
