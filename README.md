@@ -89,8 +89,9 @@ The report questions these, under "Check before you load". That changes no figur
 | What's questioned | `units us` | `units metric` | The likely slip |
 |-|-|-|-|
 | Any hole diameter | over 60 in | under 50 mm | The wrong units line |
+| The bag of a material that's used | over 10 cu ft | over 300 L | Its weight given as its volume |
 
-A figure exactly at a limit gets no caution.
+A figure exactly at a limit gets no caution. A slip inside the limits, such as 25 kg given as 25 L, can't be noticed.
 
 ## What's proved and what's tested
 These are proved for every input.
@@ -123,4 +124,4 @@ The proofs stop where figures become text. They say which figures and units src/
 - That the input is the file named on the command line, and that the figure for pi is above the true one.
 - That 100,000 lines get a prompt answer, whether they lie end to end or overlap, and that the largest numbers get one too.
 
-The tests compare the whole command with a separate model, src/model.tests, on generated wells. Those have both units, the wrong units line, fractional depths, every fault, overlapping screens, ledges and open hole below the casing, and every word and figure of the output has to match.
+The tests compare the whole command with a separate model, src/model.tests, on generated wells. Those have both units, the wrong units line, unlikely bags, fractional depths, every fault, overlapping screens, ledges and open hole below the casing, and every word and figure of the output has to match.

@@ -1,11 +1,12 @@
 // Things that the spec allows, but that a driller should look at twice.
-import ./design { Depth, Diameter, Span, Units }
+import ./design { BagVolume, Depth, Diameter, Material, Span, Units }
 import ./estimate { Estimate }
 import ./rows { Row }
 
 pub type Caution =
   | hole_over(limit: Diameter)
   | hole_under(limit: Diameter)
+  | large_bag(Material, BagVolume)
   | grout_meets_screen(Depth)
   | seal_on_screen(Span)
   | open_hole(Span)
@@ -21,6 +22,12 @@ fn about_units(all_rows: [Row], units: Units) -> Caution? {
       :hole_under(narrowest_in_millimeters)
     :us | :metric => none
   }
+}
+
+// A larger figure is more likely to be the weight on the sack.
+table largest_bag(units: Units) -> BagVolume {
+  :us     => 10
+  :metric => 300
 }
 
 fn is_grout_beside_screen(row: Row, neighbor: Row) -> Bool {
@@ -47,5 +54,10 @@ fn about_depths(all_rows: [Row]) -> List<Caution> {
 pub fn find(result: Estimate, units: Units) -> List<Caution> {
   var cautions = List<Caution>()
   if about_units(result.rows, units) is some(caution) { cautions.push(caution) }
+  for order in result.orders {
+    size = order.supply.bag_volume
+    if size > largest_bag(units) { cautions.push(:large_bag(order.material, size)) }
+  }
+
   cautions + about_depths(result.rows)
 }

@@ -1,4 +1,4 @@
-import ./design { Design, Job, Layer, Section }
+import ./design { Design, Job, Layer, Section, Supply }
 import ./samples { job_for, layer, section, sound_well, span }
 
 fn cautions_for(design: Design) -> List<Caution> { find(estimate.of(job_for(design)), :us) }
@@ -38,4 +38,23 @@ test "a hole past the limit for its units is questioned once, and one at the lim
   expect with_hole(:us, 60.000001) == [:hole_over(60)]
   expect with_hole(:metric, each(50, 61, 5000)) == []
   expect with_hole(:metric, 49.999999) == [:hole_under(50)]
+}
+
+// The sound well's layers are grout, seal and gravel, in that order. Its hole is made wide enough
+// to be likely in either units.
+fn with_bags(units: Units, bag_volume: BagVolume) -> List<Caution> {
+  design = Design { ..sound_well(), holes: [section(0, 100, 55)] }
+  supplies =
+    Map.of(Material.all.reversed(), material => (material, Supply { bag_volume, waste: 0 }))
+  find(estimate.of(Job { units, design, supplies }), units)
+}
+
+test "each bag past the limit for its units is questioned, and one at the limit isn't" {
+  units = each(Units.all)
+  limit: BagVolume = if units == :us { 10 } else { 300 }
+  expect with_bags(units, limit) == []
+
+  over = limit + 0.000001
+  expect with_bags(units, over)
+    == [:large_bag(:gravel, over), :large_bag(:seal, over), :large_bag(:grout, over)]
 }

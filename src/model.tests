@@ -12,7 +12,7 @@ table System | depth: Str | diameter: Str | volume: Str | holes: [Int; 3]       
 }
 
 const heights = [1_000_000, 100_000, 2_500_000, 1, 30_480_000, 333_333]
-const bag_sizes = [30_000, 500_000, 1_180_000, 25_000_000, 12_345]
+const bag_sizes = [30_000, 500_000, 1_180_000, 25_000_000, 12_345, 300_000_001]
 const wastes = [7_000_000, 0, 12_500_000, 150_000_000, 1]
 
 type Fill = gravel | seal | grout
@@ -297,6 +297,14 @@ fn Well.cautions(self, stretches: [Stretch]) -> List<Text> {
 
   if @units_line == :metric and holes.any(hole => hole < 50 * million) {
     lines.push("a hole diameter is under 50 mm; check the units line")
+  }
+
+  for fill in Fill.all {
+    is_used = stretches.any(stretch => stretch.has.fills.has(fill))
+    if is_used and @bag_size(fill) > (if @units_line == :us { 10 } else { 300 }) * million {
+      given = "a bag of {fill.name} is given as {written(@bag_size(fill))} {@units_line.volume}"
+      lines.push("{given}; check that this is its volume, not its weight")
+    }
   }
 
   for at, stretch in stretches {

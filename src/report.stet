@@ -67,6 +67,9 @@ fn describe(caution: Caution, units: Units) -> Text {
       "a hole diameter is over {plain(limit)} {units.diameter}; check the units line"
     :hole_under(limit) =>
       "a hole diameter is under {plain(limit)} {units.diameter}; check the units line"
+    :large_bag(material, size) =>
+      "a bag of {material.name} is given as {plain(size)} {units.volume}; "
+        + "check that this is its volume, not its weight"
     :grout_meets_screen(depth) =>
       "at {plain(depth)} {units.depth}, grout meets the end of a screen with nothing between"
     :seal_on_screen(span) => "{depths(span, units)}, seal is against a screen"
