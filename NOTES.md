@@ -1,10 +1,7 @@
 # Notes
 
 ## Open questions about the spec
-- **May grout end exactly where a screen begins?** It's accepted, since no length of the screen is covered, and the report warns of it. The spec gives no clearance, so grout that stops even 0.001 ft short gets no warning. The alternative is a least distance, which the owner would have to give.
-- **May clay seal lie against a screen?** The spec forbids only grout, so it's accepted, and the report warns of it.
-- **Can one casing sit inside another?** The spec speaks of one pipe, so two casing diameters at one depth are rejected. That rules out a well with a surface casing around its main one.
-- **May casing be wider than the hole above it?** It's compared only with the hole at its own depth, so 8 inch casing below a 6 inch hole is accepted with no warning, though it couldn't be lowered there. The alternative is a warning or a rejection.
+None.
 
 ## Rules that must always hold
 1. I'm never short: the bags cover the true volume and my allowance for waste. Nor am I told to buy a whole bag more than that takes.
@@ -19,6 +16,10 @@
 - A design is also rejected, with the depths named, where the hole or the casing has no diameter or more than one, where the casing is as wide as the hole, and where a screen lies outside the casing lines.
 - The casing's end is the bottom of its deepest line. Where the hole just below it, or the casing just above it, has no diameter or more than one, there's no ledge.
 - Faults are listed from the top down. Open hole under gravel comes last among those that start at one depth.
+- Grout may end exactly at either end of a screen, with a caution. There's no least clearance, since codes differ, so grout that stops short of a screen by any distance gets none.
+- Seal against a screen is accepted, with a caution.
+- Two casing diameters at one depth are rejected, which rules out a surface casing around the main one.
+- Casing is compared only with the hole at its own depth.
 - Two layers that overlap fill the annulus twice even if they're the same material. Screens may overlap each other.
 - A negative depth is a mistake. Casing that stands above the ground is entered from 0.
 - A number with more than six places is a mistake, and is never rounded. So is one with an exponent, such as 1e8, and one above 9,223,372,036,854.775807, which can't be held. The message asks for at most 12 digits before the point, since those always fit.

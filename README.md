@@ -75,6 +75,8 @@ Lines may come in any order, capitals don't matter, and `#` starts a comment. Nu
 | `gravel TOP BOTTOM`, and the same for `seal` and `grout` | A layer. Below the casing, it fills the whole hole. |
 | `bag MATERIAL VOLUME waste PERCENT%` | The volume that one bag fills, and how much extra to allow. Each material that's used needs one. |
 
+Casing is compared only with the hole at its own depth. Nothing checks whether it can be lowered there, past a narrower hole above.
+
 Each printed volume is rounded up by itself, so the rows may add up to a little more than the total. Bags are counted from the exact total.
 
 ## Open hole

@@ -11,6 +11,17 @@ test "grout that meets either end of a screen" {
     == [:grout_meets_screen(80), :grout_meets_screen(95)]
 }
 
+test "grout needs no least clearance from a screen" {
+  layers: List<Layer> = [layer(:grout, 0, 79.999999), layer(:gravel, 79.999999, 100)]
+  expect cautions_for(Design { ..sound_well(), layers }) == []
+}
+
+test "casing is compared only with the hole at its own depth" {
+  holes: List<Section> = [section(0, 20, 6), section(20, 100, 10)]
+  casings: List<Section> = [section(0, 20, 4), section(20, 100, 8)]
+  expect cautions_for(Design { ..sound_well(), holes, casings }) == []
+}
+
 test "seal against a screen" {
   layers: List<Layer> = [layer(:seal, 0, 82), layer(:gravel, 82, 100)]
   expect cautions_for(Design { ..sound_well(), layers }) == [:seal_on_screen(span(80, 82))]
