@@ -27,7 +27,14 @@ pub fn Span.covers(self, depth: Depth) -> Bool {
 // A stretch of hole or casing. For casing, the diameter is the outside one.
 pub data Section { span: Span, diameter: Diameter }
 
-pub data Layer { span: Span, material: Material }
+// A conductor or surface casing, which runs down from the ground.
+pub data Outer { name: Text, bottom: Depth, outside: Diameter, inside: Diameter }
+  where bottom > 0 and inside < outside
+
+pub fn Outer.span(self) -> Span { Span { top: 0, bottom: @bottom } }
+
+// It fills the ring outside the outer casing that it names, or else the main ring.
+pub data Layer { span: Span, material: Material, outside: Text? = none }
 
 pub type Quantity = Decimal(6)
 pub type BagVolume = Quantity where it > 0
@@ -39,6 +46,7 @@ pub data Design {
   casings: List<Section>,
   screens: List<Span>,
   layers: List<Layer>,
+  outers: List<Outer> = [],
 }
 
 // What one bag of a material fills, and how much extra to allow.

@@ -18,6 +18,8 @@ pub data Level {
   has_grout: Bool = false,
   has_screen: Bool = false,
   is_below_casing: Bool = true,
+  is_in_outer: Bool = false,  // `hole` is the inside of an outer casing
+  is_too_deep: Bool = false,  // `casing` is an outer one, below the end of the well's own
 }
 
 // What two sets of lines put at a depth between them.
@@ -33,6 +35,8 @@ fn Level.plus(self, other: Level) -> Level {
     has_grout: @has_grout or other.has_grout,
     has_screen: @has_screen or other.has_screen,
     is_below_casing: @is_below_casing and other.is_below_casing,
+    is_in_outer: @is_in_outer or other.is_in_outer,
+    is_too_deep: @is_too_deep or other.is_too_deep,
   }
 
   if @hole is some(one) and other.hole is some(another) {
@@ -82,6 +86,12 @@ pub spec fn reach(pieces: [Piece]) -> Depth {
   if pieces.size == 0 { 0 } else { pieces[pieces.size - 1].span.bottom }
 }
 
+pub fn end(pieces: [Piece]) -> Depth {
+  claim result == reach(pieces)
+
+  pieces.last()?.span.bottom else 0
+}
+
 // The pieces run down from the ground, each starting where the one before it ends.
 pub spec fn is_unbroken(pieces: [Piece]) -> Bool {
   every i in 0..pieces.size { pieces[i].span.top == reach(pieces[..i]) }
@@ -95,7 +105,7 @@ pub spec fn describes(piece: Piece, design: Design) -> Bool {
 }
 
 // What the pieces put at a depth. Below the last, there's nothing.
-spec fn level_in(pieces: [Piece], depth: Depth) -> Level {
+pub spec fn level_in(pieces: [Piece], depth: Depth) -> Level {
   last = pieces.last() else return Level {}
   if last.span.covers(depth) { last.level } else { level_in(pieces[..pieces.size - 1], depth) }
 }
@@ -118,7 +128,7 @@ spec fn are_cuts_of(cuts: [List<Piece>], design: Design) -> Bool {
 }
 
 // Unbroken pieces cover each depth down to their reach just once.
-proof fn is_covered_once(pieces: [Piece], depth: Depth) {
+pub proof fn is_covered_once(pieces: [Piece], depth: Depth) {
   require is_unbroken(pieces)
   claim pieces.any(piece => piece.span.covers(depth)) == (depth < reach(pieces))
   claim every piece in pieces {
@@ -131,7 +141,7 @@ proof fn is_covered_once(pieces: [Piece], depth: Depth) {
 }
 
 // Cuts one line, which puts `inside` along its span, and `above` between there and the ground.
-fn cut_line(span: Span, inside: Level, above: Level = Level {}) -> List<Piece> {
+pub fn cut_line(span: Span, inside: Level, above: Level = Level {}) -> List<Piece> {
   claim is_unbroken(result) and reach(result) == span.bottom
   claim every depth: Depth {
     level_in(result, depth)
@@ -193,7 +203,7 @@ fn cut_lines(design: Design) -> List<List<Piece>> {
 }
 
 // Cuts wherever either does, and adds up their levels.
-fn overlay(first: [Piece], second: [Piece]) -> List<Piece> {
+pub fn overlay(first: [Piece], second: [Piece]) -> List<Piece> {
   proved require is_unbroken(first), is_unbroken(second)
   claim is_unbroken(result) and reach(result) == max(reach(first), reach(second))
   claim every depth: Depth {

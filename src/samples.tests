@@ -1,5 +1,5 @@
 // Short ways to write designs in tests.
-import ./design { Depth, Design, Diameter, Job, Layer, Material, Section, Span, Supply }
+import ./design { Depth, Design, Diameter, Job, Layer, Material, Outer, Section, Span, Supply }
 
 pub fn span(top: Depth, bottom: Depth) -> Span { Span { top, bottom } }
 
@@ -18,6 +18,30 @@ pub fn sound_well() -> Design {
     casings: [section(0, 70, 6), section(70, 100, 4)],
     screens: [span(80, 95)],
     layers: [layer(:grout, 0, 60), layer(:seal, 60, 65), layer(:gravel, 65, 100)],
+  }
+}
+
+pub fn outer(take name: Text, bottom: Depth, outside: Diameter, inside: Diameter) -> Outer {
+  Outer { name, bottom, outside, inside }
+}
+
+pub fn grout_outside(take name: Text, top: Depth, bottom: Depth) -> Layer {
+  Layer { span: span(top, bottom), material: :grout, outside: name }
+}
+
+// A sound well with three rings.
+pub fn deep_well() -> Design {
+  Design {
+    holes: [section(0, 40, 24), section(40, 90, 17), section(90, 200, 12)],
+    casings: [section(0, 200, 6)],
+    screens: [span(170, 200)],
+    layers: [
+      grout_outside("conductor", 0, 40),
+      grout_outside("surface", 0, 90),
+      layer(:grout, 0, 160),
+      layer(:gravel, 160, 200),
+    ],
+    outers: [outer("surface", 90, 14, 13), outer("conductor", 40, 20, 19)],
   }
 }
 

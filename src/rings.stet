@@ -1,0 +1,159 @@
+// Divides a well into rings, one around each pipe, and cuts each ring into pieces.
+//
+// The hole is cut just once, and each ring takes the stretch that's its wall. So the work stays at
+// n log n, however many rings a hole line passes.
+import ./design { Depth, Design, Layer, Outer, Section, Span }
+import ./profile { Level, Piece }
+import ./true_rings
+
+// The space around a pipe. Its wall is the next pipe out, and below that the hole.
+pub data Ring {
+  pipe: Outer? = none,  // none for the main ring, whose pipe is the well's casing
+  next_out: Outer? = none,
+}
+
+pub fn Ring.is_main(self) -> Bool { @pipe is none }
+
+// In a ring's levels, `hole` is its wall and `casing` is its pipe.
+pub data Cut { ring: Ring, pieces: List<Piece> }
+
+pub spec fn hole_at(design: Design, depth: Depth) -> Level {
+  holes = true_rings.holes(design, depth)
+  Level { hole: holes.min(), has_second_hole: holes.size > 1 }
+}
+
+spec fn wall_at(design: Design, ring: Ring, depth: Depth) -> Level {
+  walls = true_rings.walls(design, ring, depth)
+  Level {
+    hole: walls.min(),
+    has_second_hole: walls.size > 1,
+    is_in_outer: true_rings.is_in_outer(ring, depth),
+  }
+}
+
+pub spec fn level_at(design: Design, ring: Ring, depth: Depth) -> Level {
+  wall = wall_at(design, ring, depth)
+  Level {
+    ..profile.level_at(true_rings.lines(design, ring), depth),
+    hole: wall.hole,
+    has_second_hole: wall.has_second_hole,
+    is_in_outer: wall.is_in_outer,
+    is_too_deep: true_rings.is_too_deep(design, ring, depth),
+  }
+}
+
+// The pieces go as deep as the file does, and are right about the drilled hole at every depth.
+pub spec fn is_hole_of(pieces: [Piece], design: Design) -> Bool {
+  profile.is_unbroken(pieces)
+    and (every depth: Depth {
+      (depth < profile.reach(pieces)) == true_rings.file_goes_below(design, depth)
+    })
+    and every piece in pieces {
+      every depth: Depth {
+        if piece.span.covers(depth) { hole_at(design, depth) == piece.level }
+      }
+    }
+}
+
+// The pieces go as deep as the ring does, and are right about it at every depth.
+pub spec fn is_cut_of(pieces: [Piece], design: Design, ring: Ring) -> Bool {
+  profile.is_unbroken(pieces)
+    and (every depth: Depth {
+      (depth < profile.reach(pieces)) == true_rings.goes_below(design, ring, depth)
+    })
+    and every piece in pieces {
+      every depth: Depth {
+        if piece.span.covers(depth) { level_at(design, ring, depth) == piece.level }
+      }
+    }
+}
+
+// With no depths at all, that's the ground.
+fn deepest(depths: [Depth]) -> Depth { depths.max() else 0 }
+
+// Returns the drilled hole's pieces, down to the deepest depth in the file.
+pub fn cut_hole(design: Design) -> List<Piece> {
+  claim is_hole_of(result, design)
+
+  floor = deepest(
+    design.casings.map(pipe => pipe.span.bottom)
+      + design.screens.map(screen => screen.bottom)
+      + design.layers.map(layer => layer.span.bottom)
+      + design.outers.map(outer => outer.bottom)
+  )
+
+  var pieces = profile.cut(Design { holes: design.holes, casings: [], screens: [], layers: [] })
+  top = profile.end(pieces)
+  if top < floor {
+    pieces.push(Piece { span: Span { top, bottom: floor }, level: Level {} })
+  }
+
+  pieces
+}
+
+fn cut_wall(ring: Ring, hole: [Piece]) -> List<Piece> {
+  var pieces = List<Piece>(), top: Depth = 0
+  if ring.next_out is some(outer) {
+    pieces.push(Piece {
+      span: outer.span(),
+      level: Level { hole: outer.inside, is_in_outer: true },
+    })
+
+    top = outer.bottom
+  }
+
+  floor = ring.pipe?.bottom else profile.end(hole)
+  var at = hole.partition_point(piece => piece.span.bottom <= top)
+  while top < floor {
+    decreases hole.size - at
+
+    bottom = min(hole[at].span.bottom, floor)
+    pieces.push(Piece { span: Span { top, bottom }, level: hole[at].level })
+    top = bottom
+    at += 1
+  }
+
+  pieces
+}
+
+// Cuts all of a ring but its wall. `layers` are the ring's own.
+fn cut_contents(design: Design, ring: Ring, layers: [Layer], casing_end: Depth) -> List<Piece> {
+  pipe = ring.pipe else return profile.cut(Design {
+    holes: [],
+    casings: design.casings,
+    screens: design.screens,
+    layers,
+  })
+
+  casing = Section { span: pipe.span(), diameter: pipe.outside }
+  pieces = profile.cut(Design { holes: [], casings: [casing], screens: [], layers })
+  if pipe.bottom <= casing_end { return pieces }
+
+  excess = Span { top: casing_end, bottom: pipe.bottom }
+  profile.overlay(pieces, profile.cut_line(excess, Level { is_too_deep: true }))
+}
+
+fn nest(design: Design) -> List<Ring> {
+  claim result == true_rings.all(design)
+
+  nested = design.outers.sorted_by(outer => outer.bottom)
+  List.filled_by(nested.size + 1, at => Ring { pipe: nested.get(at), next_out: nested.get(at - 1) })
+}
+
+// Cuts each ring, outermost first, wherever a line of its own wall, pipe, screens or layers starts
+// or ends.
+pub fn cut(design: Design, hole: [Piece]) -> List<Cut> {
+  proved require is_hole_of(hole, design)
+  claim result.map(one => one.ring) == true_rings.all(design)
+  claim every one in result { is_cut_of(one.pieces, design, one.ring) }
+
+  casing_end = deepest(design.casings.map(pipe => pipe.span.bottom))
+  layers = design.layers.group_by(layer => layer.outside)
+  var cuts = List<Cut>()
+  for ring in nest(design) {
+    contents = cut_contents(design, ring, layers.get(ring.pipe?.name) else [], casing_end)
+    cuts.push(Cut { ring, pieces: profile.overlay(cut_wall(ring, hole), contents) })
+  }
+
+  cuts
+}
