@@ -35,6 +35,7 @@ pub fn Outer.span(self) -> Span { Span { top: 0, bottom: @bottom } }
 
 // It fills the ring outside the outer casing that it names, or else the main ring.
 pub data Layer { span: Span, material: Material, outside: Text? = none }
+  where outside is none or material != :gravel
 
 pub type Quantity = Decimal(6)
 pub type BagVolume = Quantity where it > 0

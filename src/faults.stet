@@ -1,22 +1,29 @@
 // The reasons to reject a design, and the depths at which each applies.
 import ./design { Depth, Design, Layer, Section, Span }
 import ./profile { Level, Piece }
+import ./rings { Cut, Ring }
+import ./true_rings
 
-// Faults that start at one depth are listed in this order.
-pub table Fault     | message: Str {
-  no_hole           | "no hole diameter is given"
-  hole_twice        | "more than one hole diameter is given"
-  no_casing         | "no casing diameter is given"
-  casing_twice      | "more than one casing diameter is given"
-  casing_too_wide   | "the casing is as wide as the hole or wider"
-  screen_off_casing | "a screen has no casing line to give its diameter"
-  unfilled          | "the annulus is unfilled"
-  filled_twice      | "the annulus is filled more than once"
-  grout_on_screen   | "grout is against a screen"
-  open_under_gravel | "the hole is left open under gravel, which would fall in"
-}
+// A ring's faults that start at one depth are listed in this order.
+pub type Fault =
+  | no_hole
+  | hole_twice
+  | no_casing
+  | casing_twice
+  | casing_too_wide
+  | no_fit
+  | screen_off_casing
+  | unfilled
+  | filled_twice
+  | fill_below_pipe
+  | pipe_too_deep
+  | grout_on_screen
+  | open_under_gravel
 
-pub data Finding { fault: Fault, span: Span }
+pub data Finding { ring: Frozen<Ring>, fault: Fault, span: Span }
+
+// These are about the drilled hole, whichever ring's wall it is.
+fn Fault.is_about_hole(self) -> Bool { self is :no_hole | :hole_twice }
 
 // The casing just above is at least as wide as the hole just below, and each has a single diameter.
 fn is_ledge(above: Level, below: Level) -> Bool {
@@ -28,65 +35,77 @@ fn is_ledge(above: Level, below: Level) -> Bool {
 }
 
 // `above` is the level just above this one, and `is_above_too` says whether that has the fault.
-pub fn Fault.is_at(self, level: Level, above: Level, is_above_too: Bool) -> Bool {
+pub fn Fault.is_at(self, ring: Ring, level: Level, above: Level, is_above_too: Bool) -> Bool {
+  is_tight = level.casing is some(casing) and level.hole is some(hole) and casing >= hole
   match self {
-    :no_hole => level.hole is none
-    :hole_twice => level.has_second_hole
+    :no_hole => ring.is_main() and level.hole is none
+    :hole_twice => ring.is_main() and level.has_second_hole
     :no_casing => level.casing is none and not level.is_below_casing and not level.has_screen
     :casing_twice => level.has_second_casing
-    :casing_too_wide => level.casing is some(casing) and level.hole is some(hole) and casing >= hole
+    :casing_too_wide => is_tight and not level.is_in_outer
+    :no_fit => is_tight and level.is_in_outer
     :screen_off_casing => level.has_screen and level.casing is none
     :unfilled => level.material is none and level.hole is not none and level.casing is not none
     :filled_twice => level.has_second_layer
+    :fill_below_pipe => not ring.is_main() and level.is_below_casing and level.material is not none
+    :pipe_too_deep => level.is_too_deep
     :grout_on_screen => level.has_screen and level.has_grout
-    :open_under_gravel => level.is_below_casing
+    :open_under_gravel => ring.is_main()
+      and level.is_below_casing
       and level.material is none
       and (is_above_too or (above.has_gravel and not is_ledge(above, level)))
   }
 }
 
-// All from `top` down to `depth` is below the casing's end, and no layer covers any of it.
-spec fn is_open(design: Design, top: Depth, depth: Depth) -> Bool {
+// All from `top` down to `depth` is below the casing's end, and the ring has no layer in any of it.
+spec fn is_open(design: Design, ring: Ring, top: Depth, depth: Depth) -> Bool {
+  own = true_rings.lines(design, ring)
   top <= depth
-    and profile.goes_below(design, depth)
-    and design.casings.all(pipe => pipe.span.bottom <= top)
-    and design.layers.all(layer => layer.span.bottom <= top or depth < layer.span.top)
+    and true_rings.goes_below(design, ring, depth)
+    and own.casings.all(pipe => pipe.span.bottom <= top)
+    and own.layers.all(layer => layer.span.bottom <= top or depth < layer.span.top)
 }
 
-// Just one casing line ends at this depth, and the one hole line below it is no wider.
-spec fn stands_on_ledge(design: Design, depth: Depth) -> Bool {
-  design.casings.filter(pipe => pipe.span.bottom == depth) is [pipe]
-    and design.holes.filter(hole => hole.span.covers(depth)) is [hole]
-    and hole.diameter <= pipe.diameter
+// Just one casing line ends at this depth, and the one wall below it is no wider.
+spec fn stands_on_ledge(design: Design, ring: Ring, depth: Depth) -> Bool {
+  true_rings.lines(design, ring).casings.filter(pipe => pipe.span.bottom == depth) is [pipe]
+    and true_rings.walls(design, ring, depth) is [wall]
+    and wall <= pipe.diameter
 }
 
 // The same rules in terms of the driller's own lines, with no pieces or levels.
-pub spec fn is_at_fault(design: Design, fault: Fault, depth: Depth) -> Bool {
+pub spec fn is_at_fault(design: Design, ring: Ring, fault: Fault, depth: Depth) -> Bool {
   opaque
+  own = true_rings.lines(design, ring)
+  is_main = ring.pipe is none
   holes = design.holes.count(hole => hole.span.covers(depth))
-  casings = design.casings.count(pipe => pipe.span.covers(depth))
-  layers = design.layers.count(layer => layer.span.covers(depth))
-  is_screened = design.screens.any(screen => screen.covers(depth))
+  walls = true_rings.walls(design, ring, depth)
+  casings = own.casings.count(pipe => pipe.span.covers(depth))
+  layers = own.layers.count(layer => layer.span.covers(depth))
+  is_screened = own.screens.any(screen => screen.covers(depth))
+  is_tight = any wall in walls {
+    any pipe in own.casings { pipe.span.covers(depth) and pipe.diameter >= wall }
+  }
+
   match fault {
-    :no_hole => holes == 0 and profile.goes_below(design, depth)
-    :hole_twice => holes > 1
+    :no_hole => is_main and holes == 0 and true_rings.file_goes_below(design, depth)
+    :hole_twice => is_main and holes > 1
     :no_casing =>
-      casings == 0 and not is_screened and design.casings.any(pipe => depth < pipe.span.top)
+      casings == 0 and not is_screened and own.casings.any(pipe => depth < pipe.span.top)
     :casing_twice => casings > 1
-    :casing_too_wide => any hole in design.holes {
-      any pipe in design.casings {
-        hole.span.covers(depth) and pipe.span.covers(depth) and pipe.diameter >= hole.diameter
-      }
-    }
+    :casing_too_wide => is_tight and not true_rings.is_in_outer(ring, depth)
+    :no_fit => is_tight and true_rings.is_in_outer(ring, depth)
     :screen_off_casing => is_screened and casings == 0
-    :unfilled => holes > 0 and casings > 0 and layers == 0
+    :unfilled => walls.size > 0 and casings > 0 and layers == 0
     :filled_twice => layers > 1
-    :grout_on_screen => is_screened
-      and design.layers.any(layer => layer.material == :grout and layer.span.covers(depth))
-    :open_under_gravel => any layer in design.layers {
+    :fill_below_pipe => ring.pipe is some(pipe) and pipe.bottom <= depth and layers > 0
+    :pipe_too_deep => true_rings.is_too_deep(design, ring, depth)
+    :grout_on_screen =>
+      is_screened and own.layers.any(layer => layer.material == :grout and layer.span.covers(depth))
+    :open_under_gravel => is_main and any layer in own.layers {
       layer.material == :gravel
-        and is_open(design, layer.span.bottom, depth)
-        and not stands_on_ledge(design, layer.span.bottom)
+        and is_open(design, ring, layer.span.bottom, depth)
+        and not stands_on_ledge(design, ring, layer.span.bottom)
     }
   }
 }
@@ -94,68 +113,83 @@ pub spec fn is_at_fault(design: Design, fault: Fault, depth: Depth) -> Bool {
 // The smallest step that a depth can take.
 const step: Depth = 0.000001
 
-spec fn level_above(design: Design, depth: Depth) -> Level {
-  if depth == 0 { Level {} } else { profile.level_at(design, depth - step) }
+// The level that a fault is judged by.
+spec fn level_for(design: Design, ring: Ring, fault: Fault, depth: Depth) -> Level {
+  if fault.is_about_hole() { return rings.hole_at(design, depth) }
+  rings.level_at(design, ring, depth)
 }
 
-spec fn is_at_fault_above(design: Design, fault: Fault, depth: Depth) -> Bool {
-  depth > 0 and is_at_fault(design, fault, depth - step)
+spec fn level_above(design: Design, ring: Ring, fault: Fault, depth: Depth) -> Level {
+  if depth == 0 { Level {} } else { level_for(design, ring, fault, depth - step) }
 }
 
-proof fn rules_agree(design: Design, fault: Fault, depth: Depth) {
-  claim is_at_fault(design, fault, depth)
-    == (profile.goes_below(design, depth)
+spec fn is_at_fault_above(design: Design, ring: Ring, fault: Fault, depth: Depth) -> Bool {
+  depth > 0 and is_at_fault(design, ring, fault, depth - step)
+}
+
+// The piece lies within the ring, and has the level for this fault at every depth in it.
+spec fn describes(piece: Piece, design: Design, ring: Ring, fault: Fault) -> Bool {
+  every depth: Depth {
+    if piece.span.covers(depth) {
+      true_rings.goes_below(design, ring, depth)
+        and level_for(design, ring, fault, depth) == piece.level
+    }
+  }
+}
+
+proof fn rules_agree(design: Design, ring: Ring, fault: Fault, depth: Depth) {
+  claim is_at_fault(design, ring, fault, depth)
+    == (true_rings.goes_below(design, ring, depth)
       and fault.is_at(
-        profile.level_at(design, depth),
-        level_above(design, depth),
-        is_at_fault_above(design, fault, depth),
+        ring,
+        level_for(design, ring, fault, depth),
+        level_above(design, ring, fault, depth),
+        is_at_fault_above(design, ring, fault, depth),
       ))
 }
 
 // A piece has a fault all the way down, or not at all.
-proof fn is_even(design: Design, fault: Fault, piece: Piece, depth: Depth) {
-  require profile.describes(piece, design), piece.span.covers(depth)
-  require profile.goes_below(design, depth)
-  claim is_at_fault(design, fault, depth) == is_at_fault(design, fault, piece.span.top)
+proof fn is_even(design: Design, ring: Ring, fault: Fault, piece: Piece, depth: Depth) {
+  require describes(piece, design, ring, fault), piece.span.covers(depth)
+  claim is_at_fault(design, ring, fault, depth) == is_at_fault(design, ring, fault, piece.span.top)
 
   if depth > piece.span.top {
-    is_even(design, fault, piece, depth - step)
-    rules_agree(design, fault, depth - step)
-    rules_agree(design, fault, depth)
+    is_even(design, ring, fault, piece, depth - step)
+    rules_agree(design, ring, fault, depth - step)
+    rules_agree(design, ring, fault, depth)
   }
 }
 
 // Returns the stretches that have the fault, with neighboring pieces joined into one.
-fn spans_with(fault: Fault, pieces: [Piece], design: ProofOnly<Design>) -> List<Span> {
+fn spans_with(fault: Fault, ring: Ring, pieces: [Piece], design: ProofOnly<Design>) -> List<Span> {
   proved require profile.is_unbroken(pieces)
-  proved require every piece in pieces { profile.describes(piece, design) }
+  proved require every piece in pieces { describes(piece, design, ring, fault) }
   proved require every depth: Depth {
-    pieces.any(piece => piece.span.covers(depth)) == profile.goes_below(design, depth)
-      and (depth < profile.reach(pieces)) == profile.goes_below(design, depth)
+    (depth < profile.reach(pieces)) == true_rings.goes_below(design, ring, depth)
   }
 
   claim every depth: Depth {
-    result.any(span => span.covers(depth)) == is_at_fault(design, fault, depth)
+    result.any(span => span.covers(depth)) == is_at_fault(design, ring, fault, depth)
   }
 
   var spans = List<Span>(), above = Level {}, has_fault = false
   for at, piece in pieces {
-    invariant above == level_above(design, profile.reach(pieces[..at]))
-    invariant has_fault == is_at_fault_above(design, fault, profile.reach(pieces[..at]))
+    invariant above == level_above(design, ring, fault, profile.reach(pieces[..at]))
+    invariant has_fault == is_at_fault_above(design, ring, fault, profile.reach(pieces[..at]))
     invariant every depth: Depth {
       spans.any(span => span.covers(depth))
-        == (depth < profile.reach(pieces[..at]) and is_at_fault(design, fault, depth))
+        == (depth < profile.reach(pieces[..at]) and is_at_fault(design, ring, fault, depth))
     }
 
-    has_fault = fault.is_at(piece.level, above, has_fault)
-    prove has_fault == is_at_fault(design, fault, piece.span.top) by {
-      rules_agree(design, fault, piece.span.top)
+    has_fault = fault.is_at(ring, piece.level, above, has_fault)
+    prove has_fault == is_at_fault(design, ring, fault, piece.span.top) by {
+      rules_agree(design, ring, fault, piece.span.top)
     }
 
     prove every depth: Depth {
-      if piece.span.covers(depth) { is_at_fault(design, fault, depth) == has_fault }
+      if piece.span.covers(depth) { is_at_fault(design, ring, fault, depth) == has_fault }
     } by {
-      if piece.span.covers(depth) { is_even(design, fault, piece, depth) }
+      if piece.span.covers(depth) { is_even(design, ring, fault, piece, depth) }
     }
 
     above = piece.level
@@ -170,44 +204,75 @@ fn spans_with(fault: Fault, pieces: [Piece], design: ProofOnly<Design>) -> List<
   spans
 }
 
-// Returns all that's wrong with a design, from the top down.
-pub fn find(design: Design) -> List<Finding> {
-  claim every finding in result {
-    every depth: Depth {
-      if finding.span.covers(depth) { is_at_fault(design, finding.fault, depth) }
-    }
-  }
+// Returns all that's wrong with one ring, a fault at a time.
+fn find_in(cut: Cut, hole: [Piece], design: ProofOnly<Design>) -> List<Finding> {
+  proved require rings.is_cut_of(cut.pieces, design, cut.ring), rings.is_hole_of(hole, design)
+  claim every finding in result { finding.ring.value == cut.ring and is_true(finding, design) }
+  claim names_all(result, design, cut.ring)
 
-  claim every fault: Fault {
-    every depth: Depth {
-      if is_at_fault(design, fault, depth) { names(result, fault, depth) }
-    }
-  }
-
-  pieces = profile.cut(design)
+  ring = Frozen.of(cut.ring)
   var findings = List<Finding>()
   for at, fault in Fault.all {
     invariant every done in Fault.all[..at] {
       every depth: Depth {
-        if is_at_fault(design, done, depth) { names(findings, done, depth) }
+        if is_at_fault(design, cut.ring, done, depth) { names(findings, cut.ring, done, depth) }
       }
     }
 
-    spans = spans_with(fault, pieces, proof_only(design))
-    findings.append(spans.map(span => Finding { fault, span }))
+    pieces = if fault.is_about_hole() { hole } else { cut.pieces[..] }
+    spans = spans_with(fault, cut.ring, pieces, design)
+    findings.append(spans.map(span => Finding { ring, fault, span }))
   }
 
+  findings
+}
+
+// Returns all that's wrong with a design, from the top down, and at one depth from the outside in.
+pub fn find(design: Design) -> List<Finding> {
+  claim every finding in result {
+    true_rings.all(design).has(finding.ring.value) and is_true(finding, design)
+  }
+
+  claim every ring in true_rings.all(design) { names_all(result, design, ring) }
+
+  hole = rings.cut_hole(design)
+  var findings = List<Finding>()
+  for cut in rings.cut(design, hole) { findings.append(find_in(cut, hole, proof_only(design))) }
   findings.sorted_by(finding => finding.span.top)
 }
 
-pub spec fn names(findings: [Finding], fault: Fault, depth: Depth) -> Bool {
-  any finding in findings { finding.fault == fault and finding.span.covers(depth) }
+// The ring has that fault at every depth that's named.
+pub spec fn is_true(finding: Finding, design: Design) -> Bool {
+  every depth: Depth {
+    if finding.span.covers(depth) {
+      is_at_fault(design, finding.ring.value, finding.fault, depth)
+    }
+  }
+}
+
+pub spec fn names(findings: [Finding], ring: Ring, fault: Fault, depth: Depth) -> Bool {
+  any finding in findings {
+    finding.ring.value == ring and finding.fault == fault and finding.span.covers(depth)
+  }
+}
+
+// Each of the ring's faults is named, at every depth that has it.
+pub spec fn names_all(findings: [Finding], design: Design, ring: Ring) -> Bool {
+  every fault: Fault {
+    every depth: Depth {
+      if is_at_fault(design, ring, fault, depth) { names(findings, ring, fault, depth) }
+    }
+  }
+}
+
+pub spec fn is_sound_in(design: Design, ring: Ring) -> Bool {
+  every fault: Fault {
+    every depth: Depth { not is_at_fault(design, ring, fault, depth) }
+  }
 }
 
 pub spec fn is_sound(design: Design) -> Bool {
-  every fault: Fault {
-    every depth: Depth { not is_at_fault(design, fault, depth) }
-  }
+  every ring in true_rings.all(design) { is_sound_in(design, ring) }
 }
 
 // These state the harms directly, in case the rules above leave a way around them.
@@ -215,19 +280,21 @@ pub spec fn is_sound(design: Design) -> Bool {
 // No accepted well has a void or a double fill anywhere around its casing.
 pub proof fn casing_is_surrounded_once(design: Design, pipe: Section, depth: Depth) {
   require is_sound(design), design.casings.has(pipe), pipe.span.covers(depth)
-  claim design.layers.count(layer => layer.span.covers(depth)) == 1
+  claim design.layers.count(layer => layer.outside is none and layer.span.covers(depth)) == 1
 
-  prove not is_at_fault(design, :no_hole, depth)
+  prove not is_at_fault(design, true_rings.main_ring(design), :no_hole, depth)
 }
 
-// In an accepted well, each layer of grout is wholly above or wholly below each screen.
+// In an accepted well, each layer of grout in the main ring is wholly above or wholly below each
+// screen.
 pub proof fn no_screen_is_plugged(design: Design, grout: Layer, screen: Span) {
   require is_sound(design), design.layers.has(grout), design.screens.has(screen)
-  require grout.material == :grout
+  require grout.material == :grout, grout.outside is none
   claim grout.span.bottom <= screen.top or screen.bottom <= grout.span.top
 
   // If they overlapped at all, both would cover the deeper of their two tops.
-  prove not is_at_fault(design, :grout_on_screen, max(grout.span.top, screen.top))
+  depth = max(grout.span.top, screen.top)
+  prove not is_at_fault(design, true_rings.main_ring(design), :grout_on_screen, depth)
 }
 
 // In an accepted well, gravel has something to lie on: the bottom of the hole, another layer, or
@@ -238,6 +305,6 @@ pub proof fn gravel_is_held_up(design: Design, gravel: Layer, hole: Section) {
   require is_sound(design), design.layers.has(gravel), gravel.material == :gravel
   require design.holes.has(hole), hole.span.covers(foot)
 
-  claim design.layers.any(layer => layer.span.covers(foot))
+  claim design.layers.any(layer => layer.outside is none and layer.span.covers(foot))
     or design.casings.any(pipe => pipe.span.bottom == foot and pipe.diameter >= hole.diameter)
 }

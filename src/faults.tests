@@ -1,8 +1,8 @@
 import ./design { Material }
-import ./samples { layer, section, sound_well, span }
+import ./samples { deep_well, grout_outside, layer, outer, section, sound_well, span }
 
 fn finding(fault: Fault, top: Depth, bottom: Depth) -> Finding {
-  Finding { fault, span: span(top, bottom) }
+  Finding { ring: Frozen.of(Ring {}), fault, span: span(top, bottom) }
 }
 
 fn with_layers(layers: List<Layer>) -> List<Finding> { find(Design { ..sound_well(), layers }) }
@@ -112,4 +112,87 @@ test "gravel falls in even if another layer overlaps it" {
 test "gravel that stops short of the casing's end leaves only a gap" {
   expect find(Design { ..drilled_on([section(100, 150, 10)]), layers: [layer(:gravel, 0, 99)] })
     == [finding(:unfilled, 99, 100)]
+}
+
+// Returns each finding as its ring, its fault and its depths.
+fn by_ring(design: Design) -> List<(Text, Fault, Span)> {
+  find(design).map(found => (found.ring.pipe?.name else "main", found.fault, found.span))
+}
+
+fn deep_well_with(layers: List<Layer>) -> Design {
+  Design { ..deep_well(), layers: deep_well().layers + layers }
+}
+
+expect find(deep_well()) == []
+
+test "a layer fills only its own ring, and the outermost ring is named first" {
+  expect by_ring(Design { ..deep_well(), layers: [grout_outside("surface", 0.000001, 90)] }) == [
+    ("conductor", :unfilled, span(0, 40)),
+    ("surface", :unfilled, span(0, 0.000001)),
+    ("main", :unfilled, span(0, 200)),
+  ]
+}
+
+test "an outer ring's fill may not overlap, or run below its pipe" {
+  layers = [grout_outside("conductor", 39, 45), grout_outside("conductor", 44, 50)]
+  expect by_ring(deep_well_with(layers)) == [
+    ("conductor", :filled_twice, span(39, 40)),
+    ("conductor", :fill_below_pipe, span(40, 50)),
+    ("conductor", :filled_twice, span(44, 45)),
+  ]
+}
+
+test "each pipe has to be narrower than its own wall, and is compared with nothing else" {
+  expect by_ring(Design {
+    ..deep_well(),
+    outers: [outer("conductor", 40, 23.999999, 17), outer("surface", 90, 16.999999, 6.000001)],
+  }) == []
+
+  expect by_ring(Design {
+    ..deep_well(),
+    outers: [outer("conductor", 40, 24, 17), outer("surface", 90, 17, 6)],
+  })
+    == [
+      ("conductor", :casing_too_wide, span(0, 40)),
+      ("surface", :no_fit, span(0, 40)),
+      ("main", :no_fit, span(0, 90)),
+      ("surface", :casing_too_wide, span(40, 90)),
+    ]
+  expect by_ring(Design { ..deep_well(), casings: [section(0, 200, 30)] })
+    == [("main", :no_fit, span(0, 90)), ("main", :casing_too_wide, span(90, 200))]
+}
+
+test "an outer casing may end with the casing, but not below it" {
+  unscreened = Design { ..deep_well(), screens: [] }
+  expect by_ring(Design { ..unscreened, casings: [section(0, 90, 6)] }) == []
+  expect by_ring(Design { ..unscreened, casings: [section(0, 39, 6)] })
+    == [("conductor", :pipe_too_deep, span(39, 40)), ("surface", :pipe_too_deep, span(39, 90))]
+}
+
+test "a missing or doubled hole diameter is named once, whichever rings it passes" {
+  expect by_ring(Design { ..deep_well(), holes: [section(0, 30, 24), section(100, 200, 12)] })
+    == [("main", :no_hole, span(30, 100))]
+  expect by_ring(Design { ..deep_well(), holes: [section(0, 200, 24), section(30, 100, 24)] })
+    == [("main", :hole_twice, span(30, 100))]
+}
+
+test "a ring is called unfilled only where it has a wall" {
+  expect by_ring(Design { ..deep_well(), holes: [section(90, 200, 12)], layers: [] }) == [
+    ("surface", :unfilled, span(0, 40)),
+    ("main", :no_hole, span(0, 90)),
+    ("main", :unfilled, span(0, 200)),
+  ]
+}
+
+test "an outer ring's fill may be the deepest depth in the file" {
+  expect by_ring(deep_well_with([grout_outside("surface", 205, 210)])) == [
+    ("main", :no_hole, span(200, 210)),
+    ("main", :open_under_gravel, span(200, 210)),
+    ("surface", :fill_below_pipe, span(205, 210)),
+  ]
+}
+
+test "only the main ring's grout can be against a screen" {
+  expect by_ring(Design { ..deep_well(), screens: [span(30, 100)] })
+    == [("main", :grout_on_screen, span(30, 100))]
 }

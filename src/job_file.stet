@@ -251,12 +251,14 @@ pub fn parse(text: Str) -> Job {
   Job { units, design: draft.design, supplies: draft.supplies }
 }
 
-// The harm, in terms of the file itself: if it's accepted, no grout line overlaps a screen line.
+// The harm, in terms of the file itself: if it's accepted, no grout line of the main ring
+// overlaps a screen line.
 pub proof fn no_screen_line_is_plugged(text: Str, job: Job, grout: Layer, screen: Span) {
   entries = true_reading.of_text(text)
 
   require parse(text) returns parsed and identical(parsed, job), faults.is_sound(job.design)
   require entries.has(:layer(grout)), entries.has(:screen(screen)), grout.material == :grout
+  require grout.outside is none
 
   claim grout.span.bottom <= screen.top or screen.bottom <= grout.span.top
 

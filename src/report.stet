@@ -5,6 +5,7 @@ import ./cautions { Caution }
 import ./design { Span, Units }
 import ./estimate { Estimate, Order }
 import ./faults { Finding }
+import ./rings { Ring }
 import ./rows { Row }
 
 // Shows a number from the file exactly.
@@ -18,6 +19,11 @@ fn with_two_places(hundredths: Integer) -> Text {
 
 fn depths(span: Span, units: Units) -> Text {
   "from {plain(span.top)} to {plain(span.bottom)} {units.depth}"
+}
+
+// What a ring's wall is at the ground.
+fn wall_name(ring: Ring) -> Str {
+  if ring.next_out is some(outer) { outer.name } else { "the hole" }
 }
 
 fn row_cells(row: Row, units: Units) -> List<Text> {
@@ -90,9 +96,31 @@ pub fn of_estimate(result: Estimate, units: Units) -> Text {
   text
 }
 
+fn describe_finding(finding: Finding, units: Units) -> Text {
+  ring = finding.ring.value
+  place = depths(finding.span, units)
+  in_ring = if ring.pipe is some(outer) { "{place} outside {outer.name}" } else { place }
+  pipe = ring.pipe?.name else "the casing"
+  match finding.fault {
+    :no_hole => "{place}, no hole diameter is given"
+    :hole_twice => "{place}, more than one hole diameter is given"
+    :no_casing => "{place}, no casing diameter is given"
+    :casing_twice => "{place}, more than one casing diameter is given"
+    :casing_too_wide => "{place}, {pipe} is as wide as the hole or wider"
+    :no_fit => "{place}, {pipe} doesn't fit inside {wall_name(ring)}"
+    :screen_off_casing => "{place}, a screen has no casing line to give its diameter"
+    :unfilled => "{in_ring}, the annulus is unfilled"
+    :filled_twice => "{in_ring}, the annulus is filled more than once"
+    :fill_below_pipe => "{in_ring}, the fill runs below the pipe's end"
+    :pipe_too_deep => "{place}, {pipe} goes below the casing's end"
+    :grout_on_screen => "{place}, grout is against a screen"
+    :open_under_gravel => "{place}, the hole is left open under gravel, which would fall in"
+  }
+}
+
 pub fn of_rejection(findings: [Finding], units: Units) -> Text {
   claim terminates
 
-  lines = findings.map(finding => "  {depths(finding.span, units)}, {finding.fault.message}")
+  lines = findings.map(finding => "  {describe_finding(finding, units)}")
   "the design is rejected:\n{lines.join("\n")}"
 }

@@ -2,6 +2,7 @@
 import ./design { Depth, Design, Diameter, Material, Span }
 import ./faults
 import ./profile { Piece }
+import ./rings { Ring }
 import ./true_volume
 import ./volume { Volume }
 
@@ -39,7 +40,7 @@ proof fn has_hole(design: Design, depth: Depth) {
   claim profile.level_at(design, depth).hole is not none
 
   // A missing hole is a fault.
-  prove not faults.is_at_fault(design, :no_hole, depth)
+  prove not faults.is_at_fault(design, Ring {}, :no_hole, depth)
 }
 
 spec fn ring_of(row: Row, material: Material) -> Int {
@@ -102,12 +103,12 @@ proof fn row_shows_level(design: Design, piece: Piece, depth: Depth) {
   claim shows_at(row_of(piece), design, depth)
   claim is_safe(row_of(piece))
 
-  prove not faults.is_at_fault(design, :hole_twice, depth)
-  prove not faults.is_at_fault(design, :casing_twice, depth)
-  prove not faults.is_at_fault(design, :filled_twice, depth)
-  prove not faults.is_at_fault(design, :casing_too_wide, depth)
-  prove not faults.is_at_fault(design, :unfilled, depth)
-  prove not faults.is_at_fault(design, :grout_on_screen, depth)
+  prove not faults.is_at_fault(design, Ring {}, :hole_twice, depth)
+  prove not faults.is_at_fault(design, Ring {}, :casing_twice, depth)
+  prove not faults.is_at_fault(design, Ring {}, :filled_twice, depth)
+  prove not faults.is_at_fault(design, Ring {}, :casing_too_wide, depth)
+  prove not faults.is_at_fault(design, Ring {}, :unfilled, depth)
+  prove not faults.is_at_fault(design, Ring {}, :grout_on_screen, depth)
 }
 
 pub spec fn reach(rows: [Row]) -> Depth {

@@ -11,6 +11,8 @@ pub spec fn all(design: Design) -> List<Ring> {
     .map(at => Ring { pipe: nested.get(at), next_out: nested.get(at - 1) })
 }
 
+pub spec fn main_ring(design: Design) -> Ring { all(design)[design.outers.size] }
+
 // The ring's own pipe, screens and layers, without its wall.
 pub spec fn lines(design: Design, ring: Ring) -> Design {
   opaque
