@@ -15,10 +15,12 @@ pub type Caution =
 const widest_in_inches: Diameter = 60
 const narrowest_in_millimeters: Diameter = 50
 
-fn about_units(all_rows: [Row], units: Units) -> Caution? {
+fn about_units(result: Estimate, units: Units) -> Caution? {
+  // Every hole line is some ring's wall.
+  holes = result.rings.flat_map(figures => figures.rows.filter_map(row => row.hole()))
   match units {
-    :us if all_rows.any(row => row.hole > widest_in_inches) => :hole_over(widest_in_inches)
-    :metric if all_rows.any(row => row.hole < narrowest_in_millimeters) =>
+    :us if holes.any(hole => hole > widest_in_inches) => :hole_over(widest_in_inches)
+    :metric if holes.any(hole => hole < narrowest_in_millimeters) =>
       :hole_under(narrowest_in_millimeters)
     :us | :metric => none
   }
@@ -53,11 +55,11 @@ fn about_depths(all_rows: [Row]) -> List<Caution> {
 // Unlikely figures come first, since they put the whole report in doubt.
 pub fn find(result: Estimate, units: Units) -> List<Caution> {
   var cautions = List<Caution>()
-  if about_units(result.rows, units) is some(caution) { cautions.push(caution) }
-  for order in result.orders {
-    size = order.supply.bag_volume
-    if size > largest_bag(units) { cautions.push(:large_bag(order.material, size)) }
+  if about_units(result, units) is some(caution) { cautions.push(caution) }
+  for total in result.totals {
+    size = total.supply.bag_volume
+    if size > largest_bag(units) { cautions.push(:large_bag(total.material, size)) }
   }
 
-  cautions + about_depths(result.rows)
+  cautions + result.rings.flat_map(figures => about_depths(figures.rows))
 }

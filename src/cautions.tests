@@ -1,5 +1,5 @@
 import ./design { Design, Job, Layer, Section, Supply }
-import ./samples { job_for, layer, section, sound_well, span }
+import ./samples { deep_well, job_for, layer, section, sound_well, span }
 
 fn cautions_for(design: Design) -> List<Caution> { find(estimate.of(job_for(design)), :us) }
 
@@ -68,4 +68,20 @@ test "each bag past the limit for its units is questioned, and one at the limit 
   over = limit + 0.000001
   expect with_bags(units, over)
     == [:large_bag(:gravel, over), :large_bag(:seal, over), :large_bag(:grout, over)]
+}
+
+test "the units are questioned by any ring's hole, and never by a pipe's inside" {
+  diameter: Diameter = each(49.999999, 50)
+  holes: List<Section> = [section(0, 10, diameter), section(10, 200, 55)]
+  job = Job { ..job_for(Design { ..deep_well(), holes }), units: :metric }
+  expected: List<Caution> = if diameter < 50 { [:hole_under(50)] } else { [] }
+  expect find(estimate.of(job), :metric) == expected
+}
+
+test "a bag is questioned once, whichever rings use it" {
+  var design = deep_well()
+  design.layers[0] = Layer { span: span(0, 40), material: :seal, outside: "conductor" }
+  supplies = Map.of(Material.all, material => (material, Supply { bag_volume: 50, waste: 0 }))
+  expect find(estimate.of(Job { units: :us, design, supplies }), :us)
+    == [:large_bag(:gravel, 50), :large_bag(:seal, 50), :large_bag(:grout, 50)]
 }

@@ -1,20 +1,27 @@
 // Turns a job into volumes by depth and bags to buy, or rejects it.
 import big { Integer }
-import ./design { Depth, Job, Material, Supply }
+import ./design { Depth, Design, Job, Material, Supply }
 import ./faults { Finding }
-import ./profile
+import ./rings { Cut, Ring }
 import ./rows { Row }
+import ./true_rings
 import ./true_volume
 import ./volume { Volume }
 
 pub data Order { material: Material, supply: Supply, volume: Volume, bags: Integer }
-pub data Estimate { rows: List<Row>, orders: List<Order> }
+pub data RingEstimate { ring: Ring, rows: List<Row>, orders: List<Order> }
+
+// The bags of one material for all the rings.
+pub data Total { material: Material, supply: Supply, bags: Integer }
+
+// The outermost ring comes first.
+pub data Estimate { rings: List<RingEstimate>, totals: List<Total> }
 pub data Rejected { findings: List<Finding> }
 
-// The order is for the material's true volume down to `floor`, and has the fewest bags that hold
-// that and the waste, by the figures in the job.
-spec fn is_right(order: Order, job: Job, floor: Depth) -> Bool {
-  needed = true_volume.above(job.design, order.material, floor)
+// The order is for the material's true volume in the ring down to `floor`, and has the fewest bags
+// that hold that and the waste, by the figures in the job.
+spec fn is_right(order: Order, job: Job, ring: Ring, floor: Depth) -> Bool {
+  needed = true_volume.above(job.design, ring, order.material, floor)
   Supply { bag_volume, waste } = order.supply
   job.supplies.get(order.material) == order.supply
     and order.volume.measure.value() == needed
@@ -22,14 +29,15 @@ spec fn is_right(order: Order, job: Job, floor: Depth) -> Bool {
     and not volume.is_enough(order.bags.value() - 1, needed, job.units, bag_volume, waste)
 }
 
-// Bags are counted from the material's total, since an open bag carries over to the next piece.
-fn order_for(job: Job, all_rows: [Row], material: Material) -> Order {
-  proved require rows.accounts_for(all_rows, job.design), job.supplies.has(material)
-  claim result.material == material and is_right(result, job, rows.reach(all_rows))
+// Bags are counted from the material's total in one ring. An open bag carries over to the next
+// piece, but not to another ring, which is filled on another day.
+fn order_for(job: Job, ring: ProofOnly<Ring>, all_rows: [Row], material: Material) -> Order {
+  proved require rows.accounts_for(all_rows, job.design, ring), job.supplies.has(material)
+  claim result.material == material and is_right(result, job, ring, rows.reach(all_rows))
 
   supply = job.supplies.get(material) else panic("a job has a supply for each layer")
   needed = rows.total(all_rows, material)
-  proof rows.add_up(all_rows, job.design, material, all_rows.size)
+  proof rows.add_up(all_rows, job.design, ring, material, all_rows.size)
   Order {
     material,
     supply,
@@ -38,35 +46,92 @@ fn order_for(job: Job, all_rows: [Row], material: Material) -> Order {
   }
 }
 
+// The rows are right about the ring, and end where its deepest line does.
+spec fn has_right_rows(figures: RingEstimate, design: Design) -> Bool {
+  rows.accounts_for(figures.rows, design, figures.ring)
+    and (every row in figures.rows { rows.shows(row, design, figures.ring) and rows.is_safe(row) })
+    and every depth: Depth {
+      (depth < rows.reach(figures.rows)) == true_rings.goes_below(design, figures.ring, depth)
+    }
+}
+
+// Each material that the ring uses is ordered once, in the right amount, and no other is ordered.
+spec fn has_right_orders(figures: RingEstimate, job: Job) -> Bool {
+  layers = true_rings.lines(job.design, figures.ring).layers
+  (every order in figures.orders { is_right(order, job, figures.ring, rows.reach(figures.rows)) })
+    and every material: Material {
+      figures.orders.count(order => order.material == material)
+        == if layers.any(layer => layer.material == material) { 1 } else { 0 }
+    }
+}
+
+fn of_ring(job: Job, cut: Cut) -> RingEstimate {
+  proved require faults.is_sound_in(job.design, cut.ring)
+  proved require rings.is_cut_of(cut.pieces, job.design, cut.ring)
+  claim result.ring == cut.ring
+  claim has_right_rows(result, job.design) and has_right_orders(result, job)
+
+  all_rows = rows.of(cut, proof_only(job.design))
+  var orders = List<Order>()
+  for at, material in Material.all {
+    invariant every done: Material {
+      orders.count(order => order.material == done)
+        == if Int(done) < at and all_rows.any(row => row.material == done) { 1 } else { 0 }
+    }
+
+    if all_rows.any(row => row.material == material) {
+      orders.push(order_for(job, proof_only(cut.ring), all_rows, material))
+    }
+  }
+
+  RingEstimate { ring: cut.ring, rows: all_rows, orders }
+}
+
+// The bags of a material that all the rings order between them.
+spec fn bags_in(all_rings: [RingEstimate], material: Material) -> Int {
+  all_rings.sum(figures => figures.orders.sum(order => if order.material == material {
+    order.bags.value()
+  } else {
+    0
+  }))
+}
+
+fn total_for(job: Job, all_rings: [RingEstimate], material: Material) -> Total {
+  proved require job.supplies.has(material)
+  claim result.material == material and result.bags.value() == bags_in(all_rings, material)
+
+  var bags = Integer.from_int(0)
+  for figures in all_rings {
+    for order in figures.orders {
+      if order.material == material { bags = bags.add(order.bags) }
+    }
+  }
+
+  supply = job.supplies.get(material) else panic("a job has a supply for each layer")
+  Total { material, supply, bags }
+}
+
 pub fn of(job: Job) -> Estimate {
   claim terminates
   claim succeeds == faults.is_sound(job.design)
-  claim if succeeds { rows.accounts_for(result.rows, job.design) }
   claim if succeeds {
-    every row in result.rows { rows.shows(row, job.design) and rows.is_safe(row) }
+    result.rings.map(figures => figures.ring) == true_rings.all(job.design)
   }
 
-  // The rows end where the deepest line does.
   claim if succeeds {
-    every depth: Depth {
-      (depth < rows.reach(result.rows)) == profile.goes_below(job.design, depth)
+    every figures in result.rings {
+      has_right_rows(figures, job.design) and has_right_orders(figures, job)
     }
   }
 
   claim if succeeds {
-    every order in result.orders { is_right(order, job, rows.reach(result.rows)) }
+    every total in result.totals { total.bags.value() == bags_in(result.rings, total.material) }
   }
 
-  claim if succeeds {
-    every layer in job.design.layers {
-      result.orders.any(order => order.material == layer.material)
-    }
-  }
-
-  // No material is ordered twice, and none that isn't used.
+  // Each material that's used has one total, and no other has any.
   claim if succeeds {
     every material: Material {
-      result.orders.count(order => order.material == material)
+      result.totals.count(total => total.material == material)
         == if job.design.layers.any(layer => layer.material == material) { 1 } else { 0 }
     }
   }
@@ -76,11 +141,13 @@ pub fn of(job: Job) -> Estimate {
   findings = faults.find(job.design)
   if not findings.is_empty() { fail Rejected { findings } }
 
-  all_rows = rows.of(job.design)
-  var orders = List<Order>()
+  var all_rings = List<RingEstimate>()
+  for cut in rings.cut(job.design, rings.cut_hole(job.design)) { all_rings.push(of_ring(job, cut)) }
+
+  var totals = List<Total>()
   for at, material in Material.all {
     invariant every done: Material {
-      orders.count(order => order.material == done)
+      totals.count(total => total.material == done)
         == if Int(done) < at and job.design.layers.any(layer => layer.material == done) {
           1
         } else {
@@ -89,9 +156,9 @@ pub fn of(job: Job) -> Estimate {
     }
 
     if job.design.layers.any(layer => layer.material == material) {
-      orders.push(order_for(job, all_rows, material))
+      totals.push(total_for(job, all_rings, material))
     }
   }
 
-  Estimate { rows: all_rows, orders }
+  Estimate { rings: all_rings, totals }
 }

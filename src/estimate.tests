@@ -1,13 +1,13 @@
 import ./design { Design, Layer }
-import ./samples { job_for, layer, section, sound_well, span }
+import ./samples { deep_well, job_for, layer, section, sound_well, span }
 
 fn bags(design: Design) -> List<(Material, Int?)> {
-  of(job_for(design)).orders.map(order => (order.material, order.bags.to_int()))
+  of(job_for(design)).totals.map(total => (total.material, total.bags.to_int()))
 }
 
 test "a layer that crosses a change of either diameter is figured piece by piece" {
   estimate = of(job_for(sound_well()))
-  expect estimate.rows.map(row => row.volume().hundredths(:us).to_int())
+  expect estimate.rings[0].rows.map(row => row.volume().hundredths(:us).to_int())
     == [1179, 1397, 175, 175, 459, 688, 230]
 
   // Grout is 11.781 + 13.963 cubic feet, and gravel 1.745 + 13.744.
@@ -30,10 +30,25 @@ test "below the casing, a layer fills the whole hole, and open hole takes nothin
   }
 
   expect bags(design) == [(:grout, 13)]
-  expect of(job_for(design)).rows.map(row => row.material) == [:grout, :grout, none]
+  expect of(job_for(design)).rings[0].rows.map(row => row.material) == [:grout, :grout, none]
 }
 
 test "a faulty design gets no estimate" {
   design = Design { ..sound_well(), layers: [layer(:gravel, 1, 100)] }
   expect of(job_for(design)) fails Rejected { findings: [Finding { fault: :unfilled, .. }] }
+}
+
+test "each ring's bags are rounded up by themselves, and then added" {
+  estimate = of(job_for(deep_well()))
+
+  // The grout is 38.397, 61.359 and 106.520 cubic feet, which together would take 454 bags.
+  expect estimate.rings.map(figures => figures.orders.map(order => order.bags.to_int()))
+    == [[85], [135], [52, 235]]
+  expect bags(deep_well()) == [(:gravel, 52), (:grout, 455)]
+}
+
+test "a material that only an outer ring uses is still bought" {
+  var design = deep_well()
+  design.layers[0] = Layer { span: span(0, 40), material: :seal, outside: "conductor" }
+  expect bags(design) == [(:gravel, 52), (:seal, 85), (:grout, 370)]
 }

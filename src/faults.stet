@@ -265,14 +265,19 @@ pub spec fn names_all(findings: [Finding], design: Design, ring: Ring) -> Bool {
   }
 }
 
-pub spec fn is_sound_in(design: Design, ring: Ring) -> Bool {
+spec fn has_no_fault(design: Design, ring: Ring) -> Bool {
   every fault: Fault {
     every depth: Depth { not is_at_fault(design, ring, fault, depth) }
   }
 }
 
 pub spec fn is_sound(design: Design) -> Bool {
-  every ring in true_rings.all(design) { is_sound_in(design, ring) }
+  every ring in true_rings.all(design) { has_no_fault(design, ring) }
+}
+
+// A ring's wall also depends on the hole, whose faults are among the main ring's.
+pub spec fn is_sound_in(design: Design, ring: Ring) -> Bool {
+  has_no_fault(design, ring) and has_no_fault(design, true_rings.main_ring(design))
 }
 
 // These state the harms directly, in case the rules above leave a way around them.

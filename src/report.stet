@@ -30,7 +30,7 @@ fn row_cells(row: Row, units: Units) -> List<Text> {
   [
     plain(row.span.top),
     plain(row.span.bottom),
-    plain(row.hole),
+    plain(row.wall),
     row.casing.map(casing => plain(casing)) else "none",
     if row.material is some(material) { material.name } else { "open" },
     if row.material is none { "-" } else { with_two_places(row.volume().hundredths(units)) },
@@ -87,8 +87,11 @@ fn describe(caution: Caution, units: Units) -> Text {
 pub fn of_estimate(result: Estimate, units: Units) -> Text {
   claim terminates
 
-  var text = "Volumes by depth\n{depth_table(result.rows, units)}"
-  text.add("\nBags to buy\n{bag_table(result.orders, units)}")
+  var text = ""
+  for figures in result.rings {
+    text.add("Volumes by depth\n{depth_table(figures.rows, units)}")
+    text.add("\nBags to buy\n{bag_table(figures.orders, units)}")
+  }
 
   found = cautions.find(result, units)
   if not found.is_empty() { text.add("\nCheck before you load\n") }
