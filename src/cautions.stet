@@ -1,6 +1,6 @@
 // Things that the spec allows, but that a driller should look at twice.
 import ./design { BagVolume, Depth, Diameter, Material, Span, Units }
-import ./estimate { Estimate }
+import ./estimate { Estimate, RingEstimate }
 import ./rows { Row }
 
 pub type Caution =
@@ -10,6 +10,7 @@ pub type Caution =
   | grout_meets_screen(Depth)
   | seal_on_screen(Span)
   | open_hole(Span)
+  | screen_in_outer(Span, name: Text)
 
 // Millimeters that are read as inches make a hole very wide, and the reverse makes it very narrow.
 const widest_in_inches: Diameter = 60
@@ -37,16 +38,19 @@ fn is_grout_beside_screen(row: Row, neighbor: Row) -> Bool {
 }
 
 // Returns the cautions from the top down.
-fn about_depths(all_rows: [Row]) -> List<Caution> {
+fn about_depths(figures: RingEstimate) -> List<Caution> {
   var cautions = List<Caution>()
-  for at, row in all_rows {
-    if all_rows.get(at - 1) is some(above)
+  for at, row in figures.rows {
+    if figures.rows.get(at - 1) is some(above)
         and (is_grout_beside_screen(above, row) or is_grout_beside_screen(row, above)) {
       cautions.push(:grout_meets_screen(row.span.top))
     }
 
     if row.material == :seal and row.has_screen { cautions.push(:seal_on_screen(row.span)) }
     if row.material is none { cautions.push(:open_hole(row.span)) }
+    if row.has_screen and row.is_in_outer {
+      cautions.push(:screen_in_outer(row.span, figures.ring.upper_wall()))
+    }
   }
 
   cautions
@@ -61,5 +65,5 @@ pub fn find(result: Estimate, units: Units) -> List<Caution> {
     if size > largest_bag(units) { cautions.push(:large_bag(total.material, size)) }
   }
 
-  cautions + result.rings.flat_map(figures => about_depths(figures.rows))
+  cautions + result.rings.flat_map(figures => about_depths(figures))
 }

@@ -85,3 +85,14 @@ test "a bag is questioned once, whichever rings use it" {
   expect find(estimate.of(Job { units: :us, design, supplies }), :us)
     == [:large_bag(:gravel, 50), :large_bag(:seal, 50), :large_bag(:grout, 50)]
 }
+
+test "each row of a screen inside an outer casing is cautioned last, and outer fill isn't" {
+  var design = Design { ..deep_well(), screens: [span(40, 100)] }
+  design.layers[2] = layer(:seal, 0, 50)
+  design.layers[3] = layer(:gravel, 50, 200)
+  expect cautions_for(design) == [
+    :seal_on_screen(span(40, 50)),
+    :screen_in_outer(span(40, 50), "surface"),
+    :screen_in_outer(span(50, 90), "surface"),
+  ]
+}

@@ -3,7 +3,7 @@ import big { Integer }
 import unicode
 import ./cautions { Caution }
 import ./design { Span, Units }
-import ./estimate { Estimate, Order }
+import ./estimate { Estimate, Order, RingEstimate, Total }
 import ./faults { Finding }
 import ./rings { Ring }
 import ./rows { Row }
@@ -21,12 +21,14 @@ fn depths(span: Span, units: Units) -> Text {
   "from {plain(span.top)} to {plain(span.bottom)} {units.depth}"
 }
 
-// What a ring's wall is at the ground.
-fn wall_name(ring: Ring) -> Str {
-  if ring.next_out is some(outer) { outer.name } else { "the hole" }
+fn remark(row: Row, ring: Ring) -> Text {
+  var words = List<Text>()
+  if row.has_screen { words.push("screen") }
+  if row.is_in_outer { words.push("in {ring.upper_wall()}") }
+  words.join(" ")
 }
 
-fn row_cells(row: Row, units: Units) -> List<Text> {
+fn row_cells(row: Row, ring: Ring, units: Units) -> List<Text> {
   [
     plain(row.span.top),
     plain(row.span.bottom),
@@ -34,16 +36,16 @@ fn row_cells(row: Row, units: Units) -> List<Text> {
     row.casing.map(casing => plain(casing)) else "none",
     if row.material is some(material) { material.name } else { "open" },
     if row.material is none { "-" } else { with_two_places(row.volume().hundredths(units)) },
-    if row.has_screen { "screen" } else { "" },
+    remark(row, ring),
   ]
 }
 
-fn depth_table(all_rows: [Row], units: Units) -> Text {
+fn depth_table(figures: RingEstimate, units: Units) -> Text {
   var cells: List<List<Text>> = [
     ["From", "To", "Hole", "Casing", "Material", "Volume"],
     [units.depth, units.depth, units.diameter, units.diameter, "", units.volume],
   ]
-  for row in all_rows { cells.push(row_cells(row, units)) }
+  for row in figures.rows { cells.push(row_cells(row, figures.ring, units)) }
   unicode.format_table(cells, [:right, :right, :right, :right, :left, :right])
 }
 
@@ -67,6 +69,28 @@ fn bag_table(orders: [Order], units: Units) -> Text {
   unicode.format_table(cells, [:left, :right, :right, :right, :right, :right])
 }
 
+fn total_table(totals: [Total]) -> Text {
+  var cells: List<List<Text>> = [["Material", "Bags"]]
+  for total in totals { cells.push([total.material.name, total.bags.decimal()]) }
+  unicode.format_table(cells, [:left, :right])
+}
+
+fn tables(result: Estimate, units: Units) -> Text {
+  if result.rings is [only] {
+    return "Volumes by depth\n{depth_table(only, units)}"
+      + "\nBags to buy\n{bag_table(only.orders, units)}"
+  }
+
+  var text = ""
+  for figures in result.rings {
+    title = if figures.ring.pipe is some(outer) { "Outside {outer.name}" } else { "Main ring" }
+    text.add("{title}: volumes by depth\n{depth_table(figures, units)}\n")
+    text.add("{title}: bags to load\n{bag_table(figures.orders, units)}\n")
+  }
+
+  text + "Bags to buy\n{total_table(result.totals)}"
+}
+
 fn describe(caution: Caution, units: Units) -> Text {
   match caution {
     :hole_over(limit) =>
@@ -81,18 +105,15 @@ fn describe(caution: Caution, units: Units) -> Text {
     :seal_on_screen(span) => "{depths(span, units)}, seal is against a screen"
     :open_hole(span) =>
       "{depths(span, units)}, the hole is left open; no bags allow for fill that falls in"
+    :screen_in_outer(span, name) =>
+      "{depths(span, units)}, a screen is inside {name}, which shuts the water out"
   }
 }
 
 pub fn of_estimate(result: Estimate, units: Units) -> Text {
   claim terminates
 
-  var text = ""
-  for figures in result.rings {
-    text.add("Volumes by depth\n{depth_table(figures.rows, units)}")
-    text.add("\nBags to buy\n{bag_table(figures.orders, units)}")
-  }
-
+  var text = tables(result, units)
   found = cautions.find(result, units)
   if not found.is_empty() { text.add("\nCheck before you load\n") }
   for caution in found { text.add("  {describe(caution, units)}\n") }
@@ -110,7 +131,7 @@ fn describe_finding(finding: Finding, units: Units) -> Text {
     :no_casing => "{place}, no casing diameter is given"
     :casing_twice => "{place}, more than one casing diameter is given"
     :casing_too_wide => "{place}, {pipe} is as wide as the hole or wider"
-    :no_fit => "{place}, {pipe} doesn't fit inside {wall_name(ring)}"
+    :no_fit => "{place}, {pipe} doesn't fit inside {ring.upper_wall()}"
     :screen_off_casing => "{place}, a screen has no casing line to give its diameter"
     :unfilled => "{in_ring}, the annulus is unfilled"
     :filled_twice => "{in_ring}, the annulus is filled more than once"

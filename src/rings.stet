@@ -14,6 +14,11 @@ pub data Ring {
 
 pub fn Ring.is_main(self) -> Bool { @pipe is none }
 
+// The name of the wall that the ring has at the ground.
+pub fn Ring.upper_wall(self) -> Str {
+  if @next_out is some(outer) { outer.name } else { "the hole" }
+}
+
 // In a ring's levels, `hole` is its wall and `casing` is its pipe.
 pub data Cut { ring: Ring, pieces: List<Piece> }
 
