@@ -1,7 +1,7 @@
 // Reads the driller's file. README.md describes its layout.
 import ./design {
-  BagVolume, Depth, Design, Job, Layer, Length, Material, Percent, Quantity, Section, Span, Supply,
-  Units,
+  BagVolume, Depth, Design, Diameter, Job, Layer, Length, Material, Outer, Percent, Quantity,
+  Section, Span, Supply, Units,
 }
 import ./faults
 import ./true_reading
@@ -16,6 +16,7 @@ pub type Entry =
   | units(Units)
   | hole(Section)
   | casing(Section)
+  | outer(Outer)
   | screen(Span)
   | layer(Layer)
   | bag(Material, Supply)
@@ -54,12 +55,13 @@ fn parse_span(top_word: Str, bottom_word: Str) -> Span {
   Span { top, bottom }
 }
 
+fn parse_diameter(word: Str) -> Diameter {
+  Diameter.of(number<Length>(word, "a diameter")) else fail bad_line("a diameter must be above 0")
+}
+
 fn parse_section(words: [Str], form: Str) -> Section {
   [_, top, bottom, width] = words else fail bad_line("expected: {form}")
-  span = parse_span(top, bottom)
-  diameter = number<Length>(width, "a diameter")
-  if diameter <= 0 { fail bad_line("a diameter must be above 0") }
-  Section { span, diameter }
+  Section { span: parse_span(top, bottom), diameter: parse_diameter(width) }
 }
 
 fn parse_bare_span(words: [Str]) -> Span {
@@ -67,6 +69,52 @@ fn parse_bare_span(words: [Str]) -> Span {
 
   [_, top, bottom] = words else fail bad_line("expected: {words[0]} TOP BOTTOM")
   parse_span(top, bottom)
+}
+
+fn parse_name(word: Str) -> Text {
+  if word.get(0) is some(first)
+      and first.is_letter()
+      and word.bytes.all(byte => byte.is_letter() or byte.is_digit()) {
+    return word
+  }
+
+  fail bad_line("a name must be ASCII letters and digits, and start with a letter, not \"{word}\"")
+}
+
+fn parse_outer(words: [Str]) -> Outer {
+  [_, name_word, bottom_word, outside_word, inside_word] =
+    words else fail bad_line("expected: outer NAME BOTTOM OUTSIDE_DIAMETER INSIDE_DIAMETER")
+  name = parse_name(name_word)
+  bottom = number<Length>(bottom_word, "a depth")
+  if bottom <= 0 {
+    fail bad_line("an outer casing's bottom must be deeper than 0")
+  }
+
+  outside = parse_diameter(outside_word)
+  inside = parse_diameter(inside_word)
+  if inside >= outside {
+    fail bad_line(
+      "the inside diameter, {inside_word}, must be less than the outside one, {outside_word}"
+    )
+  }
+
+  Outer { name, bottom, outside, inside }
+}
+
+fn parse_layer(words: [Str], material: Material) -> Layer {
+  require words.size > 0
+
+  if words is not [_, _, _, "outside", ..] {
+    return Layer { span: parse_bare_span(words), material }
+  }
+
+  if material == :gravel {
+    fail bad_line("only seal or grout can go outside an outer casing")
+  }
+
+  [_, top, bottom, _, name] =
+    words else fail bad_line("expected: {material.name} TOP BOTTOM outside NAME")
+  Layer { span: parse_span(top, bottom), material, outside: parse_name(name) }
 }
 
 fn parse_units(words: [Str]) -> Units {
@@ -114,6 +162,7 @@ fn parse_words(words: [Str]) -> Entry {
     "units" => :units(parse_units(words))
     "hole" => :hole(parse_section(words, "hole TOP BOTTOM DIAMETER"))
     "casing" => :casing(parse_section(words, "casing TOP BOTTOM OUTSIDE_DIAMETER"))
+    "outer" => :outer(parse_outer(words))
     "screen" => :screen(parse_bare_span(words))
     "bag" => {
       (material, supply) = parse_bag(words)
@@ -121,9 +170,9 @@ fn parse_words(words: [Str]) -> Entry {
     }
     else => {
       material = Material.from_name(keyword) else fail bad_line(
-        "a line must start with units, hole, casing, screen, gravel, seal, grout or bag, not \"{keyword}\""
+        "a line must start with units, hole, casing, outer, screen, gravel, seal, grout or bag, not \"{keyword}\""
       )
-      :layer(Layer { span: parse_bare_span(words), material })
+      :layer(parse_layer(words, material))
     }
   }
 }
@@ -144,6 +193,8 @@ type Draft {
   units: Units? = none,
   design: Design = Design { holes: [], casings: [], screens: [], layers: [] },
   supplies: Map<Material, Supply> = Map(),
+  outer_names: Set<Text> = Set(),
+  outer_bottoms: Set<Depth> = Set(),
 }
 
 fn Draft.add(edit self, entry: Entry) {
@@ -155,6 +206,17 @@ fn Draft.add(edit self, entry: Entry) {
     }
     :hole(section) => @design.holes.push(section)
     :casing(section) => @design.casings.push(section)
+    :outer(outer) => {
+      // A repeat is recorded too, so that a line which repeats it in turn is listed at once.
+      @design.outers.push(outer)
+      is_new_name = @outer_names.add(outer.name)
+      is_new_bottom = @outer_bottoms.add(outer.bottom)
+      if not is_new_name {
+        fail bad_line("the outer line for {outer.name} was already given")
+      }
+
+      if not is_new_bottom { fail bad_line("an earlier outer casing has the same bottom") }
+    }
     :screen(span) => @design.screens.push(span)
     :layer(layer) => @design.layers.push(layer)
     :bag(material, supply) => {
@@ -179,6 +241,13 @@ fn Draft.lacks(self) -> List<Text> {
   for material in Material.all {
     if @design.layers.any(layer => layer.material == material) and not @supplies.has(material) {
       messages.push("there's no bag line for {material.name}")
+    }
+  }
+
+  var unknown = Set<Text>()
+  for layer in @design.layers {
+    if layer.outside is some(name) and not @outer_names.has(name) and unknown.add(name) {
+      messages.push("there's no outer line for {name}")
     }
   }
 

@@ -1,4 +1,4 @@
-import ./samples { layer, section, span }
+import ./samples { grout_outside, layer, outer, section, span }
 
 const smallest = "units us\nhole 0 10 8\ncasing 0 10 4\n"
 
@@ -15,13 +15,16 @@ test "every kind of line is read" {
     casing 0 30 168.3
     screen 24 29
     grout 0 20
+    grout 0 6 OUTSIDE Pipe2
+    outer PIPE2 6.5 219.1 205
     """)
   expect job.units == :metric
   expect job.design == Design {
     holes: [section(0, 30.25, 250)],
     casings: [section(0, 30, 168.3)],
     screens: [span(24, 29)],
-    layers: [layer(:grout, 0, 20)],
+    layers: [layer(:grout, 0, 20), grout_outside("pipe2", 0, 6)],
+    outers: [outer("pipe2", 6.5, 219.1, 205)],
   }
 
   expect job.supplies.get(:grout) == Supply { bag_volume: 16.5, waste: 12.5 }
@@ -68,6 +71,20 @@ table WrongLine      | text: Str               | says: Str {
   empty_bag          | "bag seal 0 waste 5%"   | "a bag's volume must be above 0"
   fraction_for_waste | "bag seal 1 waste 0.15" | "waste needs a percent sign"
   negative_waste     | "bag seal 1 waste -5%"  | "waste can't be negative"
+  no_inside          | "outer a 5 7"           | "expected: outer NAME BOTTOM"
+  digit_first        | "outer 1a 5 7 6"        | "a name must be"
+  hyphen_in_name     | "outer a-b 5 7 6"       | "a name must be"
+  accent_in_name     | "outer a\u{e9} 5 7 6"   | "a name must be"
+  zero_bottom        | "outer a 0 7 6"         | "bottom must be deeper than 0"
+  zero_outside       | "outer a 5 0 6"         | "a diameter must be above 0"
+  zero_inside        | "outer a 5 7 0"         | "a diameter must be above 0"
+  no_thickness       | "outer a 5 7 7.0"       | "7.0, must be less than the outside one, 7"
+  gravel_outside     | "gravel 0 5 outside a"  | "only seal or grout can go outside"
+  no_name            | "seal 0 5 outside"      | "expected: seal TOP BOTTOM outside NAME"
+  two_names          | "seal 0 5 outside a b"  | "expected: seal TOP BOTTOM outside NAME"
+  not_a_name         | "seal 0 5 outside 7"    | "a name must be"
+  not_outside        | "seal 0 5 inside a"     | "expected: seal TOP BOTTOM"
+  screen_outside     | "screen 0 5 outside a"  | "expected: screen TOP BOTTOM"
 }
 
 test "a wrong line is refused, with its number and the reason" {
@@ -90,5 +107,22 @@ test "all that's missing is listed" {
     "there's no hole line",
     "there's no casing line",
     "there's no bag line for seal",
+  ]
+}
+
+test "an outer line may not repeat an earlier one's name or bottom" {
+  lines = "outer a 5 7 6\nouter A 6 7 6\nouter b 6.0 7 6\nouter c 5.000001 7 6"
+  expect mistakes_in(smallest + lines) == [
+    Mistake { line: 5, message: "the outer line for a was already given" },
+    Mistake { line: 6, message: "an earlier outer casing has the same bottom" },
+  ]
+}
+
+test "each unknown name is listed once, after the other missing lines" {
+  lines = "seal 0 1 outside z\nseal 0 1 outside a\nseal 1 2 outside Z\nseal 0 5 outside b\n"
+  expect mistakes_in("{smallest}{lines}outer b 5 7 6").map(mistake => mistake.message) == [
+    "there's no bag line for seal",
+    "there's no outer line for z",
+    "there's no outer line for a",
   ]
 }

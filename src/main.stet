@@ -19,6 +19,9 @@ import ./report
 //   casing TOP BOTTOM OUTSIDE_DIAMETER
 //   screen TOP BOTTOM           a slotted stretch of the casing
 //   gravel TOP BOTTOM           and the same for seal and grout
+//   outer NAME BOTTOM OUTSIDE_DIAMETER INSIDE_DIAMETER
+//   grout TOP BOTTOM outside NAME
+//   seal TOP BOTTOM outside NAME
 //   bag MATERIAL VOLUME waste PERCENT%
 data Options { file: cli.FileOrDash }
 

@@ -4,8 +4,10 @@ import server/scenarios { CommandResult, run_command, start_command, write_file 
 import ./model { Choice, Foot, Outcome, Well }
 
 const farm: [u8] = embed "../examples/farm.well"
+const deep: [u8] = embed "../examples/deep.well"
 
 fn farm_text() -> Text { farm.utf8_lossy() }
+fn deep_text() -> Text { deep.utf8_lossy() }
 
 fn with_tool(scene: fn()) {
   scenarios.run(main, autostart: false, files: [("farm.well", farm_text())], scene)
@@ -363,6 +365,74 @@ test "a bedrock well may be plugged back at the bottom" with scenarios {
   with_tool(() => {
     expect run_command("-", input: input) == CommandResult { stdout: expected }
   })
+}
+
+test "a well with a conductor casing takes 174 bags of grout" with scenarios {
+  input = deep_text()
+  expected = """
+    Outside conductor: volumes by depth
+    From  To  Hole  Casing  Material  Volume
+      ft  ft    in      in             cu ft
+       0  40  17.5      14  grout      24.06
+
+    Outside conductor: bags to load
+    Material  Volume  Waste  With waste  Per bag  Bags
+               cu ft      %       cu ft    cu ft
+    grout      24.06     20       28.87     1.18    25
+
+    Main ring: volumes by depth
+    From   To   Hole  Casing  Material  Volume
+      ft   ft     in      in             cu ft
+       0   40   13.5   6.625  grout      30.19  in conductor
+      40  240  12.25   6.625  grout     115.82
+     240  250  12.25   6.625  seal        5.80
+     250  260  12.25   6.625  gravel      5.80
+     260  295  12.25   6.625  gravel     20.27  screen
+     295  300  12.25   6.625  gravel      2.90
+     300  302  12.25    none  gravel      1.64
+
+    Main ring: bags to load
+    Material  Volume  Waste  With waste  Per bag  Bags
+               cu ft      %       cu ft    cu ft
+    gravel     30.60     10       33.65      0.5    68
+    seal        5.80     10        6.37      0.7    10
+    grout     146.01     20      175.21     1.18   149
+
+    Bags to buy
+    Material  Bags
+    gravel      68
+    seal        10
+    grout      174
+
+    """
+  with_tool(() => {
+    expect run_command("-", input: input) == CommandResult { stdout: expected }
+  })
+}
+
+test "an unknown name is a missing line" with scenarios {
+  input = deep_text().replace("outside conductor", "outside surface")
+  stderr = "annulus: there's no outer line for surface\n"
+  with_tool(() => {
+    expect run_command("-", input: input) == CommandResult { exit_code: 2, stderr }
+  })
+}
+
+test "an outer casing's diameters can't be swapped" with scenarios {
+  input = deep_text().replace("14    13.5", "13.5 14")
+  stderr = "annulus: line 10: the inside diameter, 14, must be less than the outside one, 13.5\n"
+  with_tool(() => {
+    expect run_command("-", input: input) == CommandResult { exit_code: 2, stderr }
+  })
+}
+
+test "the help shows the lines for outer casings" with scenarios {
+  line = each(
+    "outer NAME BOTTOM OUTSIDE_DIAMETER INSIDE_DIAMETER\n",
+    "grout TOP BOTTOM outside NAME\n",
+    "seal TOP BOTTOM outside NAME\n",
+  )
+  with_tool(() => { expect run_command("--help").stdout.contains(line) })
 }
 
 test "mistakes in the file, or no file, exit with 2" with scenarios {

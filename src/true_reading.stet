@@ -1,6 +1,6 @@
 // What a file means, for the claims in job_file.stet. It's written from README.md and NOTES.md, and
 // calls nothing of the reader's. Each function returns none for what can't be understood.
-import ./design { Design, Layer, Length, Material, Quantity, Section, Span, Supply, Units }
+import ./design { Design, Layer, Length, Material, Outer, Quantity, Section, Span, Supply, Units }
 import ./job_file { Entry }
 
 // A decimal with up to six places, and no exponent.
@@ -30,6 +30,20 @@ pub spec fn material(word: Str) -> Material? {
   }
 }
 
+pub spec fn is_name(word: Str) -> Bool {
+  word.size > 0
+    and word[0] is 'a'..='z' | 'A'..='Z'
+    and every byte in word.bytes { byte is 'a'..='z' | 'A'..='Z' | '0'..='9' }
+}
+
+pub spec fn outer(name: Str, depth: Str, outside_word: Str, inside_word: Str) -> Outer? {
+  bottom = try number<Length>(depth)
+  outside = try number<Length>(outside_word)
+  inside = try number<Length>(inside_word)
+  if not (is_name(name) and bottom > 0 and 0 < inside < outside) { return none }
+  Outer { name, bottom, outside, inside }
+}
+
 pub spec fn supply(size: Str, allowance: Str) -> Supply? {
   bag_volume = try number<Quantity>(size)
   waste = try number<Quantity>(try allowance.strip_suffix("%"))
@@ -44,8 +58,11 @@ pub spec fn of_words(words: [Str]) -> Entry? {
     ["units", "metric"] => :units(:metric)
     ["hole", top, bottom, width] => :hole(try section(top, bottom, width))
     ["casing", top, bottom, width] => :casing(try section(top, bottom, width))
+    ["outer", name, bottom, outside, inside] => :outer(try outer(name, bottom, outside, inside))
     ["screen", top, bottom] => :screen(try span(top, bottom))
     ["bag", name, size, "waste", allowance] => :bag(try material(name), try supply(size, allowance))
+    ["seal" | "grout", top, bottom, "outside", name] if is_name(name) =>
+      :layer(Layer { span: try span(top, bottom), material: try material(words[0]), outside: name })
     [name, top, bottom] =>
       :layer(Layer { span: try span(top, bottom), material: try material(name) })
     else => none
@@ -82,6 +99,10 @@ pub spec fn casings(entries: [Entry?]) -> List<Section> {
   entries.filter_map(entry => if entry is some(:casing(pipe)) { pipe } else { none })
 }
 
+pub spec fn outers(entries: [Entry?]) -> List<Outer> {
+  entries.filter_map(entry => if entry is some(:outer(pipe)) { pipe } else { none })
+}
+
 pub spec fn screens(entries: [Entry?]) -> List<Span> {
   entries.filter_map(entry => if entry is some(:screen(screen)) { screen } else { none })
 }
@@ -90,10 +111,12 @@ pub spec fn layers(entries: [Entry?]) -> List<Layer> {
   entries.filter_map(entry => if entry is some(:layer(layer)) { layer } else { none })
 }
 
-// The design has every hole, casing, screen and layer that the lines give, and no others.
+// The design has every hole, casing, outer casing, screen and layer that the lines give, and no
+// others.
 pub spec fn is_design_of(design: Design, entries: [Entry?]) -> Bool {
   design.holes == holes(entries)
     and design.casings == casings(entries)
+    and design.outers == outers(entries)
     and design.screens == screens(entries)
     and design.layers == layers(entries)
 }
@@ -113,6 +136,8 @@ pub spec fn is_wrong(entries: [Entry?], index: Int) -> Bool {
     none => true
     some(:units(_)) => has_units(entries[..index])
     some(:bag(given, _)) => has_bag(entries[..index], given)
+    some(:outer(given)) => outers(entries[..index])
+      .any(earlier => earlier.name == given.name or earlier.bottom == given.bottom)
     else => false
   }
 }
@@ -124,6 +149,9 @@ pub spec fn is_valid(entries: [Entry?]) -> Bool {
     and holes(entries).size > 0
     and casings(entries).size > 0
     and every layer in layers(entries) { has_bag(entries, layer.material) }
+    and every layer in layers(entries) {
+      if layer.outside is some(name) { outers(entries).any(pipe => pipe.name == name) }
+    }
 }
 
 // There's a supply for each material that has a bag line, and it's what that line gives.
