@@ -1,7 +1,7 @@
 // These tests run the real main on a simulated machine.
 import tasks
 import server/scenarios { CommandResult, run_command, start_command, write_file }
-import ./model { Choice, Foot, Outcome, Well }
+import ./model { Choice, Foot, Outcome, OuterChoice, OuterFill, Well }
 
 const farm: [u8] = embed "../examples/farm.well"
 const deep: [u8] = embed "../examples/deep.well"
@@ -701,7 +701,7 @@ test "odd bytes do no harm in a comment, and can't reach the terminal" with scen
 
 // Changes one byte of a valid input, or truncates the input there.
 test "damaged input doesn't hang or crash the program" (position: u16, new_byte: u8?) {
-  var input = copy farm
+  var input = copy each(farm, deep)
   index = Int(position) % input.size
   if new_byte is some(byte) { input[index] = byte } else { input.truncate(index) }
   _ = tasks.isolated(limits: tasks.Limits { cpu: :total(1s), memory: 1 << 28 }, () => {
@@ -725,12 +725,19 @@ fn outcome_of(well: Well) -> Outcome {
   Outcome { exit_code: ran.exit_code, report, stderr: ran.stderr }
 }
 
+// Tries the well as it is, and without its outer casings.
+fn expect_as_modeled(given: Well) {
+  with_tool(() => {
+    for well in [given.without_outers(), given] { expect outcome_of(well) == well.outcome() }
+  })
+}
+
 test "any well is judged as the model judges it" (well: Well) with scenarios {
-  with_tool(() => { expect outcome_of(well) == well.outcome() })
+  expect_as_modeled(well)
 }
 
 test "a sound well gets the model's whole report" (well: Well) with scenarios {
-  sound = well.mended()
+  sound = each(well.without_outers(), well).mended()
   with_tool(() => {
     outcome = outcome_of(sound)
     expect outcome.exit_code == 0 and outcome == sound.outcome()
@@ -742,7 +749,7 @@ test "a well with one odd slice is judged as the model judges it" (well: Well, o
     with scenarios {
   var nearly_sound = well.mended()
   nearly_sound.rest.insert(Int(at) % (well.rest.size + 1), odd)
-  with_tool(() => { expect outcome_of(nearly_sound) == nearly_sound.outcome() })
+  expect_as_modeled(nearly_sound)
 }
 
 test "whatever lies around the casing's end is judged as the model judges it" (
@@ -750,5 +757,26 @@ test "whatever lies around the casing's end is judged as the model judges it" (
   foot: Foot,
 ) with scenarios {
   changed = well.mended().with_foot(foot)
-  with_tool(() => { expect outcome_of(changed) == changed.outcome() })
+  expect_as_modeled(changed)
+}
+
+test "a well with one odd outer casing is judged as the model judges it" (
+  well: Well,
+  odd: OuterChoice,
+) with scenarios {
+  var nearly_sound = well.mended()
+  nearly_sound.outers[0] = odd
+  expect_as_modeled(nearly_sound)
+}
+
+test "one odd slice of an outer ring is judged as the model judges it" (
+  well: Well,
+  odd: OuterFill,
+  ring: u8,
+  at: u8,
+) with scenarios {
+  var nearly_sound = well.mended(), slice = nearly_sound.first
+  slice.outside[Int(ring) % 3] = odd
+  nearly_sound.rest.insert(Int(at) % (well.rest.size + 1), slice)
+  expect_as_modeled(nearly_sound)
 }

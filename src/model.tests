@@ -1,5 +1,6 @@
 // A model of the whole command, written from SPEC.md, NOTES.md and README.md. It goes down the well
 // a slice at a time, in floating point, and uses none of the program's code.
+import arrays
 import math { pi }
 import random
 
@@ -19,6 +20,18 @@ type Fill = gravel | seal | grout
 type Width = Int where 0 <= it < 3
 type Slip = no_hole | two_holes | no_pipe | two_pipes | tight_pipe | no_fill | extra_fill(Fill)
 
+// From the outside in, which isn't their alphabetical order.
+const outer_names: List<Text> = ["starter", "conductor", "string2"]
+
+type OuterSlip = snug | wide | thick | may_pass_casing
+
+// An outer casing, which ends at the bottom of a slice.
+pub data OuterChoice { last_slice: u8, slip: OuterSlip? }
+
+// What's outside an outer casing in one slice. A slip may put fill below the pipe's end.
+pub data OuterFill { is_seal: Bool, slip: FillSlip? }
+type FillSlip = missing | single | double
+
 // The choices for one slice. Two screens run independently, so that screens overlap.
 pub data Choice {
   height: u8,
@@ -28,6 +41,7 @@ pub data Choice {
   fill: Fill,
   screens: (Bool, Bool),
   slip: Slip?,
+  outside: [OuterFill; 3],
 }
 
 pub data Bag { size: u8, waste: u8 }
@@ -38,6 +52,7 @@ pub data Well {
   first: Choice,
   rest: List<Choice>,
   below_casing: List<Choice>,
+  outers: [OuterChoice?; 3],
   bags: [Bag; 3],
   line_order: u16,
 }
@@ -49,8 +64,9 @@ pub fn Well.mended(self) -> Well {
     ..self,
     first: @first.mended(),
     rest: @rest.map(choice => choice.mended()),
+    outers: arrays.map(@outers, outer => outer.map(given => OuterChoice { ..given, slip: none })),
     below_casing: @below_casing.map(choice => Choice {
-      ..choice,
+      ..choice.mended(),
       screens: (false, false),
       slip: choice.slip.map(_ => Slip.no_fill),
     }),
@@ -82,17 +98,78 @@ pub fn Well.with_foot(self, foot: Foot) -> Well {
 }
 
 fn Choice.mended(self) -> Choice {
-  Choice { ..self, slip: none, screens: if @fill == :grout { (false, false) } else { @screens } }
+  Choice {
+    ..self,
+    slip: none,
+    screens: if @fill == :grout { (false, false) } else { @screens },
+    outside: arrays.map(@outside, fill => OuterFill { ..fill, slip: none }),
+  }
+}
+
+pub fn Well.without_outers(self) -> Well { Well { ..self, outers: [none, none, none] } }
+
+data OuterPipe { name: Text, last_slice: Int, outside: Int, inside: Int }
+
+// Returns the outer casings from the outside in. Without slips, they all fit between the narrowest
+// hole and the widest casing.
+fn Well.outer_pipes(self) -> List<OuterPipe> {
+  var ends = @outers.filter_map(outer => outer).map(outer => {
+    extra = if outer.slip == :may_pass_casing { @below_casing.size } else { 0 }
+    (Int(outer.last_slice) % (1 + @rest.size + extra), outer.slip)
+  })
+
+  ends.sort_by(((last_slice, _)) => last_slice)
+  ends.dedup_by(((last_slice, _)) => last_slice)
+  List.filled_by(ends.size, at => {
+    (last_slice, slip) = ends[at]
+    room = @system.holes[0] - at * 400_000
+    outside = if slip == :snug {
+      room
+    } else if slip == :wide {
+      @system.holes[1]
+    } else {
+      room - 200_000
+    }
+
+    inside = if slip == :thick { @system.pipes[1] } else { room - 400_000 }
+    OuterPipe { name: outer_names[at], last_slice, outside, inside }
+  })
+}
+
+fn OuterFill.fills(self, has_pipe: Bool) -> List<Fill> {
+  fill: Fill = if @is_seal { :seal } else { :grout }
+  match @slip else (if has_pipe { FillSlip.single } else { FillSlip.missing }) {
+    :missing => []
+    :single => [fill]
+    :double => [fill, :grout]
+  }
 }
 
 // What the file puts in one slice.
-data Contents { holes: List<Int>, pipes: List<Int>, fills: List<Fill>, screens: (Bool, Bool) }
+data Contents {
+  holes: List<Int>,
+  pipes: List<Int>,
+  fills: List<Fill>,
+  screens: (Bool, Bool),
+  outer: List<OuterContents> = [],
+  wall: Text? = none,  // In one ring's stretches, the pipe whose inside stands in for the hole.
+}
+
+data OuterContents { pipes: List<Int>, fills: List<Fill> }
 data Stretch { top: Int, bottom: Int, has: Contents }
 
 fn Contents.is_screened(self) -> Bool { @screens.0 or @screens.1 }
 
+fn Contents.is_tight(self) -> Bool {
+  @pipes.max() is some(pipe) and @holes.min() is some(hole) and pipe >= hole
+}
+
 fn Contents.is_bare(self) -> Bool {
-  @holes.is_empty() and @pipes.is_empty() and @fills.is_empty() and not @is_screened()
+  @holes.is_empty()
+    and @pipes.is_empty()
+    and @fills.is_empty()
+    and not @is_screened()
+    and @outer.all(ring => ring.pipes.is_empty() and ring.fills.is_empty())
 }
 
 // Gravel in one slice would run into the next, if that's below the casing.
@@ -123,22 +200,71 @@ fn Choice.contents(self, system: System, is_cased: Bool) -> Contents {
   has
 }
 
-// Slices with the same contents are joined, so each of a sound well's stretches is one row.
-fn Well.stretches(self) -> List<Stretch> {
-  var found = List<Stretch>(), top = 0
-  for at, choice in [@first] + @rest + @below_casing {
-    has = choice.contents(@system, at <= @rest.size)
-    bottom = top + heights[Int(choice.height) % heights.size]
-    if found.last() is some(above) and above.has == has {
-      found[found.size - 1].bottom = bottom
+// Joins neighbors that have the same contents.
+fn joined(stretches: [Stretch]) -> List<Stretch> {
+  var found = List<Stretch>()
+  for stretch in stretches {
+    if found.last() is some(above) and above.has == stretch.has {
+      found[found.size - 1].bottom = stretch.bottom
     } else {
-      found.push(Stretch { top, bottom, has })
+      found.push(stretch)
     }
-
-    top = bottom
   }
 
   found
+}
+
+fn Well.stretches(self) -> List<Stretch> {
+  outer_pipes = @outer_pipes()
+  var slices = List<Stretch>(), top = 0
+  for at, choice in [@first] + @rest + @below_casing {
+    var has = choice.contents(@system, at <= @rest.size)
+    for ring, pipe in outer_pipes {
+      has_pipe = at <= pipe.last_slice
+      has.outer.push(OuterContents {
+        pipes: if has_pipe { [pipe.outside] } else { [] },
+        fills: choice.outside[ring].fills(has_pipe),
+      })
+    }
+
+    bottom = top + heights[Int(choice.height) % heights.size]
+    slices.push(Stretch { top, bottom, has })
+    top = bottom
+  }
+
+  joined(slices)
+}
+
+// Returns the stretches with one ring's own wall, pipe, screens and fill. The main ring is the
+// last.
+fn Well.ring(self, ring: Int) -> List<Stretch> {
+  outer_pipes = @outer_pipes()
+  @stretches().map(stretch => {
+    var has = stretch.has
+    if stretch.has.outer.get(ring) is some(own) {
+      has = Contents {
+        holes: has.holes,
+        pipes: own.pipes,
+        fills: own.fills,
+        screens: (false, false),
+      }
+    }
+
+    if ring > 0 and stretch.has.outer[ring - 1].pipes.size > 0 {
+      has.holes = [outer_pipes[ring - 1].inside]
+      has.wall = outer_pipes[ring - 1].name
+    }
+
+    Stretch { ..stretch, has }
+  })
+}
+
+// The stretches that a sound well's ring has as its rows. No other ring's lines break them.
+fn Well.rows(self, ring: Int) -> List<Stretch> {
+  is_main = ring == @outer_pipes().size
+  var own = @ring(ring)
+  for edit stretch in own { stretch.has.outer.clear() }
+  joined(own).filter(row => if is_main { not row.has.is_bare() } else { row.has.pipes.size > 0 })
 }
 
 fn Well.bag_size(self, fill: Fill) -> Int { bag_sizes[Int(@bags[Int(fill)].size) % bag_sizes.size] }
@@ -179,6 +305,22 @@ pub fn Well.file(self) -> Text {
     }
   }
 
+  for ring, pipe in @outer_pipes() {
+    (_, bottom) = runs(stretches, stretch => stretch.has.outer[ring].pipes.size > 0)[0]
+    lines.push("outer {pipe.name} {written(bottom)} {written(pipe.outside)} {written(pipe.inside)}")
+    ending = "outside {pipe.name}"
+    for index in 0..2 {
+      for fill in Fill.all {
+        lines += lines_for(
+          stretches,
+          fill.name,
+          ending,
+          has => has.outer[ring].fills.get(index) == fill,
+        )
+      }
+    }
+  }
+
   lines += lines_for(stretches, "screen", "", has => has.screens.0)
   lines += lines_for(stretches, "screen", "", has => has.screens.1)
   for fill in Fill.all {
@@ -206,6 +348,7 @@ table Wrong    | words: Str {
   no_pipe      | "no casing diameter is given"
   two_pipes    | "more than one casing diameter is given"
   tight_pipe   | "the casing is as wide as the hole or wider"
+  jammed       | "the casing doesn't fit inside WALL"
   loose_screen | "a screen has no casing line to give its diameter"
   gap          | "the annulus is unfilled"
   overlap      | "the annulus is filled more than once"
@@ -231,7 +374,8 @@ fn Wrong.is_in(self, stretch: Stretch, stretches: [Stretch]) -> Bool {
       and not has.is_screened()
       and from_here.any(other => other.has.pipes.size > 0)
     :two_pipes => has.pipes.size == 2
-    :tight_pipe => has.pipes.max() is some(pipe) and has.holes.min() is some(hole) and pipe >= hole
+    :tight_pipe => has.is_tight() and has.wall is none
+    :jammed => has.is_tight() and has.wall is not none
     :loose_screen => has.is_screened() and has.pipes.size == 0
     :gap => has.fills.size == 0 and has.holes.size > 0 and has.pipes.size > 0
     :overlap => has.fills.size == 2
@@ -243,6 +387,28 @@ fn Wrong.is_in(self, stretch: Stretch, stretches: [Stretch]) -> Bool {
   }
 }
 
+table OuterWrong | words: Str {
+  tight_pipe     | ", PIPE is as wide as the hole or wider"
+  jammed         | ", PIPE doesn't fit inside WALL"
+  gap            | " outside PIPE, the annulus is unfilled"
+  overlap        | " outside PIPE, the annulus is filled more than once"
+  overrun        | " outside PIPE, the fill runs below the pipe's end"
+  too_long       | ", PIPE goes below the casing's end"
+}
+
+fn OuterWrong.is_in(self, stretch: Stretch, whole_well: [Stretch]) -> Bool {
+  has = stretch.has
+  match self {
+    :tight_pipe => has.is_tight() and has.wall is none
+    :jammed => has.is_tight() and has.wall is not none
+    :gap => has.fills.size == 0 and has.holes.size > 0 and has.pipes.size > 0
+    :overlap => has.fills.size == 2
+    :overrun => has.fills.size > 0 and has.pipes.size == 0
+    :too_long => has.pipes.size > 0
+      and whole_well.all(other => other.top < stretch.top or other.has.pipes.is_empty())
+  }
+}
+
 fn Well.depths(self, top: Int, bottom: Int) -> Text {
   "from {written(top)} to {written(bottom)} {@units_line.depth}"
 }
@@ -250,9 +416,23 @@ fn Well.depths(self, top: Int, bottom: Int) -> Text {
 fn Well.complaints(self) -> List<Text> {
   stretches = @stretches()
   var found = List<(Int, Text)>()
+  names = @outer_pipes().map(pipe => pipe.name)
+  for ring, name in names {
+    own = @ring(ring)
+    for wrong in OuterWrong.all {
+      words = wrong.words.replace("PIPE", name).replace("WALL", names.get(ring - 1) else "")
+      for (top, bottom) in runs(own, stretch => wrong.is_in(stretch, stretches)) {
+        found.push((top, "  {@depths(top, bottom)}{words}\n"))
+      }
+    }
+  }
+
+  main_ring = @ring(names.size)
   for wrong in Wrong.all {
-    for (top, bottom) in runs(stretches, stretch => wrong.is_in(stretch, stretches)) {
-      found.push((top, "  {@depths(top, bottom)}, {wrong.words}\n"))
+    words = wrong.words.replace("WALL", names.last() else "")
+    judged = if wrong is :no_hole | :two_holes { stretches } else { main_ring }
+    for (top, bottom) in runs(judged, stretch => wrong.is_in(stretch, judged)) {
+      found.push((top, "  {@depths(top, bottom)}, {words}\n"))
     }
   }
 
@@ -278,17 +458,21 @@ fn Well.row(self, stretch: Stretch) -> Text {
   fill = has.fills.first().map(fill => "{fill.name} {rounded_up(@volume(stretch))}") else "open -"
   screen = if has.is_screened() { " screen" } else { "" }
   "{written(stretch.top)} {written(stretch.bottom)} {written(has.holes[0])} {pipe} {fill}{screen}"
+    + (has.wall.map(name => " in {name}") else "")
 }
 
-fn Well.order(self, fill: Fill, filled: [Stretch]) -> Text {
+// Returns the line, and its count of bags.
+fn Well.order(self, fill: Fill, filled: [Stretch]) -> (Text, F64) {
   volume = filled.sum(stretch => @volume(stretch))
   with_waste = volume * (1.0 + real(@waste(fill)) / 100.0)
   bags = (with_waste / real(@bag_size(fill))).ceil()
-  "{fill.name} {rounded_up(volume)} {written(@waste(fill))} {rounded_up(with_waste)} "
+  line = "{fill.name} {rounded_up(volume)} {written(@waste(fill))} {rounded_up(with_waste)} "
     + "{written(@bag_size(fill))} {bags}"
+  (line, bags)
 }
 
-fn Well.cautions(self, stretches: [Stretch]) -> List<Text> {
+fn Well.cautions(self, main_rows: [Stretch]) -> List<Text> {
+  stretches = @stretches()
   var lines = List<Text>()
   holes = stretches.flat_map(stretch => stretch.has.holes)
   if @units_line == :us and holes.any(hole => hole > 60 * million) {
@@ -300,15 +484,17 @@ fn Well.cautions(self, stretches: [Stretch]) -> List<Text> {
   }
 
   for fill in Fill.all {
-    is_used = stretches.any(stretch => stretch.has.fills.has(fill))
+    is_used = stretches.any(
+      stretch => stretch.has.fills.has(fill) or stretch.has.outer.any(ring => ring.fills.has(fill))
+    )
     if is_used and @bag_size(fill) > (if @units_line == :us { 10 } else { 300 }) * million {
       given = "a bag of {fill.name} is given as {written(@bag_size(fill))} {@units_line.volume}"
       lines.push("{given}; check that this is its volume, not its weight")
     }
   }
 
-  for at, stretch in stretches {
-    pair = stretches[max(at - 1, 0)..at + 1]
+  for at, stretch in main_rows {
+    pair = main_rows[max(at - 1, 0)..at + 1]
     if pair.any(one => one.has.is_screened()) and pair.any(one => one.has.fills.has(:grout)) {
       place = "at {written(stretch.top)} {@units_line.depth}"
       lines.push("{place}, grout meets the end of a screen with nothing between")
@@ -322,26 +508,47 @@ fn Well.cautions(self, stretches: [Stretch]) -> List<Text> {
     if stretch.has.fills.is_empty() {
       lines.push("{depths}, the hole is left open; no bags allow for fill that falls in")
     }
+
+    if stretch.has.is_screened() and stretch.has.wall is some(name) {
+      lines.push("{depths}, a screen is inside {name}, which shuts the water out")
+    }
   }
 
   lines
 }
 
 fn Well.report(self) -> Text {
-  stretches = @stretches().filter(stretch => not stretch.has.is_bare())
   (depth, diameter, volume) = (@units_line.depth, @units_line.diameter, @units_line.volume)
-  var lines: List<Text> = ["Volumes by depth", "From To Hole Casing Material Volume"]
-  lines.push("{depth} {depth} {diameter} {diameter} {volume}")
-  for stretch in stretches { lines.push(@row(stretch)) }
+  var titles = @outer_pipes().map(pipe => "Outside {pipe.name}")
+  titles.push("Main ring")
+  has_outers = titles.size > 1
+  var lines = List<Text>(), totals = Map<Fill, F64>()
+  for ring, title in titles {
+    rows = @rows(ring)
+    lines.push(if has_outers { "{title}: volumes by depth" } else { "Volumes by depth" })
+    lines.push("From To Hole Casing Material Volume")
+    lines.push("{depth} {depth} {diameter} {diameter} {volume}")
+    for row in rows { lines.push(@row(row)) }
 
-  lines += ["", "Bags to buy", "Material Volume Waste With waste Per bag Bags"]
-  lines.push("{volume} % {volume} {volume}")
-  for fill in Fill.all {
-    filled = stretches.filter(stretch => stretch.has.fills.has(fill))
-    if not filled.is_empty() { lines.push(@order(fill, filled)) }
+    lines += ["", if has_outers { "{title}: bags to load" } else { "Bags to buy" }]
+    lines += ["Material Volume Waste With waste Per bag Bags", "{volume} % {volume} {volume}"]
+    for fill in Fill.all {
+      filled = rows.filter(row => row.has.fills.has(fill))
+      if filled.is_empty() { continue }
+      (line, bags) = @order(fill, filled)
+      lines.push(line)
+      totals.get_or_insert(fill, 0.0) += bags
+    }
+
+    if has_outers { lines.push("") }
   }
 
-  cautions = @cautions(stretches)
+  if has_outers {
+    lines += ["Bags to buy", "Material Bags"]
+    lines += Fill.all.filter_map(fill => totals.get(fill).map(bags => "{fill.name} {bags}"))
+  }
+
+  cautions = @cautions(@rows(titles.size - 1))
   if not cautions.is_empty() { lines += ["", "Check before you load"] + cautions }
   lines.join("\n")
 }
