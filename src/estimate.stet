@@ -136,13 +136,14 @@ pub fn of(job: Job) -> Estimate {
     }
   }
 
-  claim if fails Rejected(rejected) { rejected.findings == faults.find(job.design) }
+  claim if fails Rejected(rejected) { faults.are_faults_of(rejected.findings, job.design) }
 
-  findings = faults.find(job.design)
+  cuts = rings.cut(job.design)
+  findings = faults.of(cuts, proof_only(job.design))
   if not findings.is_empty() { fail Rejected { findings } }
 
   var all_rings = List<RingEstimate>()
-  for cut in rings.cut(job.design, rings.cut_hole(job.design)) { all_rings.push(of_ring(job, cut)) }
+  for cut in cuts.rings { all_rings.push(of_ring(job, cut)) }
 
   var totals = List<Total>()
   for at, material in Material.all {

@@ -1,7 +1,7 @@
 // The reasons to reject a design, and the depths at which each applies.
 import ./design { Depth, Design, Layer, Section, Span }
 import ./profile { Level, Piece }
-import ./rings { Cut, Ring }
+import ./rings { Cut, Cuts, Ring }
 import ./true_rings
 
 // A ring's faults that start at one depth are listed in this order.
@@ -205,7 +205,7 @@ fn spans_with(fault: Fault, ring: Ring, pieces: [Piece], design: ProofOnly<Desig
 }
 
 // Returns all that's wrong with one ring, a fault at a time.
-fn find_in(cut: Cut, hole: [Piece], design: ProofOnly<Design>) -> List<Finding> {
+fn of_ring(cut: Cut, hole: [Piece], design: ProofOnly<Design>) -> List<Finding> {
   proved require rings.is_cut_of(cut.pieces, design, cut.ring), rings.is_hole_of(hole, design)
   claim every finding in result { finding.ring.value == cut.ring and is_true(finding, design) }
   claim names_all(result, design, cut.ring)
@@ -228,21 +228,26 @@ fn find_in(cut: Cut, hole: [Piece], design: ProofOnly<Design>) -> List<Finding> 
 }
 
 // Returns all that's wrong with a design, from the top down, and at one depth from the outside in.
-pub fn find(design: Design) -> List<Finding> {
-  claim every finding in result {
-    true_rings.all(design).has(finding.ring.value) and is_true(finding, design)
-  }
+pub fn of(cuts: Cuts, design: ProofOnly<Design>) -> List<Finding> {
+  proved require rings.are_cuts_of(cuts, design)
+  claim are_faults_of(result, design)
 
-  claim every ring in true_rings.all(design) { names_all(result, design, ring) }
-
-  hole = rings.cut_hole(design)
   var findings = List<Finding>()
-  for cut in rings.cut(design, hole) { findings.append(find_in(cut, hole, proof_only(design))) }
-  findings.sorted_by(finding => finding.span.top)
+  for cut in cuts.rings { findings.append(of_ring(cut, cuts.hole, design)) }
+  findings.sort_by(finding => finding.span.top)
+  findings
+}
+
+// The findings name every fault of every ring at all its depths, and nothing else.
+pub spec fn are_faults_of(findings: [Finding], design: Design) -> Bool {
+  (every ring in true_rings.all(design) { names_all(findings, design, ring) })
+    and every finding in findings {
+      true_rings.all(design).has(finding.ring.value) and is_true(finding, design)
+    }
 }
 
 // The ring has that fault at every depth that's named.
-pub spec fn is_true(finding: Finding, design: Design) -> Bool {
+spec fn is_true(finding: Finding, design: Design) -> Bool {
   every depth: Depth {
     if finding.span.covers(depth) {
       is_at_fault(design, finding.ring.value, finding.fault, depth)
@@ -250,14 +255,14 @@ pub spec fn is_true(finding: Finding, design: Design) -> Bool {
   }
 }
 
-pub spec fn names(findings: [Finding], ring: Ring, fault: Fault, depth: Depth) -> Bool {
+spec fn names(findings: [Finding], ring: Ring, fault: Fault, depth: Depth) -> Bool {
   any finding in findings {
     finding.ring.value == ring and finding.fault == fault and finding.span.covers(depth)
   }
 }
 
 // Each of the ring's faults is named, at every depth that has it.
-pub spec fn names_all(findings: [Finding], design: Design, ring: Ring) -> Bool {
+spec fn names_all(findings: [Finding], design: Design, ring: Ring) -> Bool {
   every fault: Fault {
     every depth: Depth {
       if is_at_fault(design, ring, fault, depth) { names(findings, ring, fault, depth) }

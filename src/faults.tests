@@ -5,6 +5,8 @@ fn finding(fault: Fault, top: Depth, bottom: Depth) -> Finding {
   Finding { ring: Frozen.of(Ring {}), fault, span: span(top, bottom) }
 }
 
+fn find(design: Design) -> List<Finding> { of(rings.cut(design), proof_only(design)) }
+
 fn with_layers(layers: List<Layer>) -> List<Finding> { find(Design { ..sound_well(), layers }) }
 
 expect find(sound_well()) == []

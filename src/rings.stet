@@ -22,6 +22,9 @@ pub fn Ring.upper_wall(self) -> Str {
 // In a ring's levels, `hole` is its wall and `casing` is its pipe.
 pub data Cut { ring: Ring, pieces: List<Piece> }
 
+// The drilled hole by itself, and the rings from the outermost in.
+pub data Cuts { hole: List<Piece>, rings: List<Cut> }
+
 pub spec fn hole_at(design: Design, depth: Depth) -> Level {
   holes = true_rings.holes(design, depth)
   Level { hole: holes.min(), has_second_hole: holes.size > 1 }
@@ -73,11 +76,17 @@ pub spec fn is_cut_of(pieces: [Piece], design: Design, ring: Ring) -> Bool {
     }
 }
 
+pub spec fn are_cuts_of(cuts: Cuts, design: Design) -> Bool {
+  is_hole_of(cuts.hole, design)
+    and cuts.rings.map(one => one.ring) == true_rings.all(design)
+    and every one in cuts.rings { is_cut_of(one.pieces, design, one.ring) }
+}
+
 // With no depths at all, that's the ground.
 fn deepest(depths: [Depth]) -> Depth { depths.max() else 0 }
 
 // Returns the drilled hole's pieces, down to the deepest depth in the file.
-pub fn cut_hole(design: Design) -> List<Piece> {
+fn cut_hole(design: Design) -> List<Piece> {
   claim is_hole_of(result, design)
 
   floor = deepest(
@@ -145,13 +154,11 @@ fn nest(design: Design) -> List<Ring> {
   List.filled_by(nested.size + 1, at => Ring { pipe: nested.get(at), next_out: nested.get(at - 1) })
 }
 
-// Cuts each ring, outermost first, wherever a line of its own wall, pipe, screens or layers starts
-// or ends.
-pub fn cut(design: Design, hole: [Piece]) -> List<Cut> {
-  proved require is_hole_of(hole, design)
-  claim result.map(one => one.ring) == true_rings.all(design)
-  claim every one in result { is_cut_of(one.pieces, design, one.ring) }
+// Cuts each ring wherever a line of its own wall, pipe, screens or layers starts or ends.
+pub fn cut(design: Design) -> Cuts {
+  claim are_cuts_of(result, design)
 
+  hole = cut_hole(design)
   casing_end = deepest(design.casings.map(pipe => pipe.span.bottom))
   layers = design.layers.group_by(layer => layer.outside)
   var cuts = List<Cut>()
@@ -160,5 +167,5 @@ pub fn cut(design: Design, hole: [Piece]) -> List<Cut> {
     cuts.push(Cut { ring, pieces: profile.overlay(cut_wall(ring, hole), contents) })
   }
 
-  cuts
+  Cuts { hole, rings: cuts }
 }

@@ -1,7 +1,7 @@
 import ./design { Diameter }
 import ./samples { deep_well, section, sound_well, span }
 
-fn cuts_of(design: Design) -> List<Cut> { cut(design, cut_hole(design)) }
+fn cuts_of(design: Design) -> List<Cut> { cut(design).rings }
 
 fn walls(one: Cut) -> List<(Span, Diameter?, Bool)> {
   one.pieces.map(piece => (piece.span, piece.level.hole, piece.level.is_in_outer))
