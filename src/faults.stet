@@ -50,8 +50,7 @@ pub fn Fault.is_at(self, ring: Ring, level: Level, above: Level, is_above_too: B
     :fill_below_pipe => not ring.is_main() and level.is_below_casing and level.material is not none
     :pipe_too_deep => level.is_too_deep
     :grout_on_screen => level.has_screen and level.has_grout
-    :open_under_gravel => ring.is_main()
-      and level.is_below_casing
+    :open_under_gravel => level.is_below_casing
       and level.material is none
       and (is_above_too or (above.has_gravel and not is_ledge(above, level)))
   }
@@ -102,7 +101,7 @@ pub spec fn is_at_fault(design: Design, ring: Ring, fault: Fault, depth: Depth) 
     :pipe_too_deep => true_rings.is_too_deep(design, ring, depth)
     :grout_on_screen =>
       is_screened and own.layers.any(layer => layer.material == :grout and layer.span.covers(depth))
-    :open_under_gravel => is_main and any layer in own.layers {
+    :open_under_gravel => any layer in own.layers {
       layer.material == :gravel
         and is_open(design, ring, layer.span.bottom, depth)
         and not stands_on_ledge(design, ring, layer.span.bottom)

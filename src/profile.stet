@@ -1,11 +1,19 @@
-// Cuts a design into pieces, at each depth where anything starts or ends. Both the checks and the
-// volumes are worked out from these pieces.
+// Cuts a set of lines into pieces, at each depth where anything starts or ends. Both the checks and
+// the volumes are worked out from these pieces.
 //
 // Each line is cut by itself, and the results are laid over one another in pairs, as in a merge
 // sort. So the work for n lines grows as n log n.
-import ./design { Depth, Design, Diameter, Material, Span }
+import ./design { Depth, Diameter, Layer, Material, Section, Span }
 
-// What a design puts at one depth. It stays this small however many lines overlap there.
+// Lines of a design that lie together, such as one ring's.
+pub data Lines {
+  holes: List<Section> = [],
+  casings: List<Section> = [],
+  screens: List<Span> = [],
+  layers: List<Layer> = [],
+}
+
+// What the lines put at one depth. It stays this small however many lines overlap there.
 // Where the design is sound, there's no second of anything.
 pub data Level {
   hole: Diameter? = none,      // the narrowest
@@ -55,10 +63,10 @@ fn Level.plus(self, other: Level) -> Level {
 
 pub data Piece { span: Span, level: Level }
 
-pub spec fn level_at(design: Design, depth: Depth) -> Level {
-  holes = design.holes.filter(hole => hole.span.covers(depth)).map(hole => hole.diameter)
-  casings = design.casings.filter(pipe => pipe.span.covers(depth)).map(pipe => pipe.diameter)
-  materials = design.layers.filter(layer => layer.span.covers(depth)).map(layer => layer.material)
+pub spec fn level_at(lines: Lines, depth: Depth) -> Level {
+  holes = lines.holes.filter(hole => hole.span.covers(depth)).map(hole => hole.diameter)
+  casings = lines.casings.filter(pipe => pipe.span.covers(depth)).map(pipe => pipe.diameter)
+  materials = lines.layers.filter(layer => layer.span.covers(depth)).map(layer => layer.material)
   Level {
     hole: holes.min(),
     casing: casings.max(),
@@ -68,17 +76,17 @@ pub spec fn level_at(design: Design, depth: Depth) -> Level {
     has_second_layer: materials.size > 1,
     has_gravel: materials.has(:gravel),
     has_grout: materials.has(:grout),
-    has_screen: design.screens.any(screen => screen.covers(depth)),
-    is_below_casing: design.casings.all(pipe => pipe.span.bottom <= depth),
+    has_screen: lines.screens.any(screen => screen.covers(depth)),
+    is_below_casing: lines.casings.all(pipe => pipe.span.bottom <= depth),
   }
 }
 
-// Some line of the design goes deeper than `depth`.
-pub spec fn goes_below(design: Design, depth: Depth) -> Bool {
-  design.holes.any(hole => depth < hole.span.bottom)
-    or design.casings.any(pipe => depth < pipe.span.bottom)
-    or design.screens.any(screen => depth < screen.bottom)
-    or design.layers.any(layer => depth < layer.span.bottom)
+// Some line goes deeper than `depth`.
+pub spec fn goes_below(lines: Lines, depth: Depth) -> Bool {
+  lines.holes.any(hole => depth < hole.span.bottom)
+    or lines.casings.any(pipe => depth < pipe.span.bottom)
+    or lines.screens.any(screen => depth < screen.bottom)
+    or lines.layers.any(layer => depth < layer.span.bottom)
 }
 
 // The depth that the pieces reach.
@@ -98,9 +106,9 @@ pub spec fn is_unbroken(pieces: [Piece]) -> Bool {
 }
 
 // The piece is right about every depth in it.
-pub spec fn describes(piece: Piece, design: Design) -> Bool {
+pub spec fn describes(piece: Piece, lines: Lines) -> Bool {
   every depth: Depth {
-    if piece.span.covers(depth) { level_at(design, depth) == piece.level }
+    if piece.span.covers(depth) { level_at(lines, depth) == piece.level }
   }
 }
 
@@ -120,11 +128,11 @@ spec fn any_goes_below(cuts: [List<Piece>], depth: Depth) -> Bool {
   any pieces in cuts { depth < reach(pieces) }
 }
 
-// Between them, the cuts have all that the design has, and nothing else.
-spec fn are_cuts_of(cuts: [List<Piece>], design: Design) -> Bool {
+// Between them, the cuts have all that the lines have, and nothing else.
+spec fn are_cuts_of(cuts: [List<Piece>], lines: Lines) -> Bool {
   (every pieces in cuts { is_unbroken(pieces) })
-    and (every depth: Depth { level_in_all(cuts, depth) == level_at(design, depth) })
-    and every depth: Depth { any_goes_below(cuts, depth) == goes_below(design, depth) }
+    and (every depth: Depth { level_in_all(cuts, depth) == level_at(lines, depth) })
+    and every depth: Depth { any_goes_below(cuts, depth) == goes_below(lines, depth) }
 }
 
 // Unbroken pieces cover each depth down to their reach just once.
@@ -153,26 +161,21 @@ pub fn cut_line(span: Span, inside: Level, above: Level = Level {}) -> List<Piec
   [Piece { span: Span { top: 0, bottom: span.top }, level: above }, own]
 }
 
-// Returns a cut for each line of the design.
-fn cut_lines(design: Design) -> List<List<Piece>> {
-  claim are_cuts_of(result, design)
+// Returns a cut for each line.
+fn cut_lines(lines: Lines) -> List<List<Piece>> {
+  claim are_cuts_of(result, lines)
 
   var cuts = List<List<Piece>>()
-  for at, hole in design.holes {
-    invariant are_cuts_of(cuts, Design {
-      holes: design.holes[..at],
-      casings: [],
-      screens: [],
-      layers: [],
-    })
+  for at, hole in lines.holes {
+    invariant are_cuts_of(cuts, Lines { holes: lines.holes[..at] })
 
     cuts.push(cut_line(hole.span, Level { hole: hole.diameter }))
   }
 
-  for at, pipe in design.casings {
-    invariant are_cuts_of(cuts, Design {
-      ..design,
-      casings: design.casings[..at],
+  for at, pipe in lines.casings {
+    invariant are_cuts_of(cuts, Lines {
+      ..lines,
+      casings: lines.casings[..at],
       screens: [],
       layers: [],
     })
@@ -181,14 +184,14 @@ fn cut_lines(design: Design) -> List<List<Piece>> {
     cuts.push(cut_line(pipe.span, Level { ..above, casing: pipe.diameter }, above))
   }
 
-  for at, screen in design.screens {
-    invariant are_cuts_of(cuts, Design { ..design, screens: design.screens[..at], layers: [] })
+  for at, screen in lines.screens {
+    invariant are_cuts_of(cuts, Lines { ..lines, screens: lines.screens[..at], layers: [] })
 
     cuts.push(cut_line(screen, Level { has_screen: true }))
   }
 
-  for at, layer in design.layers {
-    invariant are_cuts_of(cuts, Design { ..design, layers: design.layers[..at] })
+  for at, layer in lines.layers {
+    invariant are_cuts_of(cuts, Lines { ..lines, layers: lines.layers[..at] })
 
     filled = Level {
       material: layer.material,
@@ -278,25 +281,25 @@ fn overlay_pairs(cuts: [List<Piece>]) -> List<List<Piece>> {
   merged
 }
 
-// Returns the pieces from the ground to the deepest point that the design mentions.
-pub fn cut(design: Design) -> List<Piece> {
+// Returns the pieces from the ground to the deepest point that the lines mention.
+pub fn cut(lines: Lines) -> List<Piece> {
   claim is_unbroken(result)
-  claim every piece in result { describes(piece, design) }
+  claim every piece in result { describes(piece, lines) }
   claim every depth: Depth {
-    result.any(piece => piece.span.covers(depth)) == goes_below(design, depth)
+    result.any(piece => piece.span.covers(depth)) == goes_below(lines, depth)
   }
 
-  claim every depth: Depth { (depth < reach(result)) == goes_below(design, depth) }
+  claim every depth: Depth { (depth < reach(result)) == goes_below(lines, depth) }
 
-  var cuts = cut_lines(design)
+  var cuts = cut_lines(lines)
   while cuts.size > 1 {
-    invariant are_cuts_of(cuts, design)
+    invariant are_cuts_of(cuts, lines)
 
     cuts = overlay_pairs(cuts)
   }
 
-  pieces = cuts.first() else []
-  prove every depth: Depth { level_in(pieces, depth) == level_at(design, depth) }
+  pieces = cuts.pop() else []
+  prove every depth: Depth { level_in(pieces, depth) == level_at(lines, depth) }
   prove every depth: Depth {
     pieces.any(piece => piece.span.covers(depth)) == (depth < reach(pieces))
       and every piece in pieces {

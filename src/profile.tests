@@ -1,7 +1,14 @@
 import ./samples { layer, section, sound_well, span }
 
 test "a design is cut wherever anything starts or ends" {
-  pieces = cut(sound_well())
+  well = sound_well()
+  pieces = cut(Lines {
+    holes: well.holes,
+    casings: well.casings,
+    screens: well.screens,
+    layers: well.layers,
+  })
+
   expect pieces.map(piece => piece.span.top) == [0, 20, 60, 65, 70, 80, 95]
   expect pieces[5] == Piece {
     span: span(80, 95),
@@ -17,7 +24,7 @@ test "a design is cut wherever anything starts or ends" {
 }
 
 test "gaps and overlaps get pieces of their own, whatever the order" {
-  pieces = cut(Design {
+  pieces = cut(Lines {
     holes: [section(5, 30, 8)],
     casings: [],
     screens: [],
@@ -30,10 +37,10 @@ test "gaps and overlaps get pieces of their own, whatever the order" {
   expect pieces.map(piece => piece.level.has_grout) == [false, true, true, false]
 }
 
-expect cut(Design { holes: [], casings: [], screens: [], layers: [] }).is_empty()
+expect cut(Lines { holes: [], casings: [], screens: [], layers: [] }).is_empty()
 
 test "where lines overlap, the narrowest hole and the widest casing are kept" {
-  pieces = cut(Design {
+  pieces = cut(Lines {
     holes: [section(0, 30, 10), section(10, 20, 7), section(0, 30, 9)],
     casings: [section(0, 30, 4), section(0, 10, 8), section(0, 20, 6)],
     screens: [],

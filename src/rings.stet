@@ -3,7 +3,7 @@
 // The hole is cut just once, and each ring takes the stretch that's its wall. So the work stays at
 // n log n, however many rings a hole line passes.
 import ./design { Depth, Design, Layer, Outer, Section, Span }
-import ./profile { Level, Piece }
+import ./profile { Level, Lines, Piece }
 import ./true_rings
 
 // The space around a pipe. Its wall is the next pipe out, and below that the hole.
@@ -96,7 +96,7 @@ fn cut_hole(design: Design) -> List<Piece> {
       + design.outers.map(outer => outer.bottom)
   )
 
-  var pieces = profile.cut(Design { holes: design.holes, casings: [], screens: [], layers: [] })
+  var pieces = profile.cut(Lines { holes: design.holes })
   top = profile.end(pieces)
   if top < floor {
     pieces.push(Piece { span: Span { top, bottom: floor }, level: Level {} })
@@ -132,15 +132,11 @@ fn cut_wall(ring: Ring, hole: [Piece]) -> List<Piece> {
 
 // Cuts all of a ring but its wall. `layers` are the ring's own.
 fn cut_contents(design: Design, ring: Ring, layers: [Layer], casing_end: Depth) -> List<Piece> {
-  pipe = ring.pipe else return profile.cut(Design {
-    holes: [],
-    casings: design.casings,
-    screens: design.screens,
-    layers,
-  })
+  pipe = ring.pipe
+    else return profile.cut(Lines { casings: design.casings, screens: design.screens, layers })
 
   casing = Section { span: pipe.span(), diameter: pipe.outside }
-  pieces = profile.cut(Design { holes: [], casings: [casing], screens: [], layers })
+  pieces = profile.cut(Lines { casings: [casing], layers })
   if pipe.bottom <= casing_end { return pieces }
 
   excess = Span { top: casing_end, bottom: pipe.bottom }

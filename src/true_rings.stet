@@ -1,7 +1,7 @@
 // What a well's rings are, for the claims. It's written from README.md, and knows nothing of
 // pieces.
 import ./design { Depth, Design, Diameter, Section, Span }
-import ./profile
+import ./profile { Lines }
 import ./rings { Ring }
 
 // Outer casings nest by depth, the shallowest outermost, and the main ring comes last.
@@ -14,13 +14,12 @@ pub spec fn all(design: Design) -> List<Ring> {
 pub spec fn main_ring(design: Design) -> Ring { all(design)[design.outers.size] }
 
 // The ring's own pipe, screens and layers, without its wall.
-pub spec fn lines(design: Design, ring: Ring) -> Design {
+pub spec fn lines(design: Design, ring: Ring) -> Lines {
   opaque
   layers = design.layers.filter(layer => layer.outside == ring.pipe?.name)
-  pipe = ring.pipe
-    else return Design { holes: [], casings: design.casings, screens: design.screens, layers }
+  pipe = ring.pipe else return Lines { casings: design.casings, screens: design.screens, layers }
   casing = Section { span: Span { top: 0, bottom: pipe.bottom }, diameter: pipe.outside }
-  Design { holes: [], casings: [casing], screens: [], layers }
+  Lines { casings: [casing], layers }
 }
 
 pub spec fn holes(design: Design, depth: Depth) -> List<Diameter> {
