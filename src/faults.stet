@@ -218,6 +218,7 @@ fn of_ring(cut: Cut, hole: [Piece], design: ProofOnly<Design>) -> List<Finding> 
       }
     }
 
+    if fault.is_about_hole() and not cut.ring.is_main() { continue }
     pieces = if fault.is_about_hole() { hole } else { cut.pieces[..] }
     spans = spans_with(fault, cut.ring, pieces, design)
     findings.append(spans.map(span => Finding { ring, fault, span }))

@@ -3,11 +3,11 @@
 # longer than the limit if each ring went through all of the file's lines.
 set -eu
 
-count=50000
+count=100000
 
 run() {
   code=0
-  timeout 60 "$PROGRAM" "$1" > out 2> err || code=$?
+  timeout 20 "$PROGRAM" "$1" > out 2> err || code=$?
   [ "$code" = "$2" ] || { echo "$1 ended with $code: $(head -n 3 err)"; exit 1; }
 }
 
