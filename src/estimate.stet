@@ -72,6 +72,13 @@ fn of_ring(job: Job, cut: Cut) -> RingEstimate {
   claim has_right_rows(result, job.design) and has_right_orders(result, job)
 
   all_rows = rows.of(cut, proof_only(job.design))
+  prove every material: Material {
+    all_rows.any(row => row.material == material)
+      == true_rings.lines(job.design, cut.ring).layers.any(layer => layer.material == material)
+  } by {
+    rows.show_each_material(all_rows, job.design, cut.ring, material)
+  }
+
   var orders = List<Order>()
   for at, material in Material.all {
     invariant every done: Material {

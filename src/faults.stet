@@ -1,5 +1,5 @@
 // The reasons to reject a design, and the depths at which each applies.
-import ./design { Depth, Design, Layer, Section, Span }
+import ./design { Depth, Design, Layer, Outer, Section, Span }
 import ./profile { Level, Piece }
 import ./rings { Cut, Cuts, Ring }
 import ./true_rings
@@ -136,6 +136,37 @@ spec fn describes(piece: Piece, design: Design, ring: Ring, fault: Fault) -> Boo
   }
 }
 
+proof fn gravel_rules_agree(design: Design, ring: Ring, depth: Depth) {
+  level = rings.level_at(design, ring, depth)
+  above = level_above(design, ring, :open_under_gravel, depth)
+
+  claim is_at_fault(design, ring, :open_under_gravel, depth)
+    == (true_rings.goes_below(design, ring, depth)
+      and level.is_below_casing
+      and level.material is none
+      and (is_at_fault_above(design, ring, :open_under_gravel, depth)
+        or (above.has_gravel and not is_ledge(above, level))))
+
+  own = true_rings.lines(design, ring)
+  prove is_open(design, ring, depth, depth)
+    == (true_rings.goes_below(design, ring, depth)
+      and level.is_below_casing
+      and level.material is none)
+  if depth > 0 and is_open(design, ring, depth, depth) {
+    prove true_rings.goes_below(design, ring, depth - step)
+    prove own.casings.filter(pipe => pipe.span.bottom == depth)
+      == own.casings.filter(pipe => pipe.span.covers(depth - step))
+    prove is_ledge(above, level) == stands_on_ledge(design, ring, depth)
+    prove above.has_gravel
+      == own.layers.any(layer => layer.material == :gravel and layer.span.bottom == depth)
+    prove every top: Depth {
+      if top < depth {
+        is_open(design, ring, top, depth) == is_open(design, ring, top, depth - step)
+      }
+    }
+  }
+}
+
 proof fn rules_agree(design: Design, ring: Ring, fault: Fault, depth: Depth) {
   claim is_at_fault(design, ring, fault, depth)
     == (true_rings.goes_below(design, ring, depth)
@@ -145,6 +176,14 @@ proof fn rules_agree(design: Design, ring: Ring, fault: Fault, depth: Depth) {
         level_above(design, ring, fault, depth),
         is_at_fault_above(design, ring, fault, depth),
       ))
+
+  own = true_rings.lines(design, ring)
+  level = rings.level_at(design, ring, depth)
+  layers = own.layers.count(layer => layer.span.covers(depth))
+  true_rings.reaches_its_lines(design, ring, depth)
+  true_rings.outer_ring_has_one_pipe(design, ring)
+  prove level.has_second_layer == (layers > 1) and (level.material is none) == (layers == 0)
+  if fault == :open_under_gravel { gravel_rules_agree(design, ring, depth) }
 }
 
 // A piece has a fault all the way down, or not at all.
@@ -220,6 +259,7 @@ fn of_ring(cut: Cut, hole: [Piece], design: ProofOnly<Design>) -> List<Finding> 
 
     if fault.is_about_hole() and not cut.ring.is_main() { continue }
     pieces = if fault.is_about_hole() { hole } else { cut.pieces[..] }
+    proof profile.none_passes_the_last(pieces)
     spans = spans_with(fault, cut.ring, pieces, design)
     findings.append(spans.map(span => Finding { ring, fault, span }))
   }
@@ -282,7 +322,41 @@ pub spec fn is_sound(design: Design) -> Bool {
 
 // A ring's wall also depends on the hole, whose faults are among the main ring's.
 pub spec fn is_sound_in(design: Design, ring: Ring) -> Bool {
-  has_no_fault(design, ring) and has_no_fault(design, true_rings.main_ring(design))
+  true_rings.all(design).has(ring)
+    and has_no_fault(design, ring)
+    and has_no_fault(design, true_rings.main_ring(design))
+}
+
+pub proof fn has_wall(design: Design, ring: Ring, depth: Depth) {
+  require is_sound_in(design, ring), true_rings.goes_below(design, ring, depth)
+  claim true_rings.walls(design, ring, depth).size == 1
+
+  true_rings.each_ring_is_nested(design, ring)
+  if true_rings.lines(design, ring).layers.first_where(one => depth < one.span.bottom)
+      is some(layer) {
+    prove not is_at_fault(design, ring, :fill_below_pipe, max(layer.span.top, depth))
+  }
+
+  true_rings.outer_ring_has_one_pipe(design, ring)
+  prove if ring.pipe is some(pipe) { depth < pipe.bottom }
+  prove true_rings.file_goes_below(design, depth)
+  prove not is_at_fault(design, true_rings.main_ring(design), :no_hole, depth)
+  prove not is_at_fault(design, true_rings.main_ring(design), :hole_twice, depth)
+}
+
+proof fn is_filled_once(design: Design, ring: Ring, pipe: Section, depth: Depth) {
+  own = true_rings.lines(design, ring)
+
+  require is_sound_in(design, ring), own.casings.has(pipe), pipe.span.covers(depth)
+
+  claim design.layers.count(layer => layer.outside == ring.pipe?.name and layer.span.covers(depth))
+    == 1
+
+  true_rings.reaches_its_lines(design, ring, depth)
+  has_wall(design, ring, depth)
+  prove not is_at_fault(design, ring, :unfilled, depth)
+  prove not is_at_fault(design, ring, :filled_twice, depth)
+  prove own.layers.count(layer => layer.span.covers(depth)) == 1
 }
 
 // These state the harms directly, in case the rules above leave a way around them.
@@ -292,7 +366,23 @@ pub proof fn casing_is_surrounded_once(design: Design, pipe: Section, depth: Dep
   require is_sound(design), design.casings.has(pipe), pipe.span.covers(depth)
   claim design.layers.count(layer => layer.outside is none and layer.span.covers(depth)) == 1
 
-  prove not is_at_fault(design, true_rings.main_ring(design), :no_hole, depth)
+  is_filled_once(design, true_rings.main_ring(design), pipe, depth)
+}
+
+// Nor has it around any outer casing, whose fill ends exactly where the pipe does.
+pub proof fn outer_is_surrounded_once(design: Design, pipe: Outer, depth: Depth) {
+  require is_sound(design), design.outers.has(pipe)
+  claim design.layers.count(layer => layer.outside == pipe.name and layer.span.covers(depth))
+    == if depth < pipe.bottom { 1 } else { 0 }
+
+  true_rings.each_outer_has_a_ring(design, pipe)
+  ring = true_rings.all(design).first_where(one => one.pipe == pipe) else Ring {}
+  prove ring.pipe == pipe and is_sound_in(design, ring)
+  if depth < pipe.bottom {
+    is_filled_once(design, ring, Section { span: pipe.span(), diameter: pipe.outside }, depth)
+  } else {
+    prove not is_at_fault(design, ring, :fill_below_pipe, depth)
+  }
 }
 
 // In an accepted well, each layer of grout in the main ring is wholly above or wholly below each
@@ -317,4 +407,27 @@ pub proof fn gravel_is_held_up(design: Design, gravel: Layer, hole: Section) {
 
   claim design.layers.any(layer => layer.outside is none and layer.span.covers(foot))
     or design.casings.any(pipe => pipe.span.bottom == foot and pipe.diameter >= hole.diameter)
+
+  ring = true_rings.main_ring(design)
+  own = true_rings.lines(design, ring)
+  prove is_sound_in(design, ring) and own.layers.has(gravel) and own.casings == design.casings
+  if own.layers.any(layer => layer.span.covers(foot)) { return }
+
+  has_wall(design, ring, foot)
+  prove not is_at_fault(design, ring, :unfilled, foot)
+  prove not is_at_fault(design, ring, :no_casing, foot)
+  prove not is_at_fault(design, ring, :screen_off_casing, foot)
+  prove is_open(design, ring, foot, foot)
+  prove not is_at_fault(design, ring, :open_under_gravel, foot)
+  prove stands_on_ledge(design, ring, foot)
+
+  // No outer casing goes below the casing's end, so the ledge is rock.
+  if ring.next_out is some(wall) {
+    true_rings.each_ring_is_nested(design, ring)
+    true_rings.each_outer_has_a_ring(design, wall)
+    next = true_rings.all(design).first_where(one => one.pipe == wall) else Ring {}
+    prove not is_at_fault(design, next, :pipe_too_deep, foot)
+  }
+
+  prove not true_rings.is_in_outer(ring, foot)
 }

@@ -196,6 +196,12 @@ type Draft {
   outer_names: Set<Text> = Set(),
   outer_bottoms: Set<Depth> = Set(),
 }
+  claim every name: Text {
+    @outer_names.has(name) == @design.outers.any(outer => outer.name == name)
+  }
+  claim every depth: Depth {
+    @outer_bottoms.has(depth) == @design.outers.any(outer => outer.bottom == depth)
+  }
 
 fn Draft.add(edit self, entry: Entry) {
   match entry {
@@ -229,6 +235,24 @@ fn Draft.add(edit self, entry: Entry) {
   }
 }
 
+// Returns the names that layers use and no outer line gives, in the order of their first use.
+fn Draft.unknown_names(self) -> List<Text> {
+  claim result.is_empty() == every layer in @design.layers {
+    if layer.outside is some(name) { @design.outers.any(outer => outer.name == name) }
+  }
+
+  var unknown = Set<Text>()
+  for at, layer in @design.layers {
+    invariant unknown.is_empty() == every done in @design.layers[..at] {
+      if done.outside is some(name) { @outer_names.has(name) }
+    }
+
+    if layer.outside is some(name) and not @outer_names.has(name) { unknown.add(name) }
+  }
+
+  unknown.keys()
+}
+
 // Returns a message for each line that the file needs and doesn't have.
 fn Draft.lacks(self) -> List<Text> {
   var messages = List<Text>()
@@ -244,14 +268,7 @@ fn Draft.lacks(self) -> List<Text> {
     }
   }
 
-  var unknown = Set<Text>()
-  for layer in @design.layers {
-    if layer.outside is some(name) and not @outer_names.has(name) and unknown.add(name) {
-      messages.push("there's no outer line for {name}")
-    }
-  }
-
-  messages
+  messages + @unknown_names().map(name => "there's no outer line for {name}")
 }
 
 // Of the first `count` lines, the mistakes name all the wrong ones. They name no other line.

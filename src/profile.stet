@@ -148,6 +148,13 @@ pub proof fn is_covered_once(pieces: [Piece], depth: Depth) {
   if pieces.size > 0 { is_covered_once(pieces[..pieces.size - 1], depth) }
 }
 
+pub proof fn none_passes_the_last(pieces: [Piece]) {
+  require is_unbroken(pieces)
+  claim every piece in pieces { piece.span.bottom <= reach(pieces) }
+
+  if pieces.size > 0 { none_passes_the_last(pieces[..pieces.size - 1]) }
+}
+
 // Cuts one line, which puts `inside` along its span, and `above` between there and the ground.
 pub fn cut_line(span: Span, inside: Level, above: Level = Level {}) -> List<Piece> {
   claim is_unbroken(result) and reach(result) == span.bottom
@@ -285,6 +292,7 @@ fn overlay_pairs(cuts: [List<Piece>]) -> List<List<Piece>> {
 pub fn cut(lines: Lines) -> List<Piece> {
   claim is_unbroken(result)
   claim every piece in result { describes(piece, lines) }
+  claim every depth: Depth { level_in(result, depth) == level_at(lines, depth) }
   claim every depth: Depth {
     result.any(piece => piece.span.covers(depth)) == goes_below(lines, depth)
   }

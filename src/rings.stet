@@ -105,7 +105,15 @@ fn cut_hole(design: Design) -> List<Piece> {
   pieces
 }
 
-fn cut_wall(ring: Ring, hole: [Piece]) -> List<Piece> {
+fn cut_wall(ring: Ring, hole: [Piece], design: ProofOnly<Design>) -> List<Piece> {
+  proved require is_hole_of(hole, design), true_rings.is_nested(design, ring)
+  claim profile.is_unbroken(result)
+  claim profile.reach(result) == (ring.pipe?.bottom else profile.reach(hole))
+  claim every depth: Depth {
+    profile.level_in(result, depth) == wall_at(design, ring, depth)
+  }
+
+  prove not true_rings.file_goes_below(design, profile.reach(hole))
   var pieces = List<Piece>(), top: Depth = 0
   if ring.next_out is some(outer) {
     pieces.push(Piece {
@@ -120,8 +128,20 @@ fn cut_wall(ring: Ring, hole: [Piece]) -> List<Piece> {
   var at = hole.partition_point(piece => piece.span.bottom <= top)
   while top < floor {
     decreases hole.size - at
+    invariant profile.is_unbroken(pieces) and top == profile.reach(pieces) and top <= floor
+    invariant if top < floor { 0 <= at < hole.size and hole[at].span.covers(top) }
+    invariant every depth: Depth {
+      profile.level_in(pieces, depth)
+        == if depth < top { wall_at(design, ring, depth) } else { Level {} }
+    }
 
     bottom = min(hole[at].span.bottom, floor)
+    prove every depth: Depth {
+      if top <= depth < bottom { wall_at(design, ring, depth) == hole[at].level }
+    } by {
+      prove if top <= depth < bottom { hole_at(design, depth) == hole[at].level }
+    }
+
     pieces.push(Piece { span: Span { top, bottom }, level: hole[at].level })
     top = bottom
     at += 1
@@ -132,6 +152,25 @@ fn cut_wall(ring: Ring, hole: [Piece]) -> List<Piece> {
 
 // Cuts all of a ring but its wall. `layers` are the ring's own.
 fn cut_contents(design: Design, ring: Ring, layers: [Layer], casing_end: Depth) -> List<Piece> {
+  spec own = true_rings.lines(design, ring)
+
+  proved require layers == own.layers
+  proved require every depth: Depth {
+    (casing_end <= depth) == design.casings.all(pipe => pipe.span.bottom <= depth)
+  }
+
+  claim profile.is_unbroken(result)
+  claim every depth: Depth {
+    (depth < profile.reach(result)) == profile.goes_below(own, depth)
+  }
+
+  claim every depth: Depth {
+    profile.level_in(result, depth) == Level {
+      ..profile.level_at(own, depth),
+      is_too_deep: true_rings.is_too_deep(design, ring, depth),
+    }
+  }
+
   pipe = ring.pipe
     else return profile.cut(Lines { casings: design.casings, screens: design.screens, layers })
 
@@ -147,7 +186,22 @@ fn nest(design: Design) -> List<Ring> {
   claim result == true_rings.all(design)
 
   nested = design.outers.sorted_by(outer => outer.bottom)
-  List.filled_by(nested.size + 1, at => Ring { pipe: nested.get(at), next_out: nested.get(at - 1) })
+  proof stable_sorts_agree(
+    nested,
+    true_rings.from_outside_in(design),
+    design.outers,
+    (a, b) => a.bottom < b.bottom,
+  )
+  all_rings = List.filled_by(nested.size + 1, at => Ring {
+    pipe: nested.get(at),
+    next_out: nested.get(at - 1),
+  })
+
+  prove every at in 0..all_rings.size { all_rings[at] == true_rings.all(design)[at] } by {
+    unfold true_rings.all(design)
+  }
+
+  all_rings
 }
 
 // Cuts each ring wherever a line of its own wall, pipe, screens or layers starts or ends.
@@ -158,9 +212,32 @@ pub fn cut(design: Design) -> Cuts {
   casing_end = deepest(design.casings.map(pipe => pipe.span.bottom))
   layers = design.layers.group_by(layer => layer.outside)
   var cuts = List<Cut>()
-  for ring in nest(design) {
+  all_rings = nest(design)
+  for at, ring in all_rings {
+    invariant cuts.map(one => one.ring) == all_rings[..at]
+    invariant every one in cuts { is_cut_of(one.pieces, design, one.ring) }
+
+    proof true_rings.each_ring_is_nested(design, ring)
     contents = cut_contents(design, ring, layers.get(ring.pipe?.name) else [], casing_end)
-    cuts.push(Cut { ring, pieces: profile.overlay(cut_wall(ring, hole), contents) })
+    pieces = profile.overlay(cut_wall(ring, hole, proof_only(design)), contents)
+    prove every depth: Depth {
+      profile.level_in(pieces, depth) == level_at(design, ring, depth)
+    }
+
+    prove every depth: Depth {
+      (depth < profile.reach(pieces)) == true_rings.goes_below(design, ring, depth)
+    }
+
+    prove every depth: Depth {
+      every piece in pieces {
+        if piece.span.covers(depth) { profile.level_in(pieces, depth) == piece.level }
+      }
+    } by {
+      profile.is_covered_once(pieces, depth)
+    }
+
+    prove is_cut_of(pieces, design, ring)
+    cuts.push(Cut { ring, pieces })
   }
 
   Cuts { hole, rings: cuts }

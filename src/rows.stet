@@ -42,14 +42,6 @@ fn row_of(piece: Piece) -> Row {
   }
 }
 
-proof fn has_hole(design: Design, ring: Ring, depth: Depth) {
-  require faults.is_sound_in(design, ring), true_rings.goes_below(design, ring, depth)
-  claim rings.level_at(design, ring, depth).hole is not none
-
-  // A missing hole is a fault.
-  prove not faults.is_at_fault(design, true_rings.main_ring(design), :no_hole, depth)
-}
-
 spec fn area_of(row: Row, material: Material) -> Int {
   inner = if row.casing is some(casing) { casing.units } else { 0 }
   if row.material == material { row.wall.units * row.wall.units - inner * inner } else { 0 }
@@ -148,11 +140,12 @@ pub fn of(cut: Cut, design: ProofOnly<Design>) -> List<Row> {
   }
 
   pieces = cut.pieces
+  proof profile.none_passes_the_last(pieces)
   var rows = List<Row>()
   for at, piece in pieces {
     invariant rows.size == at and every i in 0..at { rows[i].span == pieces[i].span }
 
-    prove piece.level.hole is not none by { has_hole(design, ring, piece.span.top) }
+    prove piece.level.hole is not none by { faults.has_wall(design, ring, piece.span.top) }
 
     row = row_of(piece)
     prove is_safe(row) by { row_shows_level(design, ring, piece, piece.span.top) }
@@ -192,9 +185,31 @@ pub fn of(cut: Cut, design: ProofOnly<Design>) -> List<Row> {
 
   prove every layer in true_rings.lines(design, ring).layers {
     layer.span.bottom <= profile.reach(pieces)
+  } by {
+    true_rings.reaches_its_lines(design, ring, profile.reach(pieces))
   }
 
   rows
+}
+
+// A material is in the rows exactly if it's in the ring's layers.
+pub proof fn show_each_material(rows: [Row], design: Design, ring: Ring, material: Material) {
+  layers = true_rings.lines(design, ring).layers
+
+  require accounts_for(rows, design, ring), every row in rows { shows(row, design, ring) }
+
+  claim rows.any(row => row.material == material) == layers.any(layer => layer.material == material)
+
+  if rows.first_where(one => one.material == material) is some(row) {
+    prove shows_at(row, design, ring, row.span.top)
+    prove layers.any(layer => layer.material == material)
+  } else if layers.first_where(one => one.material == material) is some(layer) {
+    top = layer.span.top
+    at = rows.find_where(row => top < row.span.bottom) else 0
+    prove at < rows.size and rows[at].span.covers(top)
+    prove shows_at(rows[at], design, ring, top)
+    prove rows[at].material == material
+  }
 }
 
 pub fn total(rows: [Row], material: Material) -> Volume {

@@ -1,17 +1,61 @@
 // What a well's rings are, for the claims. It's written from README.md, and knows nothing of
 // pieces.
-import ./design { Depth, Design, Diameter, Section, Span }
+import ./design { Depth, Design, Diameter, Outer, Section, Span }
 import ./profile { Lines }
 import ./rings { Ring }
 
-// Outer casings nest by depth, the shallowest outermost, and the main ring comes last.
+// Outer casings nest by depth, the shallowest outermost.
+pub spec fn from_outside_in(design: Design) -> List<Outer> {
+  design.outers.sorted_by(outer => outer.bottom)
+}
+
+// Each pipe has a ring around it, and the main ring comes last.
 pub spec fn all(design: Design) -> List<Ring> {
-  nested = design.outers.sorted_by(outer => outer.bottom)
+  opaque
+
+  claim result.size == design.outers.size + 1
+
+  nested = from_outside_in(design)
   range_list(0, nested.size + 1)
     .map(at => Ring { pipe: nested.get(at), next_out: nested.get(at - 1) })
 }
 
-pub spec fn main_ring(design: Design) -> Ring { all(design)[design.outers.size] }
+pub spec fn main_ring(design: Design) -> Ring {
+  claim result.pipe is none and all(design).has(result)
+
+  all(design)[design.outers.size]
+}
+
+// The ring's pipes are the file's, and no outer casing belongs between them.
+pub spec fn is_nested(design: Design, ring: Ring) -> Bool {
+  (if ring.pipe is some(pipe) { design.outers.has(pipe) })
+    and (if ring.next_out is some(wall) { design.outers.has(wall) })
+    and (if ring.pipe is some(pipe) and ring.next_out is some(wall) { wall.bottom <= pipe.bottom })
+    and every other in design.outers {
+      (ring.next_out is some(wall) and other.bottom <= wall.bottom)
+        or (ring.pipe is some(pipe) and pipe.bottom <= other.bottom)
+    }
+}
+
+// These two say what `all` is without sorting anything, in case it shares a slip with the code.
+pub proof fn each_ring_is_nested(design: Design, ring: Ring) {
+  require all(design).has(ring)
+  claim is_nested(design, ring)
+
+  nested = from_outside_in(design)
+  at = all(design).find(ring) else 0
+  prove ring == Ring { pipe: nested.get(at), next_out: nested.get(at - 1) }
+}
+
+pub proof fn each_outer_has_a_ring(design: Design, pipe: Outer) {
+  require design.outers.has(pipe)
+  claim all(design).any(ring => ring.pipe == pipe)
+
+  nested = from_outside_in(design)
+  prove nested.has(pipe)
+  at = nested.find(pipe) else 0
+  prove all(design)[at].pipe == pipe
+}
 
 // The ring's own pipe, screens and layers, without its wall.
 pub spec fn lines(design: Design, ring: Ring) -> Lines {
@@ -57,4 +101,19 @@ pub spec fn file_goes_below(design: Design, depth: Depth) -> Bool {
 pub spec fn goes_below(design: Design, ring: Ring, depth: Depth) -> Bool {
   if ring.pipe is none { return file_goes_below(design, depth) }
   profile.goes_below(lines(design, ring), depth)
+}
+
+pub proof fn reaches_its_lines(design: Design, ring: Ring, depth: Depth) {
+  claim if profile.goes_below(lines(design, ring), depth) { goes_below(design, ring, depth) }
+}
+
+pub proof fn outer_ring_has_one_pipe(design: Design, ring: Ring) {
+  own = lines(design, ring)
+
+  claim if ring.pipe is some(pipe) {
+    own.holes.size == 0
+      and own.screens.size == 0
+      and own.casings is [only]
+      and only.span == pipe.span()
+  }
 }
