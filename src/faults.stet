@@ -153,17 +153,10 @@ proof fn gravel_rules_agree(design: Design, ring: Ring, depth: Depth) {
       and level.is_below_casing
       and level.material is none)
   if depth > 0 and is_open(design, ring, depth, depth) {
-    prove true_rings.goes_below(design, ring, depth - step)
     prove own.casings.filter(pipe => pipe.span.bottom == depth)
       == own.casings.filter(pipe => pipe.span.covers(depth - step))
-    prove is_ledge(above, level) == stands_on_ledge(design, ring, depth)
     prove above.has_gravel
       == own.layers.any(layer => layer.material == :gravel and layer.span.bottom == depth)
-    prove every top: Depth {
-      if top < depth {
-        is_open(design, ring, top, depth) == is_open(design, ring, top, depth - step)
-      }
-    }
   }
 }
 
@@ -352,11 +345,9 @@ proof fn is_filled_once(design: Design, ring: Ring, pipe: Section, depth: Depth)
   claim design.layers.count(layer => layer.outside == ring.pipe?.name and layer.span.covers(depth))
     == 1
 
-  true_rings.reaches_its_lines(design, ring, depth)
   has_wall(design, ring, depth)
   prove not is_at_fault(design, ring, :unfilled, depth)
   prove not is_at_fault(design, ring, :filled_twice, depth)
-  prove own.layers.count(layer => layer.span.covers(depth)) == 1
 }
 
 // These state the harms directly, in case the rules above leave a way around them.
@@ -377,7 +368,6 @@ pub proof fn outer_is_surrounded_once(design: Design, pipe: Outer, depth: Depth)
 
   true_rings.each_outer_has_a_ring(design, pipe)
   ring = true_rings.all(design).first_where(one => one.pipe == pipe) else Ring {}
-  prove ring.pipe == pipe and is_sound_in(design, ring)
   if depth < pipe.bottom {
     is_filled_once(design, ring, Section { span: pipe.span(), diameter: pipe.outside }, depth)
   } else {
@@ -413,7 +403,6 @@ pub proof fn gravel_is_held_up(design: Design, gravel: Layer, hole: Section) {
   prove is_sound_in(design, ring) and own.layers.has(gravel) and own.casings == design.casings
   if own.layers.any(layer => layer.span.covers(foot)) { return }
 
-  has_wall(design, ring, foot)
   prove not is_at_fault(design, ring, :unfilled, foot)
   prove not is_at_fault(design, ring, :no_casing, foot)
   prove not is_at_fault(design, ring, :screen_off_casing, foot)
@@ -428,6 +417,4 @@ pub proof fn gravel_is_held_up(design: Design, gravel: Layer, hole: Section) {
     next = true_rings.all(design).first_where(one => one.pipe == wall) else Ring {}
     prove not is_at_fault(design, next, :pipe_too_deep, foot)
   }
-
-  prove not true_rings.is_in_outer(ring, foot)
 }

@@ -192,16 +192,7 @@ fn nest(design: Design) -> List<Ring> {
     design.outers,
     (a, b) => a.bottom < b.bottom,
   )
-  all_rings = List.filled_by(nested.size + 1, at => Ring {
-    pipe: nested.get(at),
-    next_out: nested.get(at - 1),
-  })
-
-  prove every at in 0..all_rings.size { all_rings[at] == true_rings.all(design)[at] } by {
-    unfold true_rings.all(design)
-  }
-
-  all_rings
+  List.filled_by(nested.size + 1, at => Ring { pipe: nested.get(at), next_out: nested.get(at - 1) })
 }
 
 // Cuts each ring wherever a line of its own wall, pipe, screens or layers starts or ends.

@@ -151,8 +151,6 @@ pub fn of(cut: Cut, design: ProofOnly<Design>) -> List<Row> {
     prove is_safe(row) by { row_shows_level(design, ring, piece, piece.span.top) }
     prove every depth: Depth {
       if row.span.covers(depth) { shows_at(row, design, ring, depth) }
-    } by {
-      if row.span.covers(depth) { row_shows_level(design, ring, piece, depth) }
     }
 
     prove is_true_to(row, design, ring) by {
@@ -202,13 +200,10 @@ pub proof fn show_each_material(rows: [Row], design: Design, ring: Ring, materia
 
   if rows.first_where(one => one.material == material) is some(row) {
     prove shows_at(row, design, ring, row.span.top)
-    prove layers.any(layer => layer.material == material)
   } else if layers.first_where(one => one.material == material) is some(layer) {
     top = layer.span.top
     at = rows.find_where(row => top < row.span.bottom) else 0
-    prove at < rows.size and rows[at].span.covers(top)
     prove shows_at(rows[at], design, ring, top)
-    prove rows[at].material == material
   }
 }
 

@@ -41,20 +41,11 @@ pub spec fn is_nested(design: Design, ring: Ring) -> Bool {
 pub proof fn each_ring_is_nested(design: Design, ring: Ring) {
   require all(design).has(ring)
   claim is_nested(design, ring)
-
-  nested = from_outside_in(design)
-  at = all(design).find(ring) else 0
-  prove ring == Ring { pipe: nested.get(at), next_out: nested.get(at - 1) }
 }
 
 pub proof fn each_outer_has_a_ring(design: Design, pipe: Outer) {
   require design.outers.has(pipe)
   claim all(design).any(ring => ring.pipe == pipe)
-
-  nested = from_outside_in(design)
-  prove nested.has(pipe)
-  at = nested.find(pipe) else 0
-  prove all(design)[at].pipe == pipe
 }
 
 // The ring's own pipe, screens and layers, without its wall.
