@@ -1,6 +1,6 @@
 # annulus
 
-Works out the gravel, clay seal and cement grout around a well's casing, and the bags to buy. It rejects a design that leaves part of the annulus unfilled, fills it twice, puts grout against a screen or leaves open hole under gravel.
+Works out the gravel, clay seal and cement grout around a well's casing, and the bags to buy. It rejects a design that leaves part of the annulus unfilled, fills it twice, puts grout against a screen or leaves open hole under gravel. A well may have outer casings, each with a ring of its own to fill.
 
     stet build
     tmp/main examples/farm.well
@@ -72,25 +72,43 @@ Lines may come in any order, capitals don't matter, and `#` starts a comment. Nu
 | `hole TOP BOTTOM DIAMETER` | The drilled hole. It needs one diameter at each depth, from 0 to the deepest in the file. |
 | `casing TOP BOTTOM OUTSIDE_DIAMETER` | The pipe, from 0 to its end, **including its screens**. Give the outside width, not the nominal size. |
 | `screen TOP BOTTOM` | A slotted stretch of the casing. If it has a width of its own, give it a casing line of its own. |
-| `gravel TOP BOTTOM`, and the same for `seal` and `grout` | A layer. Below the casing, it fills the whole hole. |
+| `gravel TOP BOTTOM`, and the same for `seal` and `grout` | A layer around the casing. Below the casing, it fills the whole hole. |
+| `outer NAME BOTTOM OUTSIDE_DIAMETER INSIDE_DIAMETER` | A conductor or surface casing, from the ground to BOTTOM. NAME is ASCII letters and digits, and starts with a letter. No two may have the same name or bottom. |
+| `grout TOP BOTTOM outside NAME` or `seal TOP BOTTOM outside NAME` | A layer around that outer casing. Gravel can't go there. |
 | `bag MATERIAL VOLUME waste PERCENT%` | The volume that one bag fills, and how much extra to allow. Each material that's used needs one. |
 
-Casing is compared only with the hole at its own depth. Nothing checks whether it can be lowered there, past a narrower hole above.
+Each pipe is compared only with its wall, the hole or the next pipe out, at its own depth. Nothing checks whether it can be lowered there, past a narrower hole above.
 
-Each printed volume is rounded up by itself, so the rows may add up to a little more than the total. Bags are counted from the exact total.
+Each printed volume is rounded up by itself, so the rows may add up to a little more than the total. Bags are counted from each ring's exact total.
+
+## Outer casings
+examples/deep.well has a 14 in conductor around its top 40 ft:
+
+```
+outer conductor 40 14 13.5
+grout 0 40 outside conductor
+```
+
+Outer casings nest by depth, the shallowest outermost, with the well's casing innermost. Each pipe has a ring around it. The ring's wall is the inside of the next pipe out, down to that pipe's bottom, and otherwise the hole. Hole lines still give the drilled hole. Layers without `outside` fill the main ring, around and below the well's casing.
+
+- Every ring must be filled exactly once along its whole pipe, and each pipe must be narrower than its wall. An outer casing can't go below the casing's end, and its fill can't run below its own end.
+- Fill outside an outer casing touches no screen. A screen inside an outer casing is accepted, with a caution.
+- The report has both tables for each ring, outermost first. Where the wall is a pipe, the Hole column gives its inside diameter, and the row ends `in NAME`.
+- Each ring's bags are rounded up by themselves, since each is filled on its own day. "Bags to buy" adds them up. In that example, the grout is 25 bags outside the conductor and 149 in the main ring, or 174.
 
 ## Open hole
 Below the casing's end, the hole needn't be filled. An open stretch runs down to the next layer, or to the deepest depth in the file.
 - If gravel ends exactly at its top, the gravel would fall in. The design is rejected, and the whole stretch is named once.
 - The exception is a casing that stands on a ledge and shuts the gravel out: the stretch starts exactly at the casing's end, and the hole just below is no wider than the casing just above.
 - Open hole under a ledge, grout or seal is accepted with a caution, even with a layer deeper down. No bags allow for it.
+- Seal or grout of any thickness holds gravel up.
 
 ## Unlikely figures
 The report questions these, under "Check before you load". That changes no figure and no exit code.
 
 | What's questioned | `units us` | `units metric` | The likely slip |
 |-|-|-|-|
-| Any hole diameter | over 60 in | under 50 mm | The wrong units line |
+| Any hole line's diameter | over 60 in | under 50 mm | The wrong units line |
 | The bag of a material that's used | over 10 cu ft | over 300 L | Its weight given as its volume |
 
 A figure exactly at a limit gets no caution. A slip inside the limits, such as 25 kg given as 25 L, can't be noticed.
@@ -99,18 +117,19 @@ A figure exactly at a limit gets no caution. A slip inside the limits, such as 2
 These are proved for every input.
 
 **Reading the file.** src/true_reading.stet says what each line means.
-- Every hole, casing, screen and layer line reaches the design with its own numbers, and nothing else does. The units, bag volumes and waste are the file's.
-- A file is refused exactly when a line can't be understood, a `units` or `bag` line is repeated, or a needed line is missing. The reader names every wrong line, and no other.
+- Every hole, casing, outer, screen and layer line reaches the design with its own numbers, and nothing else does. The units, bag volumes and waste are the file's.
+- A file is refused exactly when a line can't be understood, a `units` or `bag` line is repeated, an `outer` line repeats a name or a bottom, or a needed line is missing. The reader names every wrong line, and no other.
 
-**Judging the design.** src/faults.stet says what each fault is.
-- A design is rejected exactly when it has a fault at some depth, and the rejection has all those depths and no others.
-- An accepted design has exactly one layer at each depth along its casing, and no grout line in its file overlaps a screen line.
-- Under each layer of gravel in an accepted design is another layer, the bottom of the hole, or a ledge: a hole no wider than a casing line that ends just there.
+**Judging the design.** src/true_rings.stet says what the rings are, and src/faults.stet what each fault is.
+- A design is rejected exactly when some ring has a fault at some depth, and the rejection has all those rings and depths and no others.
+- An accepted design has exactly one layer around its casing at each depth, and exactly one around each outer casing, with none below that pipe's end. No grout line of its main ring overlaps a screen line.
+- Under each layer of gravel in an accepted design is another layer of the main ring, the bottom of the hole, or a ledge: a hole no wider than a casing line that ends just there.
 
 **The figures.** src/true_volume.stet says what a volume is.
-- The rows run without a break from the ground to the end of the deepest line. Each has the hole, casing, material and screen that the file gives at every depth in it.
-- Each row's volume, and each material's total, is what you'd get by adding up the ring between the hole and the casing at every depth.
-- Each material that's used is ordered once, in the fewest bags that hold its volume and its waste. No other is ordered. Pi is taken as 3.141592653589793239.
+- Every ring is figured, outermost first. Its rows run without a break from the ground to its pipe's end, or in the main ring to the end of the deepest line. Each has the wall, pipe, material and screen that the file gives that ring at every depth in it.
+- Each row's volume, and each material's total in a ring, is what you'd get by adding up the space between the wall and the pipe at every depth.
+- Each material that a ring uses is ordered once for that ring, in the fewest bags that hold its volume there and its waste. No other is ordered. Pi is taken as 3.141592653589793239.
+- Each material's bags to buy are the sum of the rings' bags.
 
 **The command.**
 - Any input that can be read is either refused or judged. Apart from `--help`, all that goes to standard output is one report, made from the estimate for that input and in its units. A rejection is made from that input's faults, in its units, and goes to standard error.
@@ -121,9 +140,10 @@ The proofs stop where figures become text. They say which figures and units src/
 
 **Only tested:**
 - The text of the report and of a rejection: its words, its units' names, its layout and which figure goes in which column.
-- The cautions, the order of the faults, and the joining of neighboring faults into one stretch.
+- The cautions, where the rows break, the order of the faults, and the joining of neighboring faults into one stretch.
 - Printing the mistakes in a file, their words, and which missing lines are listed.
 - That the input is the file named on the command line, and that the figure for pi is above the true one.
-- That 100,000 lines get a prompt answer, whether they lie end to end or overlap, and that the largest numbers get one too.
+- That a well without outer casings gets the report or rejection that it always did.
+- That 100,000 lines or outer casings get a prompt answer, whether they lie end to end or overlap, and that the largest numbers get one too.
 
-The tests compare the whole command with a separate model, src/model.tests, on generated wells. Those have both units, the wrong units line, unlikely bags, fractional depths, every fault, overlapping screens, ledges and open hole below the casing, and every word and figure of the output has to match.
+The tests compare the whole command with a separate model, src/model.tests, on generated wells. Those have up to three outer casings or none, both units, the wrong units line, unlikely bags, fractional depths, every fault, overlapping screens, ledges and open hole below the casing, and every word and figure of the output has to match.
