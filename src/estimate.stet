@@ -147,7 +147,12 @@ pub fn of(job: Job) -> Estimate {
 
   cuts = rings.cut(job.design)
   findings = faults.of(cuts, proof_only(job.design))
-  if not findings.is_empty() { fail Rejected { findings } }
+  if not findings.is_empty() {
+    // Any one finding shows that the design isn't sound.
+    spec first = findings[0]
+    prove faults.is_at_fault(job.design, first.ring.value, first.fault, first.span.top)
+    fail Rejected { findings }
+  }
 
   var all_rings = List<RingEstimate>()
   for cut in cuts.rings { all_rings.push(of_ring(job, cut)) }

@@ -206,6 +206,13 @@ fn cut_lines(lines: Lines) -> List<List<Piece>> {
       has_grout: layer.material == :grout,
     }
 
+    // The level is a large record, so this one line's part in it is proved by itself.
+    prove every depth: Depth {
+      level_at(Lines { ..lines, layers: lines.layers[..at + 1] }, depth)
+        == level_at(Lines { ..lines, layers: lines.layers[..at] }, depth)
+          .plus(if layer.span.covers(depth) { filled } else { Level {} })
+    }
+
     cuts.push(cut_line(layer.span, filled))
   }
 
