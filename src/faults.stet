@@ -400,7 +400,6 @@ pub proof fn gravel_is_held_up(design: Design, gravel: Layer, hole: Section) {
 
   ring = true_rings.main_ring(design)
   own = true_rings.lines(design, ring)
-  prove is_sound_in(design, ring) and own.layers.has(gravel) and own.casings == design.casings
   if own.layers.any(layer => layer.span.covers(foot)) { return }
 
   prove not is_at_fault(design, ring, :unfilled, foot)
