@@ -13,6 +13,7 @@ pub table Units | depth: Str | diameter: Str | volume: Str | scale: Int {
 }
 
 pub type Material = gravel | seal | grout
+pub type Sealant = Material where it != :gravel
 
 // A stretch of the well. It includes its top but not its bottom, so two that meet don't overlap.
 pub data Span { top: Depth, bottom: Depth } where top < bottom
@@ -48,6 +49,7 @@ pub data Design {
   screens: List<Span>,
   layers: List<Layer>,
   outers: List<Outer> = [],
+  rest: Sealant? = none,  // fills whatever the layers leave along each pipe
 }
 
 // What one bag of a material fills, and how much extra to allow.
@@ -55,3 +57,4 @@ pub data Supply { bag_volume: BagVolume, waste: Percent }
 
 pub data Job { units: Units, design: Design, supplies: Map<Material, Supply> }
   where design.layers.all(layer => supplies.has(layer.material))
+    and (if design.rest is some(material) { supplies.has(material) })

@@ -35,7 +35,7 @@ fn order_for(job: Job, ring: ProofOnly<Ring>, all_rows: [Row], material: Materia
   proved require rows.accounts_for(all_rows, job.design, ring), job.supplies.has(material)
   claim result.material == material and is_right(result, job, ring, rows.reach(all_rows))
 
-  supply = job.supplies.get(material) else panic("a job has a supply for each layer")
+  supply = job.supplies.get(material) else panic("a job has a supply for all its fill")
   needed = rows.total(all_rows, material)
   proof rows.add_up(all_rows, job.design, ring, material, all_rows.size)
   Order {
@@ -103,6 +103,10 @@ spec fn bags_in(all_rings: [RingEstimate], material: Material) -> Int {
   }))
 }
 
+fn is_ordered(all_rings: [RingEstimate], material: Material) -> Bool {
+  all_rings.any(figures => figures.orders.any(order => order.material == material))
+}
+
 fn total_for(job: Job, all_rings: [RingEstimate], material: Material) -> Total {
   proved require job.supplies.has(material)
   claim result.material == material and result.bags.value() == bags_in(all_rings, material)
@@ -114,7 +118,7 @@ fn total_for(job: Job, all_rings: [RingEstimate], material: Material) -> Total {
     }
   }
 
-  supply = job.supplies.get(material) else panic("a job has a supply for each layer")
+  supply = job.supplies.get(material) else panic("a job has a supply for all its fill")
   Total { material, supply, bags }
 }
 
@@ -161,16 +165,10 @@ pub fn of(job: Job) -> Estimate {
   for at, material in Material.all {
     invariant every done: Material {
       totals.count(total => total.material == done)
-        == if Int(done) < at and job.design.layers.any(layer => layer.material == done) {
-          1
-        } else {
-          0
-        }
+        == if Int(done) < at and is_ordered(all_rings, done) { 1 } else { 0 }
     }
 
-    if job.design.layers.any(layer => layer.material == material) {
-      totals.push(total_for(job, all_rings, material))
-    }
+    if is_ordered(all_rings, material) { totals.push(total_for(job, all_rings, material)) }
   }
 
   Estimate { rings: all_rings, totals }

@@ -52,3 +52,18 @@ test "a material that only an outer ring uses is still bought" {
   design.layers[0] = Layer { span: span(0, 40), material: :seal, outside: "conductor" }
   expect bags(design) == [(:gravel, 52), (:seal, 85), (:grout, 370)]
 }
+
+test "a rest line gives the estimate of the layers that it stands for" {
+  short = Design { ..deep_well(), layers: [layer(:gravel, 160, 200)], rest: :grout }
+  expect of(job_for(short)) == of(job_for(deep_well()))
+}
+
+test "a rest line's stretches are added to the ring's layers before the bags are rounded up" {
+  thin = List<Layer>.filled_by(50, at => layer(:seal, Depth(2 * at), Depth(2 * at + 1)))
+  expect bags(Design { ..sound_well(), layers: thin, rest: :seal })
+    == bags(Design { ..sound_well(), layers: [layer(:seal, 0, 100)] })
+}
+
+test "a rest line with nothing left to fill orders nothing" {
+  expect of(job_for(Design { ..deep_well(), rest: :seal })) == of(job_for(deep_well()))
+}

@@ -198,3 +198,39 @@ test "only the main ring's grout can be against a screen" {
   expect by_ring(Design { ..deep_well(), screens: [span(30, 100)] })
     == [("main", :grout_on_screen, span(30, 100))]
 }
+
+test "a rest line leaves no ring unfilled, and hides no overlap" {
+  layers = [layer(:gravel, 160, 200), layer(:seal, 150, 161)]
+  expect by_ring(Design { ..deep_well(), layers, rest: :grout })
+    == [("main", :filled_twice, span(160, 161))]
+}
+
+test "a rest line's grout may not lie against a screen, though its seal may" {
+  design = Design { ..sound_well(), layers: [layer(:gravel, 80.000001, 90)] }
+  expect find(Design { ..design, rest: :grout })
+    == [finding(:grout_on_screen, 80, 80.000001), finding(:grout_on_screen, 90, 95)]
+  expect find(Design { ..design, rest: :seal }) == []
+}
+
+test "a rest line doesn't hold up gravel below the casing" {
+  expect find(Design { ..drilled_on([section(100, 150, 10)]), rest: :grout })
+    == [finding(:open_under_gravel, 100, 150)]
+}
+
+test "a rest line fills once along the casing lines, whatever is wrong with the diameters" {
+  expect find(Design {
+    holes: [section(0, 82, 10)],
+    casings: [section(5, 50, 6), section(45, 85, 4), section(90, 100, 4)],
+    screens: [span(80, 95)],
+    layers: [],
+    rest: :grout,
+  })
+    == [
+      finding(:no_casing, 0, 5),
+      finding(:casing_twice, 45, 50),
+      finding(:grout_on_screen, 80, 85),
+      finding(:no_hole, 82, 100),
+      finding(:screen_off_casing, 85, 90),
+      finding(:grout_on_screen, 90, 95),
+    ]
+}

@@ -3,7 +3,7 @@
 //
 // Each line is cut by itself, and the results are laid over one another in pairs, as in a merge
 // sort. So the work for n lines grows as n log n.
-import ./design { Depth, Diameter, Layer, Material, Section, Span }
+import ./design { Depth, Diameter, Layer, Material, Sealant, Section, Span }
 
 // Lines of a design that lie together, such as one ring's.
 pub data Lines {
@@ -59,6 +59,13 @@ fn Level.plus(self, other: Level) -> Level {
 
   if @material is not none and other.material is not none { both.has_second_layer = true }
   both
+}
+
+// Adds the rest line's material, if there's a pipe here with no layer around it.
+pub fn Level.with_rest(self, rest: Sealant?) -> Level {
+  material = rest else return self
+  if @casing is none or @material is not none { return self }
+  Level { ..self, material, has_grout: material == :grout }
 }
 
 pub data Piece { span: Span, level: Level }

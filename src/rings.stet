@@ -210,7 +210,8 @@ pub fn cut(design: Design) -> Cuts {
 
     proof true_rings.each_ring_is_nested(design, ring)
     contents = cut_contents(design, ring, layers.get(ring.pipe?.name) else [], casing_end)
-    pieces = profile.overlay(cut_wall(ring, hole, proof_only(design)), contents)
+    var pieces = profile.overlay(cut_wall(ring, hole, proof_only(design)), contents)
+    for edit piece in pieces { piece.level = piece.level.with_rest(design.rest) }
     prove every depth: Depth {
       profile.level_in(pieces, depth) == level_at(design, ring, depth)
     }
