@@ -1,7 +1,7 @@
 // Reads the driller's file. README.md describes its layout.
 import ./design {
   BagVolume, Depth, Design, Diameter, Job, Layer, Length, Material, Outer, Percent, Quantity,
-  Section, Span, Supply, Units,
+  Sealant, Section, Span, Supply, Units,
 }
 import ./faults
 import ./true_reading
@@ -19,6 +19,7 @@ pub type Entry =
   | outer(Outer)
   | screen(Span)
   | layer(Layer)
+  | rest(Sealant)
   | bag(Material, Supply)
 
 type BadLine { message: Text }
@@ -117,6 +118,14 @@ fn parse_layer(words: [Str], material: Material) -> Layer {
   Layer { span: parse_span(top, bottom), material, outside: parse_name(name) }
 }
 
+fn parse_rest(words: [Str]) -> Sealant {
+  match words {
+    [_, "seal"] => :seal
+    [_, "grout"] => :grout
+    else => fail bad_line("expected: rest seal, or rest grout")
+  }
+}
+
 fn parse_units(words: [Str]) -> Units {
   if words is [_, name] and Units.from_name(name) is some(units) { return units }
   fail bad_line("expected: units us, or units metric")
@@ -164,13 +173,14 @@ fn parse_words(words: [Str]) -> Entry {
     "casing" => :casing(parse_section(words, "casing TOP BOTTOM OUTSIDE_DIAMETER"))
     "outer" => :outer(parse_outer(words))
     "screen" => :screen(parse_bare_span(words))
+    "rest" => :rest(parse_rest(words))
     "bag" => {
       (material, supply) = parse_bag(words)
       :bag(material, supply)
     }
     else => {
       material = Material.from_name(keyword) else fail bad_line(
-        "a line must start with units, hole, casing, outer, screen, gravel, seal, grout or bag, not \"{keyword}\""
+        "a line must start with units, hole, casing, outer, screen, gravel, seal, grout, rest or bag, not \"{keyword}\""
       )
       :layer(parse_layer(words, material))
     }
@@ -225,6 +235,10 @@ fn Draft.add(edit self, entry: Entry) {
     }
     :screen(span) => @design.screens.push(span)
     :layer(layer) => @design.layers.push(layer)
+    :rest(material) => {
+      if @design.rest is not none { fail bad_line("the rest line was already given") }
+      @design.rest = material
+    }
     :bag(material, supply) => {
       if @supplies.has(material) {
         fail bad_line("the bag for {material.name} was already given")
@@ -263,7 +277,8 @@ fn Draft.lacks(self) -> List<Text> {
   if @design.holes.is_empty() { messages.push("there's no hole line") }
   if @design.casings.is_empty() { messages.push("there's no casing line") }
   for material in Material.all {
-    if @design.layers.any(layer => layer.material == material) and not @supplies.has(material) {
+    is_named = @design.rest == material or @design.layers.any(layer => layer.material == material)
+    if is_named and not @supplies.has(material) {
       messages.push("there's no bag line for {material.name}")
     }
   }

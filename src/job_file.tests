@@ -15,6 +15,7 @@ test "every kind of line is read" {
     casing 0 30 168.3
     screen 24 29
     grout 0 20
+    Rest GROUT
     grout 0 6 OUTSIDE Pipe2
     outer PIPE2 6.5 219.1 205
     """)
@@ -25,6 +26,7 @@ test "every kind of line is read" {
     screens: [span(24, 29)],
     layers: [layer(:grout, 0, 20), grout_outside("pipe2", 0, 6)],
     outers: [outer("pipe2", 6.5, 219.1, 205)],
+    rest: :grout,
   }
 
   expect job.supplies.get(:grout) == Supply { bag_volume: 16.5, waste: 12.5 }
@@ -92,6 +94,27 @@ test "a wrong line is refused, with its number and the reason" {
   expect mistakes_in(smallest + wrong.text) is [mistake]
     and mistake.line == 4
     and mistake.message.contains(wrong.says)
+}
+
+test "a rest line has just the one word seal or grout" {
+  line =
+    each("rest", "rest gravel", "rest sand", "rest seal grout", "rest 0 5", "rest grout outside a")
+  expect mistakes_in(smallest + line)
+    == [Mistake { line: 4, message: "expected: rest seal, or rest grout" }]
+}
+
+test "each rest line after the first that can be read is a repeat" {
+  expect mistakes_in(smallest + "rest\nrest seal\nrest seal\nrest grout") == [
+    Mistake { line: 4, message: "expected: rest seal, or rest grout" },
+    Mistake { line: 6, message: "the rest line was already given" },
+    Mistake { line: 7, message: "the rest line was already given" },
+  ]
+}
+
+test "a rest line's missing bag is listed once, in its usual place" {
+  layers = each("grout 0 10", "grout 0 5\nseal 5 6")
+  expect mistakes_in("{smallest}{layers}\nrest seal").map(mistake => mistake.message)
+    == ["there's no bag line for seal", "there's no bag line for grout"]
 }
 
 test "a material has one bag line" {

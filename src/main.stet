@@ -22,6 +22,7 @@ import ./report
 //   outer NAME BOTTOM OUTSIDE_DIAMETER INSIDE_DIAMETER
 //   grout TOP BOTTOM outside NAME
 //   seal TOP BOTTOM outside NAME
+//   rest grout                  or rest seal, for what the layers leave unfilled
 //   bag MATERIAL VOLUME waste PERCENT%
 data Options { file: cli.FileOrDash }
 

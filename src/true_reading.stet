@@ -60,6 +60,8 @@ pub spec fn of_words(words: [Str]) -> Entry? {
     ["casing", top, bottom, width] => :casing(try section(top, bottom, width))
     ["outer", name, bottom, outside, inside] => :outer(try outer(name, bottom, outside, inside))
     ["screen", top, bottom] => :screen(try span(top, bottom))
+    ["rest", "seal"] => :rest(:seal)
+    ["rest", "grout"] => :rest(:grout)
     ["bag", name, size, "waste", allowance] => :bag(try material(name), try supply(size, allowance))
     ["seal" | "grout", top, bottom, "outside", name] if is_name(name) =>
       :layer(Layer { span: try span(top, bottom), material: try material(words[0]), outside: name })
@@ -111,14 +113,19 @@ pub spec fn layers(entries: [Entry?]) -> List<Layer> {
   entries.filter_map(entry => if entry is some(:layer(layer)) { layer } else { none })
 }
 
+pub spec fn has_rest(entries: [Entry?]) -> Bool {
+  any entry in entries { entry is some(:rest(_)) }
+}
+
 // The design has every hole, casing, outer casing, screen and layer that the lines give, and no
-// others.
+// others. It has a material for the rest only if a line gives that one.
 pub spec fn is_design_of(design: Design, entries: [Entry?]) -> Bool {
   design.holes == holes(entries)
     and design.casings == casings(entries)
     and design.outers == outers(entries)
     and design.screens == screens(entries)
     and design.layers == layers(entries)
+    and (if design.rest is some(given) { entries.has(:rest(given)) } else { not has_rest(entries) })
 }
 
 pub spec fn has_units(entries: [Entry?]) -> Bool {
@@ -135,6 +142,7 @@ pub spec fn is_wrong(entries: [Entry?], index: Int) -> Bool {
   match entries[index] {
     none => true
     some(:units(_)) => has_units(entries[..index])
+    some(:rest(_)) => has_rest(entries[..index])
     some(:bag(given, _)) => has_bag(entries[..index], given)
     some(:outer(given)) => outers(entries[..index])
       .any(earlier => earlier.name == given.name or earlier.bottom == given.bottom)
@@ -149,6 +157,9 @@ pub spec fn is_valid(entries: [Entry?]) -> Bool {
     and holes(entries).size > 0
     and casings(entries).size > 0
     and every layer in layers(entries) { has_bag(entries, layer.material) }
+    and every entry in entries {
+      if entry is some(:rest(given)) { has_bag(entries, given) }
+    }
     and every layer in layers(entries) {
       if layer.outside is some(name) { outers(entries).any(pipe => pipe.name == name) }
     }
