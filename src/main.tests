@@ -1,7 +1,7 @@
 // These tests run the real main on a simulated machine.
 import tasks
 import server/scenarios { CommandResult, run_command, start_command, write_file }
-import ./model { Choice, Foot, Outcome, OuterChoice, OuterFill, Well }
+import ./model { Choice, Foot, Outcome, OuterChoice, OuterFill, RestFill, Well }
 
 const farm: [u8] = embed "../examples/farm.well"
 const deep: [u8] = embed "../examples/deep.well"
@@ -932,10 +932,12 @@ fn outcome_of(well: Well) -> Outcome {
   Outcome { exit_code: ran.exit_code, report, stderr: ran.stderr }
 }
 
-// Tries the well as it is, and without its outer casings.
+// Tries the well with and without its outer casings, and with and without its rest line.
 fn expect_as_modeled(given: Well) {
+  var wells: List<Well> = [given.without_outers(), given]
+  if given.rest_line is not none { wells = wells.map(well => well.without_rest_line()) + wells }
   with_tool(() => {
-    for well in [given.without_outers(), given] { expect outcome_of(well) == well.outcome() }
+    for well in wells { expect outcome_of(well) == well.outcome() }
   })
 }
 
@@ -948,6 +950,30 @@ test "a sound well gets the model's whole report" (well: Well) with scenarios {
   with_tool(() => {
     outcome = outcome_of(sound)
     expect outcome.exit_code == 0 and outcome == sound.outcome()
+  })
+}
+
+test "a sound well that leaves stretches to a rest line gets the model's whole report" (
+  well: Well,
+  fill: RestFill,
+  seed: u16,
+) with scenarios {
+  sound = each(well.without_outers(), well).mended().leaving_to(fill, seed)
+  with_tool(() => {
+    outcome = outcome_of(sound)
+    expect outcome.exit_code == 0 and outcome == sound.outcome()
+  })
+}
+
+test "any well that leaves stretches to a rest line is judged as modeled, and never unfilled" (
+  well: Well,
+  fill: RestFill,
+  seed: u16,
+) with scenarios {
+  changed = well.leaving_to(fill, seed)
+  with_tool(() => {
+    outcome = outcome_of(changed)
+    expect outcome == changed.outcome() and not outcome.stderr.contains("unfilled")
   })
 }
 

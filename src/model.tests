@@ -17,6 +17,7 @@ const bag_sizes = [30_000, 500_000, 1_180_000, 25_000_000, 12_345, 300_000_001]
 const wastes = [7_000_000, 0, 12_500_000, 150_000_000, 1]
 
 type Fill = gravel | seal | grout
+pub type RestFill = Fill where it != :gravel
 type Width = Int where 0 <= it < 3
 type Slip = no_hole | two_holes | no_pipe | two_pipes | tight_pipe | no_fill | extra_fill(Fill)
 
@@ -53,6 +54,7 @@ pub data Well {
   rest: List<Choice>,
   below_casing: List<Choice>,
   outers: [OuterChoice?; 3],
+  rest_line: RestFill?,
   bags: [Bag; 3],
   line_order: u16,
 }
@@ -108,6 +110,22 @@ fn Choice.mended(self) -> Choice {
 
 pub fn Well.without_outers(self) -> Well { Well { ..self, outers: [none, none, none] } }
 
+pub fn Well.without_rest_line(self) -> Well { Well { ..self, rest_line: none } }
+
+// Leaves about half of the fill along each pipe to a rest line. A sound well stays sound.
+pub fn Well.leaving_to(self, fill: RestFill, seed: u16) -> Well {
+  var rng = random.new(seed), cased = [@first] + @rest
+  for edit choice in cased {
+    would_plug = fill == :grout and choice.screens != (false, false)
+    if not would_plug and rng.below(2) == 0 { choice.slip = Slip.no_fill }
+    for edit ring in choice.outside {
+      if rng.below(2) == 0 { ring.slip = FillSlip.missing }
+    }
+  }
+
+  Well { ..self, first: cased[0], rest: cased[1..], rest_line: fill }
+}
+
 data OuterPipe { name: Text, last_slice: Int, outside: Int, inside: Int }
 
 // Returns the outer casings from the outside in. Without slips, they all fit between the narrowest
@@ -152,7 +170,8 @@ data Contents {
   fills: List<Fill>,
   screens: (Bool, Bool),
   outer: List<OuterContents> = [],
-  wall: Text? = none,  // In one ring's stretches, the pipe whose inside stands in for the hole.
+  wall: Text? = none,     // In one ring's stretches, the pipe whose inside stands in for the hole.
+  is_rest: Bool = false,  // The fill is the rest line's, so it shares no row with a layer.
 }
 
 data OuterContents { pipes: List<Int>, fills: List<Fill> }
@@ -255,6 +274,11 @@ fn Well.ring(self, ring: Int) -> List<Stretch> {
       has.wall = outer_pipes[ring - 1].name
     }
 
+    if @rest_line is some(fill) and has.pipes.size > 0 and has.fills.is_empty() {
+      has.fills = [fill]
+      has.is_rest = true
+    }
+
     Stretch { ..stretch, has }
   })
 }
@@ -323,6 +347,7 @@ pub fn Well.file(self) -> Text {
 
   lines += lines_for(stretches, "screen", "", has => has.screens.0)
   lines += lines_for(stretches, "screen", "", has => has.screens.1)
+  if @rest_line is some(fill) { lines.push("rest {fill.name}") }
   for fill in Fill.all {
     lines.push("bag {fill.name} {written(@bag_size(fill))} waste {written(@waste(fill))}%")
   }
@@ -483,10 +508,9 @@ fn Well.cautions(self, main_rows: [Stretch]) -> List<Text> {
     lines.push("a hole diameter is under 50 mm; check the units line")
   }
 
+  all_rows = List.filled_by(@outer_pipes().size + 1, ring => @rows(ring)).flat_map(rows => rows)
   for fill in Fill.all {
-    is_used = stretches.any(
-      stretch => stretch.has.fills.has(fill) or stretch.has.outer.any(ring => ring.fills.has(fill))
-    )
+    is_used = all_rows.any(row => row.has.fills.has(fill))
     if is_used and @bag_size(fill) > (if @units_line == :us { 10 } else { 300 }) * million {
       given = "a bag of {fill.name} is given as {written(@bag_size(fill))} {@units_line.volume}"
       lines.push("{given}; check that this is its volume, not its weight")

@@ -65,3 +65,13 @@ awk 'BEGIN {
   for (foot = 0; foot < 49999; foot++) print "  from", foot ".5", "to", foot + 1, words
   print "  from 49999.5 to 100000", words
 }' | cmp - err
+
+# 100,000 layers of seal, with a stretch below each for the rest line to fill.
+awk 'BEGIN {
+  print "units us\nbag seal 0.5 waste 0%\nbag grout 1 waste 0%\nrest grout"
+  print "hole 0 100000 10\ncasing 0 100000 6"
+  for (foot = 0; foot < 100000; foot++) print "seal", foot, foot ".5"
+}' > striped
+timeout 20 "$PROGRAM" striped > out || { echo "the striped well ended with $?"; exit 1; }
+[ "$(grep -Ec ' grout +0\.18$' out)" = 100000 ]
+grep -Eq '^grout +17453\.30 +0 +17453\.30 +1 +17454$' out

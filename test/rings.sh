@@ -26,6 +26,12 @@ run nested 0
 [ "$(grep -c '^Outside p[0-9]*: bags to load$' out)" = $count ]
 grep -Eq "^grout +$((count + 1))\$" out
 
+# One rest line can stand in for all of that grout.
+mv out written
+{ grep -v '^grout' nested; echo 'rest grout'; } > rest
+run rest 0
+cmp written out
+
 # Every hole line passes every ring, and so does every outer ring's fill.
 awk -v n=$count '
   $1 == "hole" { $2 = 0; $3 = n; $4 = 3 * n }
