@@ -57,12 +57,16 @@ spec fn has_right_rows(figures: RingEstimate, design: Design) -> Bool {
 
 // Each material that the ring uses is ordered once, in the right amount, and no other is ordered.
 spec fn has_right_orders(figures: RingEstimate, job: Job) -> Bool {
-  layers = true_rings.lines(job.design, figures.ring).layers
   (every order in figures.orders { is_right(order, job, figures.ring, rows.reach(figures.rows)) })
     and every material: Material {
       figures.orders.count(order => order.material == material)
-        == if layers.any(layer => layer.material == material) { 1 } else { 0 }
+        == if true_rings.is_used(job.design, figures.ring, material) { 1 } else { 0 }
     }
+}
+
+proof fn has_supply(job: Job, ring: Ring, material: Material) {
+  require true_rings.is_used(job.design, ring, material)
+  claim job.supplies.has(material)
 }
 
 fn of_ring(job: Job, cut: Cut) -> RingEstimate {
@@ -74,7 +78,7 @@ fn of_ring(job: Job, cut: Cut) -> RingEstimate {
   all_rows = rows.of(cut, proof_only(job.design))
   prove every material: Material {
     all_rows.any(row => row.material == material)
-      == true_rings.lines(job.design, cut.ring).layers.any(layer => layer.material == material)
+      == true_rings.is_used(job.design, cut.ring, material)
   } by {
     rows.show_each_material(all_rows, job.design, cut.ring, material)
   }
@@ -87,6 +91,7 @@ fn of_ring(job: Job, cut: Cut) -> RingEstimate {
     }
 
     if all_rows.any(row => row.material == material) {
+      proof has_supply(job, cut.ring, material)
       orders.push(order_for(job, proof_only(cut.ring), all_rows, material))
     }
   }
@@ -143,11 +148,16 @@ pub fn of(job: Job) -> Estimate {
   claim if succeeds {
     every material: Material {
       result.totals.count(total => total.material == material)
-        == if job.design.layers.any(layer => layer.material == material) { 1 } else { 0 }
+        == if true_rings.is_used_anywhere(job.design, material) { 1 } else { 0 }
     }
   }
 
   claim if fails Rejected(rejected) { faults.are_faults_of(rejected.findings, job.design) }
+
+  // A driller who wrote a rest line is never told that the annulus is unfilled.
+  claim if fails Rejected(rejected) {
+    job.design.rest is none or every finding in rejected.findings { finding.fault != :unfilled }
+  }
 
   cuts = rings.cut(job.design)
   findings = faults.of(cuts, proof_only(job.design))
@@ -155,6 +165,7 @@ pub fn of(job: Job) -> Estimate {
     // Any one finding shows that the design isn't sound.
     spec first = findings[0]
     prove faults.is_at_fault(job.design, first.ring.value, first.fault, first.span.top)
+    proof faults.rest_leaves_no_gap(findings, job.design)
     fail Rejected { findings }
   }
 

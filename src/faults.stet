@@ -95,12 +95,14 @@ pub spec fn is_at_fault(design: Design, ring: Ring, fault: Fault, depth: Depth) 
     :casing_too_wide => is_tight and not true_rings.is_in_outer(ring, depth)
     :no_fit => is_tight and true_rings.is_in_outer(ring, depth)
     :screen_off_casing => is_screened and casings == 0
-    :unfilled => walls.size > 0 and casings > 0 and layers == 0
+    :unfilled => walls.size > 0
+      and casings > 0
+      and layers == 0
+      and true_rings.rest_at(design, ring, depth) is none
     :filled_twice => layers > 1
     :fill_below_pipe => ring.pipe is some(pipe) and pipe.bottom <= depth and layers > 0
     :pipe_too_deep => true_rings.is_too_deep(design, ring, depth)
-    :grout_on_screen =>
-      is_screened and own.layers.any(layer => layer.material == :grout and layer.span.covers(depth))
+    :grout_on_screen => is_screened and true_rings.is_filled_with(design, ring, :grout, depth)
     :open_under_gravel => any layer in own.layers {
       layer.material == :gravel
         and is_open(design, ring, layer.span.bottom, depth)
@@ -175,7 +177,9 @@ proof fn rules_agree(design: Design, ring: Ring, fault: Fault, depth: Depth) {
   layers = own.layers.count(layer => layer.span.covers(depth))
   true_rings.reaches_its_lines(design, ring, depth)
   true_rings.outer_ring_has_one_pipe(design, ring)
-  prove level.has_second_layer == (layers > 1) and (level.material is none) == (layers == 0)
+  prove level.has_second_layer == (layers > 1)
+  prove (level.material is none)
+    == (layers == 0 and true_rings.rest_at(design, ring, depth) is none)
   if fault == :open_under_gravel { gravel_rules_agree(design, ring, depth) }
 }
 
@@ -337,13 +341,19 @@ pub proof fn has_wall(design: Design, ring: Ring, depth: Depth) {
   prove not is_at_fault(design, true_rings.main_ring(design), :hole_twice, depth)
 }
 
+// How many times the file fills around a pipe, at a depth that the pipe reaches. `outside` is none
+// for the well's casing.
+spec fn times_filled(design: Design, outside: Text?, depth: Depth) -> Int {
+  layers = design.layers.count(layer => layer.outside == outside and layer.span.covers(depth))
+  if layers == 0 and design.rest is not none { 1 } else { layers }
+}
+
 proof fn is_filled_once(design: Design, ring: Ring, pipe: Section, depth: Depth) {
   own = true_rings.lines(design, ring)
 
   require is_sound_in(design, ring), own.casings.has(pipe), pipe.span.covers(depth)
 
-  claim design.layers.count(layer => layer.outside == ring.pipe?.name and layer.span.covers(depth))
-    == 1
+  claim times_filled(design, ring.pipe?.name, depth) == 1
 
   has_wall(design, ring, depth)
   prove not is_at_fault(design, ring, :unfilled, depth)
@@ -355,7 +365,7 @@ proof fn is_filled_once(design: Design, ring: Ring, pipe: Section, depth: Depth)
 // No accepted well has a void or a double fill anywhere around its casing.
 pub proof fn casing_is_surrounded_once(design: Design, pipe: Section, depth: Depth) {
   require is_sound(design), design.casings.has(pipe), pipe.span.covers(depth)
-  claim design.layers.count(layer => layer.outside is none and layer.span.covers(depth)) == 1
+  claim times_filled(design, none, depth) == 1
 
   is_filled_once(design, true_rings.main_ring(design), pipe, depth)
 }
@@ -363,8 +373,11 @@ pub proof fn casing_is_surrounded_once(design: Design, pipe: Section, depth: Dep
 // Nor has it around any outer casing, whose fill ends exactly where the pipe does.
 pub proof fn outer_is_surrounded_once(design: Design, pipe: Outer, depth: Depth) {
   require is_sound(design), design.outers.has(pipe)
-  claim design.layers.count(layer => layer.outside == pipe.name and layer.span.covers(depth))
-    == if depth < pipe.bottom { 1 } else { 0 }
+  claim if depth < pipe.bottom {
+    times_filled(design, pipe.name, depth) == 1
+  } else {
+    design.layers.count(layer => layer.outside == pipe.name and layer.span.covers(depth)) == 0
+  }
 
   true_rings.each_outer_has_a_ring(design, pipe)
   ring = true_rings.all(design).first_where(one => one.pipe == pipe) else Ring {}
@@ -387,8 +400,38 @@ pub proof fn no_screen_is_plugged(design: Design, grout: Layer, screen: Span) {
   prove not is_at_fault(design, true_rings.main_ring(design), :grout_on_screen, depth)
 }
 
-// In an accepted well, gravel has something to lie on: the bottom of the hole, another layer, or
-// rock that comes right in to the end of the casing.
+// Nor is any part of a screen left for a rest line to grout.
+pub proof fn rest_plugs_no_screen(design: Design, screen: Span, depth: Depth) {
+  require is_sound(design), design.rest == :grout, design.screens.has(screen), screen.covers(depth)
+  claim any layer in design.layers {
+    layer.outside is none and layer.material != :grout and layer.span.covers(depth)
+  }
+
+  prove not is_at_fault(design, true_rings.main_ring(design), :screen_off_casing, depth)
+  prove not is_at_fault(design, true_rings.main_ring(design), :grout_on_screen, depth)
+}
+
+// With a rest line, no finding is that the annulus is unfilled.
+pub proof fn rest_leaves_no_gap(findings: [Finding], design: Design) {
+  require are_faults_of(findings, design)
+  claim design.rest is none or every finding in findings { finding.fault != :unfilled }
+
+  if findings.first_where(finding => finding.fault == :unfilled) is some(gap) {
+    prove is_at_fault(design, gap.ring.value, :unfilled, gap.span.top)
+  }
+}
+
+// A rest line mends gaps, and may put grout against a screen. It adds and hides no other fault.
+pub proof fn rest_changes_no_other_fault(design: Design, ring: Ring, fault: Fault, depth: Depth) {
+  require fault is not :unfilled | :grout_on_screen
+  claim is_at_fault(design, ring, fault, depth)
+    == is_at_fault(Design { ..design, rest: none }, ring, fault, depth)
+
+  prove true_rings.lines(Design { ..design, rest: none }, ring) == true_rings.lines(design, ring)
+}
+
+// In an accepted well, gravel has something to lie on: the bottom of the hole, another layer, a
+// rest line's fill around the casing, or rock that comes right in to the end of the casing.
 pub proof fn gravel_is_held_up(design: Design, gravel: Layer, hole: Section) {
   foot = gravel.span.bottom
 
@@ -396,11 +439,13 @@ pub proof fn gravel_is_held_up(design: Design, gravel: Layer, hole: Section) {
   require design.holes.has(hole), hole.span.covers(foot)
 
   claim design.layers.any(layer => layer.outside is none and layer.span.covers(foot))
+    or (design.rest is not none and design.casings.any(pipe => pipe.span.covers(foot)))
     or design.casings.any(pipe => pipe.span.bottom == foot and pipe.diameter >= hole.diameter)
 
   ring = true_rings.main_ring(design)
   own = true_rings.lines(design, ring)
   if own.layers.any(layer => layer.span.covers(foot)) { return }
+  if true_rings.rest_at(design, ring, foot) is not none { return }
 
   prove not is_at_fault(design, ring, :unfilled, foot)
   prove not is_at_fault(design, ring, :no_casing, foot)

@@ -2,7 +2,7 @@
 //
 // The hole is cut just once, and each ring takes the stretch that's its wall. So the work stays at
 // n log n, however many rings a hole line passes.
-import ./design { Depth, Design, Layer, Outer, Section, Span }
+import ./design { Depth, Design, Layer, Outer, Sealant, Section, Span }
 import ./profile { Level, Lines, Piece }
 import ./true_rings
 
@@ -39,7 +39,7 @@ spec fn wall_at(design: Design, ring: Ring, depth: Depth) -> Level {
   }
 }
 
-pub spec fn level_at(design: Design, ring: Ring, depth: Depth) -> Level {
+spec fn level_without_rest(design: Design, ring: Ring, depth: Depth) -> Level {
   wall = wall_at(design, ring, depth)
   Level {
     ..profile.level_at(true_rings.lines(design, ring), depth),
@@ -48,6 +48,10 @@ pub spec fn level_at(design: Design, ring: Ring, depth: Depth) -> Level {
     is_in_outer: wall.is_in_outer,
     is_too_deep: true_rings.is_too_deep(design, ring, depth),
   }
+}
+
+pub spec fn level_at(design: Design, ring: Ring, depth: Depth) -> Level {
+  level_without_rest(design, ring, depth).with_rest(design.rest)
 }
 
 // The pieces go as deep as the file does, and are right about the drilled hole at every depth.
@@ -182,6 +186,18 @@ fn cut_contents(design: Design, ring: Ring, layers: [Layer], casing_end: Depth) 
   profile.overlay(pieces, profile.cut_line(excess, Level { is_too_deep: true }))
 }
 
+// Each of the rest line's stretches starts and ends where a pipe or a layer does, so it needs no
+// cuts of its own.
+fn fill_rest(take pieces: List<Piece>, rest: Sealant?) -> List<Piece> {
+  claim result.size == (old pieces).size
+  claim every at, piece in old pieces {
+    result[at] == Piece { ..piece, level: piece.level.with_rest(rest) }
+  }
+
+  for edit piece in pieces { piece.level = piece.level.with_rest(rest) }
+  pieces
+}
+
 fn nest(design: Design) -> List<Ring> {
   claim result == true_rings.all(design)
 
@@ -210,10 +226,9 @@ pub fn cut(design: Design) -> Cuts {
 
     proof true_rings.each_ring_is_nested(design, ring)
     contents = cut_contents(design, ring, layers.get(ring.pipe?.name) else [], casing_end)
-    var pieces = profile.overlay(cut_wall(ring, hole, proof_only(design)), contents)
-    for edit piece in pieces { piece.level = piece.level.with_rest(design.rest) }
+    pieces = profile.overlay(cut_wall(ring, hole, proof_only(design)), contents)
     prove every depth: Depth {
-      profile.level_in(pieces, depth) == level_at(design, ring, depth)
+      profile.level_in(pieces, depth) == level_without_rest(design, ring, depth)
     }
 
     prove every depth: Depth {
@@ -228,8 +243,9 @@ pub fn cut(design: Design) -> Cuts {
       profile.is_covered_once(pieces, depth)
     }
 
-    prove is_cut_of(pieces, design, ring)
-    cuts.push(Cut { ring, pieces })
+    filled = fill_rest(pieces, design.rest)
+    prove is_cut_of(filled, design, ring)
+    cuts.push(Cut { ring, pieces: filled })
   }
 
   Cuts { hole, rings: cuts }

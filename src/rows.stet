@@ -1,5 +1,5 @@
 // The volumes by depth of a sound ring.
-import ./design { Depth, Design, Diameter, Material, Span }
+import ./design { Depth, Design, Diameter, Layer, Material, Span }
 import ./faults
 import ./profile { Piece }
 import ./rings { Cut, Ring }
@@ -73,9 +73,7 @@ proof fn row_has_true_area(
 
   row_shows_level(design, ring, piece, depth)
   row = row_of(piece)
-  prove true_rings.lines(design, ring).layers
-      .any(layer => layer.material == material and layer.span.covers(depth))
-    == (row.material == material)
+  prove true_rings.is_filled_with(design, ring, material, depth) == (row.material == material)
 }
 
 // The row shows what the driller's own lines put at this depth, and nothing that they don't.
@@ -86,7 +84,8 @@ spec fn shows_at(row: Row, design: Design, ring: Ring, depth: Depth) -> Bool {
   true_rings.walls(design, ring, depth) == [row.wall]
     and row.is_in_outer == true_rings.is_in_outer(ring, depth)
     and (if row.casing is some(casing) { casings == [casing] } else { casings.size == 0 })
-    and (if row.material is some(material) { materials == [material] } else { materials.size == 0 })
+    and materials.size <= 1
+    and row.material == (materials.first() else true_rings.rest_at(design, ring, depth))
     and row.has_screen == own.screens.any(screen => screen.covers(depth))
 }
 
@@ -190,21 +189,49 @@ pub fn of(cut: Cut, design: ProofOnly<Design>) -> List<Row> {
   rows
 }
 
-// A material is in the rows exactly if it's in the ring's layers.
+// A material is in the rows exactly if the ring uses it.
 pub proof fn show_each_material(rows: [Row], design: Design, ring: Ring, material: Material) {
-  layers = true_rings.lines(design, ring).layers
-
   require accounts_for(rows, design, ring), every row in rows { shows(row, design, ring) }
+  require not true_rings.goes_below(design, ring, reach(rows))
 
-  claim rows.any(row => row.material == material) == layers.any(layer => layer.material == material)
+  claim rows.any(row => row.material == material) == true_rings.is_used(design, ring, material)
 
   if rows.first_where(one => one.material == material) is some(row) {
     prove shows_at(row, design, ring, row.span.top)
-  } else if layers.first_where(one => one.material == material) is some(layer) {
-    top = layer.span.top
-    at = rows.find_where(row => top < row.span.bottom) else 0
-    prove shows_at(rows[at], design, ring, top)
+    prove true_rings.is_filled_with(design, ring, material, row.span.top)
+    return
   }
+
+  prove every depth: Depth { not true_rings.is_filled_with(design, ring, material, depth) } by {
+    true_rings.reaches_its_lines(design, ring, depth)
+    if rows.find_where(row => depth < row.span.bottom) is some(at) {
+      prove shows_at(rows[at], design, ring, depth)
+    }
+  }
+}
+
+// Whatever a rest line says, each layer line keeps its own depths and material in the table.
+pub proof fn no_layer_is_replaced(
+  row: Row,
+  design: Design,
+  ring: Ring,
+  layer: Layer,
+  depth: Depth,
+) {
+  require shows(row, design, ring), row.span.covers(depth)
+  require design.layers.has(layer), layer.outside == ring.pipe?.name, layer.span.covers(depth)
+  claim row.material == layer.material
+
+  prove shows_at(row, design, ring, depth)
+}
+
+// Where there's no pipe, only a layer line can fill the hole.
+pub proof fn open_hole_stays_open(row: Row, design: Design, ring: Ring, depth: Depth) {
+  require shows(row, design, ring), row.span.covers(depth), row.casing is none
+  claim row.material is none
+    or design.layers.any(layer => layer.outside == ring.pipe?.name and layer.span.covers(depth))
+
+  prove shows_at(row, design, ring, depth)
 }
 
 pub fn total(rows: [Row], material: Material) -> Volume {

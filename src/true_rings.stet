@@ -1,6 +1,6 @@
 // What a well's rings are, for the claims. It's written from README.md, and knows nothing of
 // pieces.
-import ./design { Depth, Design, Diameter, Outer, Section, Span }
+import ./design { Depth, Design, Diameter, Material, Outer, Section, Span }
 import ./profile { Lines }
 import ./rings { Ring }
 
@@ -55,6 +55,30 @@ pub spec fn lines(design: Design, ring: Ring) -> Lines {
   pipe = ring.pipe else return Lines { casings: design.casings, screens: design.screens, layers }
   casing = Section { span: Span { top: 0, bottom: pipe.bottom }, diameter: pipe.outside }
   Lines { casings: [casing], layers }
+}
+
+// What the rest line puts in the ring at a depth. It fills along the ring's pipe, wherever no layer
+// line does.
+pub spec fn rest_at(design: Design, ring: Ring, depth: Depth) -> Material? {
+  own = lines(design, ring)
+  material = try design.rest
+  if own.layers.any(layer => layer.span.covers(depth)) { return none }
+  if own.casings.any(pipe => pipe.span.covers(depth)) { material } else { none }
+}
+
+// A layer line or the rest line puts the material in the ring at this depth.
+pub spec fn is_filled_with(design: Design, ring: Ring, material: Material, depth: Depth) -> Bool {
+  lines(design, ring).layers.any(layer => layer.material == material and layer.span.covers(depth))
+    or rest_at(design, ring, depth) == material
+}
+
+pub spec fn is_used(design: Design, ring: Ring, material: Material) -> Bool {
+  opaque
+  any depth: Depth { is_filled_with(design, ring, material, depth) }
+}
+
+pub spec fn is_used_anywhere(design: Design, material: Material) -> Bool {
+  any ring in all(design) { is_used(design, ring, material) }
 }
 
 pub spec fn holes(design: Design, depth: Depth) -> List<Diameter> {

@@ -13,9 +13,7 @@ spec fn squared_diameter(sections: [Section], depth: Depth) -> Int {
 // The area that the material fills in a ring at one depth, without the factor of pi / 4.
 pub spec fn area_at(design: Design, ring: Ring, material: Material, depth: Depth) -> Int {
   own = true_rings.lines(design, ring)
-  if not own.layers.any(layer => layer.material == material and layer.span.covers(depth)) {
-    return 0
-  }
+  if not true_rings.is_filled_with(design, ring, material, depth) { return 0 }
 
   true_rings.walls(design, ring, depth).sum(wall => wall.units * wall.units)
     - squared_diameter(own.casings, depth)
