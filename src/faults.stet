@@ -155,6 +155,7 @@ proof fn gravel_rules_agree(design: Design, ring: Ring, depth: Depth) {
       and level.is_below_casing
       and level.material is none)
   if depth > 0 and is_open(design, ring, depth, depth) {
+    // Below the casing, the pipe just above is the one that ends here.
     prove own.casings.filter(pipe => pipe.span.bottom == depth)
       == own.casings.filter(pipe => pipe.span.covers(depth - step))
     prove above.has_gravel
@@ -415,10 +416,6 @@ pub proof fn rest_plugs_no_screen(design: Design, screen: Span, depth: Depth) {
 pub proof fn rest_leaves_no_gap(findings: [Finding], design: Design) {
   require are_faults_of(findings, design)
   claim design.rest is none or every finding in findings { finding.fault != :unfilled }
-
-  if findings.first_where(finding => finding.fault == :unfilled) is some(gap) {
-    prove is_at_fault(design, gap.ring.value, :unfilled, gap.span.top)
-  }
 }
 
 // A rest line mends gaps, and may put grout against a screen. It adds and hides no other fault.
@@ -426,8 +423,6 @@ pub proof fn rest_changes_no_other_fault(design: Design, ring: Ring, fault: Faul
   require fault is not :unfilled | :grout_on_screen
   claim is_at_fault(design, ring, fault, depth)
     == is_at_fault(Design { ..design, rest: none }, ring, fault, depth)
-
-  prove true_rings.lines(Design { ..design, rest: none }, ring) == true_rings.lines(design, ring)
 }
 
 // In an accepted well, gravel has something to lie on: the bottom of the hole, another layer, a
@@ -451,6 +446,8 @@ pub proof fn gravel_is_held_up(design: Design, gravel: Layer, hole: Section) {
   prove not is_at_fault(design, ring, :no_casing, foot)
   prove not is_at_fault(design, ring, :screen_off_casing, foot)
   prove is_open(design, ring, foot, foot)
+
+  // Open hole under gravel is accepted only at a ledge.
   prove not is_at_fault(design, ring, :open_under_gravel, foot)
   prove stands_on_ledge(design, ring, foot)
 

@@ -221,8 +221,6 @@ pub proof fn no_layer_is_replaced(
   require shows(row, design, ring), row.span.covers(depth)
   require design.layers.has(layer), layer.outside == ring.pipe?.name, layer.span.covers(depth)
   claim row.material == layer.material
-
-  prove shows_at(row, design, ring, depth)
 }
 
 // Where there's no pipe, only a layer line can fill the hole.
@@ -230,8 +228,6 @@ pub proof fn open_hole_stays_open(row: Row, design: Design, ring: Ring, depth: D
   require shows(row, design, ring), row.span.covers(depth), row.casing is none
   claim row.material is none
     or design.layers.any(layer => layer.outside == ring.pipe?.name and layer.span.covers(depth))
-
-  prove shows_at(row, design, ring, depth)
 }
 
 pub fn total(rows: [Row], material: Material) -> Volume {
