@@ -1,6 +1,6 @@
 # annulus
 
-Works out the gravel, clay seal and cement grout around a well's casing, and the bags to buy. It rejects a design that leaves part of the annulus unfilled, fills it twice, puts grout against a screen or leaves open hole under gravel. A well may have outer casings, each with a ring of its own to fill.
+Works out the gravel, clay seal and cement grout around a well's casing, and the bags to buy. It rejects a design that leaves part of the annulus unfilled, fills it twice, puts grout against a screen or leaves open hole under gravel. A well may have outer casings, each with a ring of its own to fill, and one `rest` line can fill whatever the layers leave.
 
     stet build
     tmp/main examples/farm.well
@@ -75,7 +75,8 @@ Lines may come in any order, capitals don't matter, and `#` starts a comment. Nu
 | `gravel TOP BOTTOM`, and the same for `seal` and `grout` | A layer around the casing. Below the casing, it fills the whole hole. |
 | `outer NAME BOTTOM OUTSIDE_DIAMETER INSIDE_DIAMETER` | A conductor or surface casing, from the ground to BOTTOM. NAME is ASCII letters and digits, and starts with a letter. No two may have the same name or bottom. |
 | `grout TOP BOTTOM outside NAME` or `seal TOP BOTTOM outside NAME` | A layer around that outer casing. Gravel can't go there. |
-| `bag MATERIAL VOLUME waste PERCENT%` | The volume that one bag fills, and how much extra to allow. Each material that's used needs one. |
+| `rest grout` or `rest seal` | The material for every stretch along a pipe that no layer line covers. A file may have one such line. |
+| `bag MATERIAL VOLUME waste PERCENT%` | The volume that one bag fills, and how much extra to allow. Each material in a layer or `rest` line needs one. |
 
 Each pipe is compared only with its wall, the hole or the next pipe out, at its own depth. Nothing checks whether it can be lowered there, past a narrower hole above.
 
@@ -95,6 +96,20 @@ Outer casings nest by depth, the shallowest outermost, with the well's casing in
 - Fill outside an outer casing touches no screen. A screen inside an outer casing is accepted, with a caution.
 - The report has both tables for each ring, outermost first. Where the wall is a pipe, the Hole column gives its inside diameter, and the row ends `in NAME`.
 - Each ring's bags are rounded up by themselves, since each is filled on its own day. "Bags to buy" adds them up. In that example, the grout is 25 bags outside the conductor and 149 in the main ring, or 174.
+
+## Filling the rest
+In examples/farm.well, this could stand in for `grout 0 140`, and in examples/deep.well for both grout lines:
+
+```
+rest grout
+```
+
+It gives its material to every stretch of every ring, along that ring's pipe, that no layer line covers. That includes stretches between layers, and rings with no layer line. It adds nothing below a pipe's end, so open hole stays open.
+
+- Its stretches are ordinary rows in the report. In each ring, they're added to that material's layers before the bags are rounded up.
+- If nothing is left to fill, the report is the same as without the line. The material still needs its `bag` line.
+- It doesn't skip screens. If your layers leave any part of one uncovered, `rest grout` gets the design rejected, with the depths named.
+- Overlapping layers and missing diameters are still rejected.
 
 ## Open hole
 Below the casing's end, the hole needn't be filled. An open stretch runs down to the next layer, or to the deepest depth in the file.
@@ -117,17 +132,20 @@ A figure exactly at a limit gets no caution. A slip inside the limits, such as 2
 These are proved for every input.
 
 **Reading the file.** src/true_reading.stet says what each line means.
-- Every hole, casing, outer, screen and layer line reaches the design with its own numbers, and nothing else does. The units, bag volumes and waste are the file's.
-- A file is refused exactly when a line can't be understood, a `units` or `bag` line is repeated, an `outer` line repeats a name or a bottom, or a needed line is missing. The reader names every wrong line, and no other.
+- Every hole, casing, outer, screen and layer line reaches the design with its own numbers, and nothing else does. The units, the material for the rest, the bag volumes and the waste are the file's.
+- A file is refused exactly when a line can't be understood, a `units`, `rest` or `bag` line is repeated, an `outer` line repeats a name or a bottom, or a needed line is missing. The reader names every wrong line, and no other.
 
-**Judging the design.** src/true_rings.stet says what the rings are, and src/faults.stet what each fault is.
+**Judging the design.** src/true_rings.stet says what the rings are and what a `rest` line fills, and src/faults.stet what each fault is.
 - A design is rejected exactly when some ring has a fault at some depth, and the rejection has all those rings and depths and no others.
-- An accepted design has exactly one layer around its casing at each depth, and exactly one around each outer casing, with none below that pipe's end. No grout line of its main ring overlaps a screen line.
-- Under each layer of gravel in an accepted design is another layer of the main ring, the bottom of the hole, or a ledge: a hole no wider than a casing line that ends just there.
+- At each depth along its casing and each outer casing, an accepted design has exactly one layer, or else none and a `rest` line to fill it. It has no layer outside an outer casing below that pipe's end.
+- No grout line of its main ring overlaps a screen line. With `rest grout`, a gravel or seal line covers every part of each screen.
+- With a `rest` line, no ring is ever found unfilled. Apart from that and grout against a screen, the line adds no fault and hides none.
+- Under each layer of gravel in an accepted design is another layer of the main ring, a `rest` line's fill around the casing, the bottom of the hole, or a ledge: a hole no wider than a casing line that ends just there.
 
 **The figures.** src/true_volume.stet says what a volume is.
 - Every ring is figured, outermost first. Its rows run without a break from the ground to its pipe's end, or in the main ring to the end of the deepest line. Each has the wall, pipe, material and screen that the file gives that ring at every depth in it.
-- Each row's volume, and each material's total in a ring, is what you'd get by adding up the space between the wall and the pipe at every depth.
+- Wherever a layer line lies, the row has that line's material, whatever a `rest` line says. A row with no pipe is filled only by a layer line.
+ and each material's total in a ring, is what you'd get by adding up the space between the wall and the pipe at every depth.
 - Each material that a ring uses is ordered once for that ring, in the fewest bags that hold its volume there and its waste. No other is ordered. Pi is taken as 3.141592653589793239.
 - Each material's bags to buy are the sum of the rings' bags.
 
@@ -143,7 +161,8 @@ The proofs stop where figures become text. They say which figures and units src/
 - The cautions, where the rows break, the order of the faults, and the joining of neighboring faults into one stretch.
 - Printing the mistakes in a file, their words, and which missing lines are listed.
 - That the input is the file named on the command line, and that the figure for pi is above the true one.
-- That a well without outer casings gets the report or rejection that it always did.
+- That a well without outer casings or a `rest` line gets the report or rejection that it always did, and that one with outer casings is unchanged too if it has no `rest` line.
+- That a `rest` line with nothing to fill leaves the report the same, word for word.
 - That 100,000 lines or outer casings get a prompt answer, whether they lie end to end or overlap, and that the largest numbers get one too.
 
-The tests compare the whole command with a separate model, src/model.tests, on generated wells. Those have up to three outer casings or none, both units, the wrong units line, unlikely bags, fractional depths, every fault, overlapping screens, ledges and open hole below the casing, and every word and figure of the output has to match.
+The tests compare the whole command with a separate model, src/model.tests, on generated wells. Those have up to three outer casings or none, either `rest` line or none, both units, the wrong units line, unlikely bags, fractional depths, every fault, overlapping screens, ledges and open hole below the casing, and every word and figure of the output has to match.
