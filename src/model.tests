@@ -1,6 +1,5 @@
 // A model of the whole command, written from SPEC.md, NOTES.md and README.md. It goes down the well
 // a slice at a time, in floating point, and uses none of the program's code.
-import arrays
 import math { pi }
 import random
 
@@ -66,12 +65,15 @@ pub fn Well.mended(self) -> Well {
     ..self,
     first: @first.mended(),
     rest: @rest.map(choice => choice.mended()),
-    outers: arrays.map(@outers, outer => outer.map(given => OuterChoice { ..given, slip: none })),
     below_casing: @below_casing.map(choice => Choice {
       ..choice.mended(),
       screens: (false, false),
       slip: choice.slip.map(_ => Slip.no_fill),
     }),
+  }
+
+  for edit outer in well.outers {
+    outer = outer.map(given => OuterChoice { ..given, slip: none })
   }
 
   var above = (well.rest.last() else well.first).contents(@system, true)
@@ -100,12 +102,14 @@ pub fn Well.with_foot(self, foot: Foot) -> Well {
 }
 
 fn Choice.mended(self) -> Choice {
-  Choice {
+  var choice = Choice {
     ..self,
     slip: none,
     screens: if @fill == :grout { (false, false) } else { @screens },
-    outside: arrays.map(@outside, fill => OuterFill { ..fill, slip: none }),
   }
+
+  for edit fill in choice.outside { fill.slip = none }
+  choice
 }
 
 pub fn Well.without_outers(self) -> Well { Well { ..self, outers: [none, none, none] } }
