@@ -132,20 +132,20 @@ A figure exactly at a limit gets no caution. A slip inside the limits, such as 2
 These are proved for every input.
 
 **Reading the file.** src/true_reading.stet says what each line means.
-- Every hole, casing, outer, screen and layer line reaches the design with its own numbers, and nothing else does. The units, the material for the rest, the bag volumes and the waste are the file's.
-- A file is refused exactly when a line can't be understood, a `units`, `rest` or `bag` line is repeated, an `outer` line repeats a name or a bottom, or a needed line is missing. The reader names every wrong line, and no other.
+- Every hole, casing, outer, screen and layer line is read as you wrote it. So are the units, the `rest` line's material, the bag volumes and the waste. No line is lost or made up.
+- A file is refused exactly when a line can't be understood, a `units`, `rest` or `bag` line is repeated, an `outer` line repeats a name or a bottom, or a needed line is missing. Every wrong line is found, and no other is blamed.
 
 **Judging the design.** src/true_rings.stet says what the rings are and what a `rest` line fills, and src/faults.stet what each fault is.
 - A design is rejected exactly when some ring has a fault at some depth, and the rejection has all those rings and depths and no others.
-- At each depth along its casing and each outer casing, an accepted design has exactly one layer, or else none and a `rest` line to fill it. It has no layer outside an outer casing below that pipe's end.
-- No grout line of its main ring overlaps a screen line. With `rest grout`, a gravel or seal line covers every part of each screen.
-- With a `rest` line, no ring is ever found unfilled. Apart from that and grout against a screen, the line adds no fault and hides none.
+- In an accepted design, every depth along every pipe is filled exactly once, by a layer line or else by the `rest` line. No layer outside an outer casing runs below that pipe's end.
+- In an accepted design, no grout line of the main ring overlaps a screen line. With `rest grout`, a gravel or seal line covers every part of each screen.
+- With a `rest` line, no ring is ever found unfilled. The line hides no other fault, and the only one that it can add is grout against a screen.
 - Under each layer of gravel in an accepted design is another layer of the main ring, a `rest` line's fill around the casing, the bottom of the hole, or a ledge: a hole no wider than a casing line that ends just there.
 
 **The figures.** src/true_volume.stet says what a volume is.
 - Every ring is figured, outermost first. Its rows run without a break from the ground to its pipe's end, or in the main ring to the end of the deepest line. Each has the wall, pipe, material and screen that the file gives that ring at every depth in it.
 - Wherever a layer line lies, the row has that line's material, whatever a `rest` line says. A row with no pipe is filled only by a layer line.
- and each material's total in a ring, is what you'd get by adding up the space between the wall and the pipe at every depth.
+- Each row's volume, and each material's total in a ring, is what you'd get by adding up the space between the wall and the pipe at every depth.
 - Each material that a ring uses is ordered once for that ring, in the fewest bags that hold its volume there and its waste. No other is ordered. Pi is taken as 3.141592653589793239.
 - Each material's bags to buy are the sum of the rings' bags.
 
@@ -161,7 +161,7 @@ The proofs stop where figures become text. They say which figures and units src/
 - The cautions, where the rows break, the order of the faults, and the joining of neighboring faults into one stretch.
 - Printing the mistakes in a file, their words, and which missing lines are listed.
 - That the input is the file named on the command line, and that the figure for pi is above the true one.
-- That a well without outer casings or a `rest` line gets the report or rejection that it always did, and that one with outer casings is unchanged too if it has no `rest` line.
+- That adding `outer` and `rest` lines to the program changed no report or rejection for a well that doesn't use them.
 - That a `rest` line with nothing to fill leaves the report the same, word for word.
 - That 100,000 lines or outer casings get a prompt answer, whether they lie end to end or overlap, and that the largest numbers get one too.
 
