@@ -855,6 +855,55 @@ test "the help and the message for an unknown first word mention the rest line" 
   })
 }
 
+test "rest seal against a screen is rejected" with scenarios {
+  input = farm_text().replace("grout     0     140", "rest seal").replace("145     182", "145 162")
+  stderr = """
+    annulus: the design is rejected:
+      from 162 to 175 ft, rest seal would plug a screen
+
+    """
+  with_tool(() => {
+    expect run_command("-", input: input) == CommandResult { exit_code: 1, stderr }
+  })
+}
+
+test "a seal line against a screen is accepted, even beside rest seal" with scenarios {
+  input = """
+    units us
+    hole 0 100 10
+    casing 0 100 6
+    screen 80 100
+    seal 78 82
+    gravel 82 100
+    rest seal
+    bag grout 1.18 waste 20%
+    bag seal 0.7 waste 10%
+    bag gravel 0.5 waste 10%
+    """
+  expected = """
+    Volumes by depth
+    From   To  Hole  Casing  Material  Volume
+      ft   ft    in      in             cu ft
+       0   78    10       6  seal       27.23
+      78   80    10       6  seal        0.70
+      80   82    10       6  seal        0.70  screen
+      82  100    10       6  gravel      6.29  screen
+
+    Bags to buy
+    Material  Volume  Waste  With waste  Per bag  Bags
+               cu ft      %       cu ft    cu ft
+    gravel      6.29     10        6.92      0.5    14
+    seal       28.63     10       31.49      0.7    45
+
+    Check before you load
+      from 80 to 82 ft, seal is against a screen
+
+    """
+  with_tool(() => {
+    expect run_command("-", input: input) == CommandResult { stdout: expected }
+  })
+}
+
 test "mistakes in the file, or no file, exit with 2" with scenarios {
   with_tool(() => {
     expect run_command("-", input: "units us\nhole 0 9\nseal 4 2") == CommandResult {
