@@ -401,9 +401,9 @@ pub proof fn no_screen_is_plugged(design: Design, grout: Layer, screen: Span) {
   prove not is_at_fault(design, true_rings.main_ring(design), :grout_on_screen, depth)
 }
 
-// Nor is any part of a screen left for a rest line to grout.
+// Nor is any part of a screen left to a rest line, whatever its material.
 pub proof fn rest_plugs_no_screen(design: Design, screen: Span, depth: Depth) {
-  require is_sound(design), design.rest == :grout, design.screens.has(screen), screen.covers(depth)
+  require is_sound(design), design.screens.has(screen), screen.covers(depth)
   claim any layer in design.layers {
     layer.outside is none and layer.material != :grout and layer.span.covers(depth)
   }
