@@ -11,10 +11,11 @@ None.
 5. A rejection names all the depths at fault and no others, and a sound design is never rejected.
 6. A line that can't be understood is never skipped or guessed at. I get no shopping list until it's mended.
 7. I never get a shopping list for gravel that lies directly on open hole, unless the casing stands on a ledge.
-8. Every well without outer casings or a `rest` line gets the same report or rejection as it did before they could be entered.
+8. Every well without outer casings or a `rest` line gets the same report or rejection as it did before they could be entered, except where a rule added since says otherwise.
 9. With a `rest` line, I'm never told that the annulus is unfilled.
 10. A `rest` line never replaces or doubles a layer that I wrote.
-11. Every file without a `rest` line gets the same report or rejection as it did before one could be entered.
+11. Every file without a `rest` line gets the same report or rejection as it did before one could be entered, with the same exception.
+12. I never get a shopping list in which a `rest` line puts anything against a screen.
 
 ## Other rules
 - A design is also rejected, with the depths named, where the hole or the casing has no diameter or more than one, where a pipe is as wide as its wall, where a screen lies outside the casing lines, where fill outside an outer casing runs below that pipe's end, and where an outer casing goes below the casing's end.
@@ -23,9 +24,8 @@ None.
 - The casing's end is the bottom of its deepest line. Where the main ring's wall just below it, or the casing just above it, has no diameter or more than one, there's no ledge.
 - Faults are listed from the top down. Among those that start at one depth, the outermost ring's come first and the main ring's last. An outer ring's are in the order: as wide as the hole, doesn't fit, unfilled, filled twice, fill below the pipe's end, below the casing's end. In the main ring, open hole under gravel comes last.
 - Grout may end exactly at either end of a screen, with a caution. There's no least clearance, since codes differ, so grout that stops short of a screen by any distance gets none.
-- Seal against a screen is accepted, with a caution. So is a screen inside an outer casing, whose caution names the innermost one and comes after the row's others. Grout in the main ring is still rejected there.
+- A `seal` line against a screen is accepted, with a caution. So is a screen inside an outer casing, whose caution names the innermost one and comes after the row's others. Grout in the main ring is still rejected there.
 - Fill outside an outer casing touches no screen, so it gets no fault or caution about one.
-- A `rest` line doesn't skip screens. Where no layer line covers one, `rest grout` is rejected as grout against a screen, and `rest seal` gets the caution for seal.
 - A `rest` line fills the main ring wherever there's a casing line, even where the hole has no diameter. It puts nothing in a gap between casing lines.
 - Two casing diameters at one depth are rejected. A pipe around the casing needs an `outer` line.
 - Each pipe is compared only with its wall at its own depth.

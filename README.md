@@ -1,6 +1,6 @@
 # annulus
 
-Works out the gravel, clay seal and cement grout around a well's casing, and the bags to buy. It rejects a design that leaves part of the annulus unfilled, fills it twice, puts grout against a screen or leaves open hole under gravel. A well may have outer casings, each with a ring of its own to fill, and one `rest` line can fill whatever the layers leave.
+Works out the gravel, clay seal and cement grout around a well's casing, and the bags to buy. It rejects a design that leaves part of the annulus unfilled, fills it twice, puts grout or a `rest` line's seal against a screen, or leaves open hole under gravel. A well may have outer casings, each with a ring of its own to fill, and one `rest` line can fill whatever the layers leave.
 
     stet build
     tmp/main examples/farm.well
@@ -108,7 +108,7 @@ It gives its material to every stretch of every ring, along that ring's pipe, th
 
 - Its stretches are ordinary rows in the report. In each ring, they're added to that material's layers before the bags are rounded up.
 - If nothing is left to fill, the report is the same as without the line. The material still needs its `bag` line.
-- It doesn't skip screens. If your layers leave any part of one uncovered, `rest grout` gets the design rejected, with the depths named.
+- It doesn't skip screens. If the main ring's layers leave any part of one uncovered, even inside an outer casing, either `rest` line gets the design rejected, with the depths named. A `seal` line of your own against a screen is accepted, with a caution.
 - Overlapping layers and missing diameters are still rejected.
 
 ## Open hole
@@ -138,8 +138,8 @@ These are proved for every input.
 **Judging the design.** src/true_rings.stet says what the rings are and what a `rest` line fills, and src/faults.stet what each fault is.
 - A design is rejected exactly when some ring has a fault at some depth, and the rejection has all those rings and depths and no others.
 - In an accepted design, every depth along every pipe is filled exactly once, by a layer line or else by the `rest` line. No layer outside an outer casing runs below that pipe's end.
-- In an accepted design, no grout line of the main ring overlaps a screen line. With `rest grout`, a gravel or seal line covers every part of each screen.
-- With a `rest` line, no ring is ever found unfilled. The line hides no other fault, and the only one that it can add is grout against a screen.
+- In an accepted design, no grout line of the main ring overlaps a screen line. A gravel or seal line covers every part of each screen, so a `rest` line puts nothing there.
+- With a `rest` line, no ring is ever found unfilled. The line hides no other fault, and the only one that it can add is its own grout or seal against a screen.
 - Under each layer of gravel in an accepted design is another layer of the main ring, a `rest` line's fill around the casing, the bottom of the hole, or a ledge: a hole no wider than a casing line that ends just there.
 
 **The figures.** src/true_volume.stet says what a volume is.

@@ -60,8 +60,9 @@ test "a rest line gives the estimate of the layers that it stands for" {
 
 test "a rest line's stretches are added to the ring's layers before the bags are rounded up" {
   thin = List<Layer>.filled_by(50, at => layer(:seal, Depth(2 * at), Depth(2 * at + 1)))
-  expect bags(Design { ..sound_well(), layers: thin, rest: :seal })
-    == bags(Design { ..sound_well(), layers: [layer(:seal, 0, 100)] })
+  unscreened = Design { ..sound_well(), screens: [] }
+  expect bags(Design { ..unscreened, layers: thin, rest: :seal })
+    == bags(Design { ..unscreened, layers: [layer(:seal, 0, 100)] })
 }
 
 test "a rest line with nothing left to fill orders nothing" {

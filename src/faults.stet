@@ -18,6 +18,7 @@ pub type Fault =
   | fill_below_pipe
   | pipe_too_deep
   | grout_on_screen
+  | rest_seal_on_screen
   | open_under_gravel
 
 pub data Finding { ring: Frozen<Ring>, fault: Fault, span: Span }
@@ -50,6 +51,7 @@ pub fn Fault.is_at(self, ring: Ring, level: Level, above: Level, is_above_too: B
     :fill_below_pipe => not ring.is_main() and level.is_below_casing and level.material is not none
     :pipe_too_deep => level.is_too_deep
     :grout_on_screen => level.has_screen and level.has_grout
+    :rest_seal_on_screen => level.has_screen and level.has_rest_seal
     :open_under_gravel => level.is_below_casing
       and level.material is none
       and (is_above_too or (above.has_gravel and not is_ledge(above, level)))
@@ -103,6 +105,7 @@ pub spec fn is_at_fault(design: Design, ring: Ring, fault: Fault, depth: Depth) 
     :fill_below_pipe => ring.pipe is some(pipe) and pipe.bottom <= depth and layers > 0
     :pipe_too_deep => true_rings.is_too_deep(design, ring, depth)
     :grout_on_screen => is_screened and true_rings.is_filled_with(design, ring, :grout, depth)
+    :rest_seal_on_screen => is_screened and true_rings.rest_at(design, ring, depth) == :seal
     :open_under_gravel => any layer in own.layers {
       layer.material == :gravel
         and is_open(design, ring, layer.span.bottom, depth)
@@ -408,8 +411,12 @@ pub proof fn rest_plugs_no_screen(design: Design, screen: Span, depth: Depth) {
     layer.outside is none and layer.material != :grout and layer.span.covers(depth)
   }
 
-  prove not is_at_fault(design, true_rings.main_ring(design), :screen_off_casing, depth)
-  prove not is_at_fault(design, true_rings.main_ring(design), :grout_on_screen, depth)
+  ring = true_rings.main_ring(design)
+  prove not is_at_fault(design, ring, :screen_off_casing, depth)
+  has_wall(design, ring, depth)
+  prove not is_at_fault(design, ring, :unfilled, depth)
+  prove not is_at_fault(design, ring, :grout_on_screen, depth)
+  prove not is_at_fault(design, ring, :rest_seal_on_screen, depth)
 }
 
 // With a rest line, no finding is that the annulus is unfilled.
@@ -418,9 +425,9 @@ pub proof fn rest_leaves_no_gap(findings: [Finding], design: Design) {
   claim design.rest is none or every finding in findings { finding.fault != :unfilled }
 }
 
-// A rest line mends gaps, and may put grout against a screen. It adds and hides no other fault.
+// A rest line mends gaps, and may plug a screen. It adds and hides no other fault.
 pub proof fn rest_changes_no_other_fault(design: Design, ring: Ring, fault: Fault, depth: Depth) {
-  require fault is not :unfilled | :grout_on_screen
+  require fault is not :unfilled | :grout_on_screen | :rest_seal_on_screen
   claim is_at_fault(design, ring, fault, depth)
     == is_at_fault(Design { ..design, rest: none }, ring, fault, depth)
 }

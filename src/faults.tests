@@ -205,11 +205,19 @@ test "a rest line leaves no ring unfilled, and hides no overlap" {
     == [("main", :filled_twice, span(160, 161))]
 }
 
-test "a rest line's grout may not lie against a screen, though its seal may" {
+test "neither a rest line's grout nor its seal may lie against a screen" {
   design = Design { ..sound_well(), layers: [layer(:gravel, 80.000001, 90)] }
   expect find(Design { ..design, rest: :grout })
     == [finding(:grout_on_screen, 80, 80.000001), finding(:grout_on_screen, 90, 95)]
-  expect find(Design { ..design, rest: :seal }) == []
+  expect find(Design { ..design, rest: :seal })
+    == [finding(:rest_seal_on_screen, 80, 80.000001), finding(:rest_seal_on_screen, 90, 95)]
+}
+
+test "rest seal against screens is named once, inside an outer casing and below it" {
+  screens: List<Span> = [span(30, 60), span(50, 95), span(95, 100)]
+  layers: List<Layer> = [grout_outside("surface", 0, 90)]
+  expect by_ring(Design { ..deep_well(), screens, layers, rest: :seal })
+    == [("main", :rest_seal_on_screen, span(30, 100))]
 }
 
 test "a rest line doesn't hold up gravel below the casing" {
@@ -218,19 +226,21 @@ test "a rest line doesn't hold up gravel below the casing" {
 }
 
 test "a rest line fills once along the casing lines, whatever is wrong with the diameters" {
+  (rest, plugged) =
+    each((Material.grout, Fault.grout_on_screen), (Material.seal, Fault.rest_seal_on_screen))
   expect find(Design {
     holes: [section(0, 82, 10)],
     casings: [section(5, 50, 6), section(45, 85, 4), section(90, 100, 4)],
     screens: [span(80, 95)],
     layers: [],
-    rest: :grout,
+    rest,
   })
     == [
       finding(:no_casing, 0, 5),
       finding(:casing_twice, 45, 50),
-      finding(:grout_on_screen, 80, 85),
+      finding(plugged, 80, 85),
       finding(:no_hole, 82, 100),
       finding(:screen_off_casing, 85, 90),
-      finding(:grout_on_screen, 90, 95),
+      finding(plugged, 90, 95),
     ]
 }

@@ -1018,8 +1018,9 @@ test "any well that leaves stretches to a rest line is judged as modeled, and ne
   well: Well,
   fill: RestFill,
   seed: u16,
+  screens_too: Bool,
 ) with scenarios {
-  changed = well.leaving_to(fill, seed)
+  changed = each(well, well.mended()).leaving_to(fill, seed, screens_too)
   with_tool(() => {
     outcome = outcome_of(changed)
     expect outcome == changed.outcome() and not outcome.stderr.contains("unfilled")

@@ -116,12 +116,13 @@ pub fn Well.without_outers(self) -> Well { Well { ..self, outers: [none, none, n
 
 pub fn Well.without_rest_line(self) -> Well { Well { ..self, rest_line: none } }
 
-// Leaves about half of the fill along each pipe to a rest line. A sound well stays sound.
-pub fn Well.leaving_to(self, fill: RestFill, seed: u16) -> Well {
+// Leaves about half of the fill along each pipe to a rest line. A sound well stays sound, unless
+// that includes its screens.
+pub fn Well.leaving_to(self, fill: RestFill, seed: u16, screens_too: Bool = false) -> Well {
   var rng = random.new(seed), cased = [@first] + @rest
   for edit choice in cased {
-    would_plug = fill == :grout and choice.screens != (false, false)
-    if not would_plug and rng.below(2) == 0 { choice.slip = Slip.no_fill }
+    may_leave = screens_too or choice.screens == (false, false)
+    if may_leave and rng.below(2) == 0 { choice.slip = Slip.no_fill }
     for edit ring in choice.outside {
       if rng.below(2) == 0 { ring.slip = FillSlip.missing }
     }
@@ -382,6 +383,7 @@ table Wrong    | words: Str {
   gap          | "the annulus is unfilled"
   overlap      | "the annulus is filled more than once"
   plugged      | "grout is against a screen"
+  sealed_off   | "rest seal would plug a screen"
   undermined   | "the hole is left open under gravel, which would fall in"
 }
 
@@ -409,6 +411,7 @@ fn Wrong.is_in(self, stretch: Stretch, stretches: [Stretch]) -> Bool {
     :gap => has.fills.size == 0 and has.holes.size > 0 and has.pipes.size > 0
     :overlap => has.fills.size == 2
     :plugged => has.is_screened() and has.fills.has(:grout)
+    :sealed_off => has.is_screened() and has.is_rest and has.fills.has(:seal)
     :undermined => is_open(stretch, stretches)
       and stretches.find_last_where(one => one.top < stretch.top and not is_open(one, stretches))
         is some(lid)

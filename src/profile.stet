@@ -24,6 +24,7 @@ pub data Level {
   has_second_layer: Bool = false,
   has_gravel: Bool = false,
   has_grout: Bool = false,
+  has_rest_seal: Bool = false,
   has_screen: Bool = false,
   is_below_casing: Bool = true,
   is_in_outer: Bool = false,  // `hole` is the inside of an outer casing
@@ -41,6 +42,7 @@ fn Level.plus(self, other: Level) -> Level {
     has_second_layer: @has_second_layer or other.has_second_layer,
     has_gravel: @has_gravel or other.has_gravel,
     has_grout: @has_grout or other.has_grout,
+    has_rest_seal: @has_rest_seal or other.has_rest_seal,
     has_screen: @has_screen or other.has_screen,
     is_below_casing: @is_below_casing and other.is_below_casing,
     is_in_outer: @is_in_outer or other.is_in_outer,
@@ -65,7 +67,7 @@ fn Level.plus(self, other: Level) -> Level {
 pub fn Level.with_rest(self, rest: Sealant?) -> Level {
   material = rest else return self
   if @casing is none or @material is not none { return self }
-  Level { ..self, material, has_grout: material == :grout }
+  Level { ..self, material, has_grout: material == :grout, has_rest_seal: material == :seal }
 }
 
 pub data Piece { span: Span, level: Level }

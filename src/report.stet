@@ -138,6 +138,7 @@ fn describe_finding(finding: Finding, units: Units) -> Text {
     :fill_below_pipe => "{in_ring}, the fill runs below the pipe's end"
     :pipe_too_deep => "{place}, {pipe} goes below the casing's end"
     :grout_on_screen => "{place}, grout is against a screen"
+    :rest_seal_on_screen => "{place}, rest seal would plug a screen"
     :open_under_gravel => "{place}, the hole is left open under gravel, which would fall in"
   }
 }
