@@ -904,6 +904,38 @@ test "a seal line against a screen is accepted, even beside rest seal" with scen
   })
 }
 
+test "a bedrock well that's grouted shut gets a caution" with scenarios {
+  input = """
+    units us
+    hole 0 100 10
+    hole 100 300 6
+    casing 0 100 6
+    grout 0 300
+    bag grout 1.18 waste 20%
+    bag seal 0.7 waste 10%
+    bag gravel 0.5 waste 10%
+    """
+  expected = """
+    Volumes by depth
+    From   To  Hole  Casing  Material  Volume
+      ft   ft    in      in             cu ft
+       0  100    10       6  grout      34.91
+     100  300     6    none  grout      39.27
+
+    Bags to buy
+    Material  Volume  Waste  With waste  Per bag  Bags
+               cu ft      %       cu ft    cu ft
+    grout      74.18     20       89.02     1.18    76
+
+    Check before you load
+      from 100 to 300 ft, the hole is plugged, and no screen lets water in
+
+    """
+  with_tool(() => {
+    expect run_command("-", input: input) == CommandResult { stdout: expected }
+  })
+}
+
 test "mistakes in the file, or no file, exit with 2" with scenarios {
   with_tool(() => {
     expect run_command("-", input: "units us\nhole 0 9\nseal 4 2") == CommandResult {
