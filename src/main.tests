@@ -1095,3 +1095,13 @@ test "one odd slice of an outer ring is judged as the model judges it" (
   nearly_sound.rest.insert(Int(at) % (well.rest.size + 1), slice)
   expect_as_modeled(nearly_sound)
 }
+
+test "a hole that's plugged below the casing, or all but one slice, gets the model's report" (
+  well: Well,
+  odd: Choice,
+  at: u8,
+) with scenarios {
+  var changed = well.plugged()
+  changed.below_casing.insert(Int(at) % (well.below_casing.size + 1), odd)
+  expect_as_modeled(each(changed.without_screens(), changed).mended())
+}

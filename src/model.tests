@@ -116,6 +116,26 @@ pub fn Well.without_outers(self) -> Well { Well { ..self, outers: [none, none, n
 
 pub fn Well.without_rest_line(self) -> Well { Well { ..self, rest_line: none } }
 
+pub fn Well.without_screens(self) -> Well {
+  var well = self
+  well.first.screens = (false, false)
+  for edit choice in well.rest { choice.screens = (false, false) }
+  for edit choice in well.below_casing { choice.screens = (false, false) }
+  well
+}
+
+// Fills all of the hole below the casing with seal and grout.
+pub fn Well.plugged(self) -> Well {
+  Well {
+    ..self,
+    below_casing: @below_casing.map(choice => Choice {
+      ..choice,
+      fill: if choice.fill == :gravel { Fill.grout } else { choice.fill },
+      slip: none,
+    }),
+  }
+}
+
 // Leaves about half of the fill along each pipe to a rest line. A sound well stays sound, unless
 // that includes its screens.
 pub fn Well.leaving_to(self, fill: RestFill, seed: u16, screens_too: Bool = false) -> Well {
@@ -183,6 +203,7 @@ data OuterContents { pipes: List<Int>, fills: List<Fill> }
 data Stretch { top: Int, bottom: Int, has: Contents }
 
 fn Contents.is_screened(self) -> Bool { @screens.0 or @screens.1 }
+fn Contents.stops_water(self) -> Bool { @fills.has(:seal) or @fills.has(:grout) }
 
 fn Contents.is_tight(self) -> Bool {
   @pipes.max() is some(pipe) and @holes.min() is some(hole) and pipe >= hole
@@ -543,6 +564,14 @@ fn Well.cautions(self, main_rows: [Stretch]) -> List<Text> {
     if stretch.has.is_screened() and stretch.has.wall is some(name) {
       lines.push("{depths}, a screen is inside {name}, which shuts the water out")
     }
+  }
+
+  uncased = main_rows.filter(row => row.has.pipes.is_empty())
+  has_inlet =
+    main_rows.any(row => row.has.is_screened()) or uncased.any(row => not row.has.stops_water())
+  if uncased.size > 0 and not has_inlet {
+    depths = @depths(uncased[0].top, uncased[uncased.size - 1].bottom)
+    lines.push("{depths}, the hole is plugged, and no screen lets water in")
   }
 
   lines
