@@ -16,6 +16,7 @@ None.
 10. A `rest` line never replaces or doubles a layer that I wrote.
 11. Every file without a `rest` line gets the same report or rejection as it did before one could be entered, with the same exception.
 12. I never get a shopping list in which a `rest` line puts anything against a screen.
+13. A caution changes no figure and no exit code.
 
 ## Other rules
 - A design is also rejected, with the depths named, where the hole or the casing has no diameter or more than one, where a pipe is as wide as its wall, where a screen lies outside the casing lines, where fill outside an outer casing runs below that pipe's end, and where an outer casing goes below the casing's end.

@@ -128,6 +128,10 @@ The report questions these, under "Check before you load". That changes no figur
 
 A figure exactly at a limit gets no caution. A slip inside the limits, such as 25 kg given as 25 L, can't be noticed.
 
+## Unlikely designs
+These get a caution too, which likewise changes no figure and no exit code.
+- **A plugged hole.** The well has no screen, its hole goes below the casing's end, and seal, grout or both fill all of that stretch. One caution names the stretch.
+
 ## What's proved and what's tested
 These are proved for every input.
 

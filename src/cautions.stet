@@ -11,6 +11,7 @@ pub type Caution =
   | seal_on_screen(Span)
   | open_hole(Span)
   | screen_in_outer(Span, name: Text)
+  | plugged_hole(Span)
 
 // Millimeters that are read as inches make a hole very wide, and the reverse makes it very narrow.
 const widest_in_inches: Diameter = 60
@@ -56,6 +57,19 @@ fn about_depths(figures: RingEstimate) -> List<Caution> {
   cautions
 }
 
+fn is_sealed(row: Row) -> Bool { row.material == :seal or row.material == :grout }
+
+// Returns the hole below the casing, if it's the only way in for water and all of it is sealed.
+fn plugged_hole(main_rows: [Row]) -> Span? {
+  if main_rows.any(row => row.has_screen) { return none }
+  uncased = main_rows.filter(row => row.casing is none)
+  if not uncased.all(row => is_sealed(row)) { return none }
+
+  top = try uncased.map(row => row.span.top).min()
+  bottom = try uncased.map(row => row.span.bottom).max()
+  Span { top, bottom }
+}
+
 // Unlikely figures come first, since they put the whole report in doubt.
 pub fn find(result: Estimate, units: Units) -> List<Caution> {
   var cautions = List<Caution>()
@@ -65,5 +79,10 @@ pub fn find(result: Estimate, units: Units) -> List<Caution> {
     if size > largest_bag(units) { cautions.push(:large_bag(total.material, size)) }
   }
 
-  cautions + result.rings.flat_map(figures => about_depths(figures))
+  cautions += result.rings.flat_map(figures => about_depths(figures))
+  if result.rings.last() is some(main_ring) and plugged_hole(main_ring.rows) is some(span) {
+    cautions.push(:plugged_hole(span))
+  }
+
+  cautions
 }

@@ -96,3 +96,25 @@ test "each row of a screen inside an outer casing is cautioned last, and outer f
     :screen_in_outer(span(50, 90), "surface"),
   ]
 }
+
+// A well with no screen. Its casing ends at 100, and its hole narrows at 200 and ends at 300.
+fn bedrock_well(below: List<Layer>) -> Design {
+  Design {
+    holes: [section(0, 200, 10), section(200, 300, 6)],
+    casings: [section(0, 100, 6)],
+    screens: [],
+    layers: [layer(:seal, 0, 100)] + below,
+  }
+}
+
+test "a plugged hole is named once, whatever its rows, unless there's a screen" {
+  design = bedrock_well([layer(:grout, 100, 150), layer(:seal, 150, 300)])
+  expect cautions_for(design) == [:plugged_hole(span(100, 300))]
+  expect cautions_for(Design { ..design, screens: [span(5, 6)] }) == [:seal_on_screen(span(5, 6))]
+}
+
+test "the least gravel or open hole below the casing lets water in" {
+  grout = layer(:grout, 100, 299.999999)
+  expect cautions_for(bedrock_well([grout])) == [:open_hole(span(299.999999, 300))]
+  expect cautions_for(bedrock_well([grout, layer(:gravel, 299.999999, 300)])) == []
+}

@@ -107,6 +107,7 @@ fn describe(caution: Caution, units: Units) -> Text {
       "{depths(span, units)}, the hole is left open; no bags allow for fill that falls in"
     :screen_in_outer(span, name) =>
       "{depths(span, units)}, a screen is inside {name}, which shuts the water out"
+    :plugged_hole(span) => "{depths(span, units)}, the hole is plugged, and no screen lets water in"
   }
 }
 
