@@ -936,6 +936,41 @@ test "a bedrock well that's grouted shut gets a caution" with scenarios {
   })
 }
 
+test "a well with no seal or grout above its screen gets a caution" with scenarios {
+  input = """
+    units us
+    hole 0 105 10
+    casing 0 100 6
+    screen 80 100
+    gravel 0 100
+    seal 100 105
+    bag grout 1.18 waste 20%
+    bag seal 0.7 waste 10%
+    bag gravel 0.5 waste 10%
+    """
+  expected = """
+    Volumes by depth
+    From   To  Hole  Casing  Material  Volume
+      ft   ft    in      in             cu ft
+       0   80    10       6  gravel     27.93
+      80  100    10       6  gravel      6.99  screen
+     100  105    10    none  seal        2.73
+
+    Bags to buy
+    Material  Volume  Waste  With waste  Per bag  Bags
+               cu ft      %       cu ft    cu ft
+    gravel     34.91     10       38.40      0.5    77
+    seal        2.73     10        3.00      0.7     5
+
+    Check before you load
+      no seal or grout keeps surface water out of the well
+
+    """
+  with_tool(() => {
+    expect run_command("-", input: input) == CommandResult { stdout: expected }
+  })
+}
+
 test "mistakes in the file, or no file, exit with 2" with scenarios {
   with_tool(() => {
     expect run_command("-", input: "units us\nhole 0 9\nseal 4 2") == CommandResult {
