@@ -524,6 +524,16 @@ fn Well.order(self, fill: Fill, filled: [Stretch]) -> (Text, F64) {
   (line, bags)
 }
 
+// Follows surface water down the outside of the casing.
+fn lets_runoff_in(main_rows: [Stretch]) -> Bool {
+  for row in main_rows {
+    if row.has.is_screened() or row.has.pipes.is_empty() { break }
+    if row.has.stops_water() { return false }
+  }
+
+  true
+}
+
 fn Well.cautions(self, main_rows: [Stretch]) -> List<Text> {
   stretches = @stretches()
   var lines = List<Text>()
@@ -572,6 +582,10 @@ fn Well.cautions(self, main_rows: [Stretch]) -> List<Text> {
   if uncased.size > 0 and not has_inlet {
     depths = @depths(uncased[0].top, uncased[uncased.size - 1].bottom)
     lines.push("{depths}, the hole is plugged, and no screen lets water in")
+  }
+
+  if @outer_pipes().is_empty() and lets_runoff_in(main_rows) {
+    lines.push("no seal or grout keeps surface water out of the well")
   }
 
   lines
