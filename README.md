@@ -131,6 +131,9 @@ A figure exactly at a limit gets no caution. A slip inside the limits, such as 2
 ## Unlikely designs
 These get a caution too, which likewise changes no figure and no exit code.
 - **A plugged hole.** The well has no screen, its hole goes below the casing's end, and seal, grout or both fill all of that stretch. One caution names the stretch.
+- **No surface seal.** The well has no outer casing, and no seal or grout lies above the top of its highest screen, or above the casing's end if it has no screen. Any thickness counts, and so does a `rest` line's fill.
+
+The cautions for a plugged hole and for no surface seal come after all others, in that order.
 
 ## What's proved and what's tested
 These are proved for every input.

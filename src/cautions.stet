@@ -12,6 +12,7 @@ pub type Caution =
   | open_hole(Span)
   | screen_in_outer(Span, name: Text)
   | plugged_hole(Span)
+  | no_surface_seal
 
 // Millimeters that are read as inches make a hole very wide, and the reverse makes it very narrow.
 const widest_in_inches: Diameter = 60
@@ -70,6 +71,20 @@ fn plugged_hole(main_rows: [Row]) -> Span? {
   Span { top, bottom }
 }
 
+// Seal or grout lies above the first depth where water could get into the casing.
+fn has_surface_seal(main_rows: [Row]) -> Bool {
+  inlet = main_rows.find_where(row => row.has_screen or row.casing is none) else main_rows.size
+  main_rows[..inlet].any(row => is_sealed(row))
+}
+
+fn about_whole_well(main_ring: RingEstimate) -> List<Caution> {
+  var cautions = List<Caution>()
+  if plugged_hole(main_ring.rows) is some(span) { cautions.push(:plugged_hole(span)) }
+  has_outer = main_ring.ring.next_out is not none
+  if not has_outer and not has_surface_seal(main_ring.rows) { cautions.push(:no_surface_seal) }
+  cautions
+}
+
 // Unlikely figures come first, since they put the whole report in doubt.
 pub fn find(result: Estimate, units: Units) -> List<Caution> {
   var cautions = List<Caution>()
@@ -80,9 +95,6 @@ pub fn find(result: Estimate, units: Units) -> List<Caution> {
   }
 
   cautions += result.rings.flat_map(figures => about_depths(figures))
-  if result.rings.last() is some(main_ring) and plugged_hole(main_ring.rows) is some(span) {
-    cautions.push(:plugged_hole(span))
-  }
-
+  if result.rings.last() is some(main_ring) { cautions += about_whole_well(main_ring) }
   cautions
 }

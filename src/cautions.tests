@@ -38,7 +38,7 @@ fn with_hole(units: Units, diameter: Diameter) -> List<Caution> {
   design = Design {
     ..sound_well(),
     holes: [section(0, 100, 55), section(100, 110, diameter), section(110, 120, diameter)],
-    layers: [layer(:gravel, 0, 120)],
+    layers: [layer(:seal, 0, 10), layer(:gravel, 10, 120)],
   }
 
   find(estimate.of(Job { ..job_for(design), units }), units)
@@ -117,4 +117,34 @@ test "the least gravel or open hole below the casing lets water in" {
   grout = layer(:grout, 100, 299.999999)
   expect cautions_for(bedrock_well([grout])) == [:open_hole(span(299.999999, 300))]
   expect cautions_for(bedrock_well([grout, layer(:gravel, 299.999999, 300)])) == []
+}
+
+test "any thickness above the highest screen keeps surface water out, a rest line's too" {
+  material = each(Material.seal, Material.grout)
+  gravel: List<Layer> = [layer(:gravel, 0, 50), layer(:gravel, 50.000001, 100)]
+  design = each(
+    Design { ..sound_well(), layers: gravel + [layer(material, 50, 50.000001)] },
+    Design { ..sound_well(), layers: gravel, rest: material },
+  )
+  expect cautions_for(design) == []
+  expect cautions_for(Design { ..design, screens: [span(80, 95), span(30, 40)] })
+    == [:no_surface_seal]
+}
+
+test "seal that starts at the top of a screen isn't above it" {
+  expect cautions_for(Design { ..bedrock_well([layer(:gravel, 100, 300)]), screens: [span(0, 5)] })
+    == [:seal_on_screen(span(0, 5)), :no_surface_seal]
+}
+
+test "with no screen, the surface seal has to start above the casing's end" {
+  top: Depth = each(99.999999, 100)
+  layers: List<Layer> = [layer(:gravel, 0, top), layer(:grout, top, 110), layer(:gravel, 110, 300)]
+  expected: List<Caution> = if top < 100 { [] } else { [:no_surface_seal] }
+  expect cautions_for(Design { ..bedrock_well([]), layers }) == expected
+}
+
+test "a well with an outer casing needs no surface seal in its main ring" {
+  var design = deep_well()
+  design.layers[2] = layer(:gravel, 0, 160)
+  expect cautions_for(design) == []
 }

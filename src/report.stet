@@ -108,6 +108,7 @@ fn describe(caution: Caution, units: Units) -> Text {
     :screen_in_outer(span, name) =>
       "{depths(span, units)}, a screen is inside {name}, which shuts the water out"
     :plugged_hole(span) => "{depths(span, units)}, the hole is plugged, and no screen lets water in"
+    :no_surface_seal => "no seal or grout keeps surface water out of the well"
   }
 }
 
