@@ -971,6 +971,130 @@ test "a well with no seal or grout above its screen gets a caution" with scenari
   })
 }
 
+test "each row of a ring that's too thin gets a caution" with scenarios {
+  input = farm_text().replace("9.875", "6.875")
+  expected = """
+    Volumes by depth
+    From   To   Hole  Casing  Material  Volume
+      ft   ft     in      in             cu ft
+       0   20  12.25   6.625  grout      11.59
+      20  140  6.875   6.625  grout       2.21
+     140  145  6.875   6.625  seal        0.10
+     145  150  6.875   6.625  gravel      0.10
+     150  155  6.875     4.5  gravel      0.74
+     155  175  6.875     4.5  gravel      2.95  screen
+     175  180  6.875     4.5  gravel      0.74
+     180  182  6.875    none  gravel      0.52
+
+    Bags to buy
+    Material  Volume  Waste  With waste  Per bag  Bags
+               cu ft      %       cu ft    cu ft
+    gravel      5.03     10        5.54      0.5    12
+    seal        0.10     10        0.11      0.7     1
+    grout      13.80     20       16.55     1.18    15
+
+    Check before you load
+      from 20 to 140 ft, the ring is under 1 in thick; check both diameters
+      from 140 to 145 ft, the ring is under 1 in thick; check both diameters
+      from 145 to 150 ft, the ring is under 1 in thick; check both diameters
+
+    """
+  with_tool(() => {
+    expect run_command("-", input: input) == CommandResult { stdout: expected }
+  })
+}
+
+test "a thin ring outside an outer casing is named" with scenarios {
+  input = """
+    units metric
+    hole 0 10 349.9
+    hole 10 30 200
+    outer top 10 300 280
+    casing 0 30 150
+    screen 25 30
+    gravel 22 30
+    rest grout
+    bag grout 33 waste 20%
+    bag seal 20 waste 10%
+    bag gravel 15 waste 10%
+    """
+  expected = """
+    Outside top: volumes by depth
+    From  To   Hole  Casing  Material  Volume
+       m   m     mm      mm                 L
+       0  10  349.9     300  grout     254.71
+
+    Outside top: bags to load
+    Material  Volume  Waste  With waste  Per bag  Bags
+                   L      %           L        L
+    grout     254.71     20      305.65       33    10
+
+    Main ring: volumes by depth
+    From  To  Hole  Casing  Material  Volume
+       m   m    mm      mm                 L
+       0  10   280     150  grout     439.04  in top
+      10  22   200     150  grout     164.94
+      22  25   200     150  gravel     41.24
+      25  30   200     150  gravel     68.73  screen
+
+    Main ring: bags to load
+    Material  Volume  Waste  With waste  Per bag  Bags
+                   L      %           L        L
+    gravel    109.96     10      120.96       15     9
+    grout     603.98     20      724.77       33    22
+
+    Bags to buy
+    Material  Bags
+    gravel       9
+    grout       32
+
+    Check before you load
+      from 0 to 10 m outside top, the ring is under 25 mm thick; check both diameters
+
+    """
+  with_tool(() => {
+    expect run_command("-", input: input) == CommandResult { stdout: expected }
+  })
+}
+
+test "a thin ring comes before a plugged hole, and no surface seal comes last" with scenarios {
+  input = """
+    units metric
+    hole 0 32 190
+    casing 0 30 150
+    gravel 0 30
+    seal 30 31
+    grout 31 32
+    bag grout 33 waste 20%
+    bag seal 20 waste 10%
+    bag gravel 15 waste 10%
+    """
+  expected = """
+    Volumes by depth
+    From  To  Hole  Casing  Material  Volume
+       m   m    mm      mm                 L
+       0  30   190     150  gravel    320.45
+      30  31   190    none  seal       28.36
+      31  32   190    none  grout      28.36
+
+    Bags to buy
+    Material  Volume  Waste  With waste  Per bag  Bags
+                   L      %           L        L
+    gravel    320.45     10      352.49       15    24
+    seal       28.36     10       31.19       20     2
+    grout      28.36     20       34.03       33     2
+
+    Check before you load
+      from 0 to 30 m, the ring is under 25 mm thick; check both diameters
+      from 30 to 32 m, the hole is plugged, and no screen lets water in
+      no seal or grout keeps surface water out of the well
+
+    """
+  with_tool(() => {
+    expect run_command("-", input: input) == CommandResult { stdout: expected }
+  })
+}
+
 test "mistakes in the file, or no file, exit with 2" with scenarios {
   with_tool(() => {
     expect run_command("-", input: "units us\nhole 0 9\nseal 4 2") == CommandResult {
