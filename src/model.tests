@@ -534,29 +534,13 @@ fn lets_runoff_in(main_rows: [Stretch]) -> Bool {
   true
 }
 
-fn Well.cautions(self, main_rows: [Stretch]) -> List<Text> {
-  stretches = @stretches()
+fn Well.row_cautions(self, ring: Int, doubts_units: Bool) -> List<Text> {
+  rows = @rows(ring)
+  outside = @outer_pipes().get(ring).map(pipe => " outside {pipe.name}") else ""
+  thinnest = if @units_line == :us { 1 } else { 25 }
   var lines = List<Text>()
-  holes = stretches.flat_map(stretch => stretch.has.holes)
-  if @units_line == :us and holes.any(hole => hole > 60 * million) {
-    lines.push("a hole diameter is over 60 in; check the units line")
-  }
-
-  if @units_line == :metric and holes.any(hole => hole < 50 * million) {
-    lines.push("a hole diameter is under 50 mm; check the units line")
-  }
-
-  all_rows = List.filled_by(@outer_pipes().size + 1, ring => @rows(ring)).flat_map(rows => rows)
-  for fill in Fill.all {
-    is_used = all_rows.any(row => row.has.fills.has(fill))
-    if is_used and @bag_size(fill) > (if @units_line == :us { 10 } else { 300 }) * million {
-      given = "a bag of {fill.name} is given as {written(@bag_size(fill))} {@units_line.volume}"
-      lines.push("{given}; check that this is its volume, not its weight")
-    }
-  }
-
-  for at, stretch in main_rows {
-    pair = main_rows[max(at - 1, 0)..at + 1]
+  for at, stretch in rows {
+    pair = rows[max(at - 1, 0)..at + 1]
     if pair.any(one => one.has.is_screened()) and pair.any(one => one.has.fills.has(:grout)) {
       place = "at {written(stretch.top)} {@units_line.depth}"
       lines.push("{place}, grout meets the end of a screen with nothing between")
@@ -574,7 +558,41 @@ fn Well.cautions(self, main_rows: [Stretch]) -> List<Text> {
     if stretch.has.is_screened() and stretch.has.wall is some(name) {
       lines.push("{depths}, a screen is inside {name}, which shuts the water out")
     }
+
+    if not doubts_units
+        and stretch.has.pipes is [pipe]
+        and (stretch.has.holes[0] - pipe) / 2 < thinnest * million {
+      words = "the ring is under {thinnest} {@units_line.diameter} thick; check both diameters"
+      lines.push("{depths}{outside}, {words}")
+    }
   }
+
+  lines
+}
+
+fn Well.cautions(self, main_rows: [Stretch]) -> List<Text> {
+  stretches = @stretches()
+  var lines = List<Text>()
+  holes = stretches.flat_map(stretch => stretch.has.holes)
+  if @units_line == :us and holes.any(hole => hole > 60 * million) {
+    lines.push("a hole diameter is over 60 in; check the units line")
+  }
+
+  if @units_line == :metric and holes.any(hole => hole < 50 * million) {
+    lines.push("a hole diameter is under 50 mm; check the units line")
+  }
+
+  doubts_units = not lines.is_empty()
+  all_rows = List.filled_by(@outer_pipes().size + 1, ring => @rows(ring)).flat_map(rows => rows)
+  for fill in Fill.all {
+    is_used = all_rows.any(row => row.has.fills.has(fill))
+    if is_used and @bag_size(fill) > (if @units_line == :us { 10 } else { 300 }) * million {
+      given = "a bag of {fill.name} is given as {written(@bag_size(fill))} {@units_line.volume}"
+      lines.push("{given}; check that this is its volume, not its weight")
+    }
+  }
+
+  for ring in 0..=@outer_pipes().size { lines += @row_cautions(ring, doubts_units) }
 
   uncased = main_rows.filter(row => row.has.pipes.is_empty())
   has_inlet =
