@@ -24,8 +24,8 @@ None.
 - A ring is called unfilled only where it has a wall. Where its wall is a hole with no diameter, the missing diameter is named instead.
 - The casing's end is the bottom of its deepest line. Where the main ring's wall just below it, or the casing just above it, has no diameter or more than one, there's no ledge.
 - Faults are listed from the top down. Among those that start at one depth, the outermost ring's come first and the main ring's last. An outer ring's are in the order: as wide as the hole, doesn't fit, unfilled, filled twice, fill below the pipe's end, below the casing's end. In the main ring, open hole under gravel comes last.
-- Grout may end exactly at either end of a screen, with a caution. There's no least clearance, since codes differ, so grout that stops short of a screen by any distance gets none.
-- A `seal` line against a screen is accepted, with a caution. So is a screen inside an outer casing, whose caution names the innermost one and comes after the row's others. Grout in the main ring is still rejected there.
+- Grout may end exactly at either end of a screen, with a caution, which comes first among those of the row below that depth. There's no least clearance, since codes differ, so grout that stops short of a screen by any distance gets none.
+- A `seal` line against a screen is accepted, with a caution. So is a screen inside an outer casing, whose caution names the innermost one and comes after the one for seal. Grout in the main ring is still rejected there.
 - Fill outside an outer casing touches no screen, so it gets no fault or caution about one.
 - A `rest` line fills the main ring wherever there's a casing line, even where the hole has no diameter. It puts nothing in a gap between casing lines.
 - Two casing diameters at one depth are rejected. A pipe around the casing needs an `outer` line.

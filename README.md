@@ -130,6 +130,7 @@ A figure exactly at a limit gets no caution. A slip inside the limits, such as 2
 
 ## Unlikely designs
 These get a caution too, which likewise changes no figure and no exit code.
+- **A thin ring.** A row of any ring has a pipe, and its wall's diameter is less than 2 in, or 50 mm, above the pipe's. Exactly that much gets no caution. Each such row gets one, after its other cautions, ring by ring from the outermost. A report that questions the units line gives none of these.
 - **A plugged hole.** The well has no screen, its hole goes below the casing's end, and seal, grout or both fill all of that stretch. One caution names the stretch.
 - **No surface seal.** The well has no outer casing, and no seal or grout lies above the top of its highest screen, or above the casing's end if it has no screen. Any thickness counts, and so does a `rest` line's fill.
 

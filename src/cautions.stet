@@ -1,5 +1,5 @@
 // Things that the spec allows, but that a driller should look at twice.
-import ./design { BagVolume, Depth, Diameter, Material, Span, Units }
+import ./design { BagVolume, Depth, Diameter, Length, Material, Span, Units }
 import ./estimate { Estimate, RingEstimate }
 import ./rows { Row }
 
@@ -11,6 +11,7 @@ pub type Caution =
   | seal_on_screen(Span)
   | open_hole(Span)
   | screen_in_outer(Span, name: Text)
+  | thin_ring(Span, outside: Text?)
   | plugged_hole(Span)
   | no_surface_seal
 
@@ -35,12 +36,23 @@ table largest_bag(units: Units) -> BagVolume {
   :metric => 300
 }
 
+// A thinner ring is more likely to be a slip in one of its diameters.
+pub table thinnest_ring(units: Units) -> Length {
+  :us     => 1
+  :metric => 25
+}
+
+fn is_thin(row: Row, units: Units) -> Bool {
+  row.casing is some(pipe) and row.wall - pipe < 2 * thinnest_ring(units)
+}
+
 fn is_grout_beside_screen(row: Row, neighbor: Row) -> Bool {
   row.material == :grout and neighbor.has_screen
 }
 
-// Returns the cautions from the top down.
-fn about_depths(figures: RingEstimate) -> List<Caution> {
+// Returns the cautions from the top down. In the wrong units every row may look thin, which would
+// bury the caution about them.
+fn about_depths(figures: RingEstimate, units: Units, doubts_units: Bool) -> List<Caution> {
   var cautions = List<Caution>()
   for at, row in figures.rows {
     if figures.rows.get(at - 1) is some(above)
@@ -52,6 +64,10 @@ fn about_depths(figures: RingEstimate) -> List<Caution> {
     if row.material is none { cautions.push(:open_hole(row.span)) }
     if row.has_screen and row.is_in_outer {
       cautions.push(:screen_in_outer(row.span, figures.ring.upper_wall()))
+    }
+
+    if not doubts_units and is_thin(row, units) {
+      cautions.push(:thin_ring(row.span, figures.ring.pipe?.name))
     }
   }
 
@@ -88,13 +104,14 @@ fn about_whole_well(main_ring: RingEstimate) -> List<Caution> {
 // Unlikely figures come first, since they put the whole report in doubt.
 pub fn find(result: Estimate, units: Units) -> List<Caution> {
   var cautions = List<Caution>()
-  if about_units(result, units) is some(caution) { cautions.push(caution) }
+  doubt = about_units(result, units)
+  if doubt is some(caution) { cautions.push(caution) }
   for total in result.totals {
     size = total.supply.bag_volume
     if size > largest_bag(units) { cautions.push(:large_bag(total.material, size)) }
   }
 
-  cautions += result.rings.flat_map(figures => about_depths(figures))
+  cautions += result.rings.flat_map(figures => about_depths(figures, units, doubt is not none))
   if result.rings.last() is some(main_ring) { cautions += about_whole_well(main_ring) }
   cautions
 }

@@ -1,5 +1,5 @@
 import ./design { Design, Job, Layer, Section, Supply }
-import ./samples { deep_well, job_for, layer, section, sound_well, span }
+import ./samples { deep_well, job_for, layer, outer, section, sound_well, span }
 
 fn cautions_for(design: Design) -> List<Caution> { find(estimate.of(job_for(design)), :us) }
 
@@ -37,7 +37,7 @@ test "open hole below the casing" {
 fn with_hole(units: Units, diameter: Diameter) -> List<Caution> {
   design = Design {
     ..sound_well(),
-    holes: [section(0, 100, 55), section(100, 110, diameter), section(110, 120, diameter)],
+    holes: [section(0, 100, 58), section(100, 110, diameter), section(110, 120, diameter)],
     layers: [layer(:seal, 0, 10), layer(:gravel, 10, 120)],
   }
 
@@ -54,7 +54,7 @@ test "a hole past the limit for its units is questioned once, and one at the lim
 // The sound well's layers are grout, seal and gravel, in that order. Its hole is made wide enough
 // to be likely in either units.
 fn with_bags(units: Units, bag_volume: BagVolume) -> List<Caution> {
-  design = Design { ..sound_well(), holes: [section(0, 100, 55)] }
+  design = Design { ..sound_well(), holes: [section(0, 100, 58)] }
   supplies =
     Map.of(Material.all.reversed(), material => (material, Supply { bag_volume, waste: 0 }))
   find(estimate.of(Job { units, design, supplies }), units)
@@ -74,7 +74,19 @@ test "the units are questioned by any ring's hole, and never by a pipe's inside"
   diameter: Diameter = each(49.999999, 50)
   holes: List<Section> = [section(0, 10, diameter), section(10, 200, 55)]
   job = Job { ..job_for(Design { ..deep_well(), holes }), units: :metric }
-  expected: List<Caution> = if diameter < 50 { [:hole_under(50)] } else { [] }
+
+  // Every row is thin, but that's said only if the units aren't questioned.
+  thin: List<Caution> = [
+    :thin_ring(span(0, 10), "conductor"),
+    :thin_ring(span(10, 40), "conductor"),
+    :thin_ring(span(0, 40), "surface"),
+    :thin_ring(span(40, 90), "surface"),
+    :thin_ring(span(0, 90), none),
+    :thin_ring(span(90, 160), none),
+    :thin_ring(span(160, 170), none),
+    :thin_ring(span(170, 200), none),
+  ]
+  expected: List<Caution> = if diameter < 50 { [:hole_under(50)] } else { thin }
   expect find(estimate.of(job), :metric) == expected
 }
 
@@ -86,7 +98,7 @@ test "a bag is questioned once, whichever rings use it" {
     == [:large_bag(:gravel, 50), :large_bag(:seal, 50), :large_bag(:grout, 50)]
 }
 
-test "each row of a screen inside an outer casing is cautioned last, and outer fill isn't" {
+test "each row of a screen inside an outer casing is cautioned, and outer fill isn't" {
   var design = Design { ..deep_well(), screens: [span(40, 100)] }
   design.layers[2] = layer(:seal, 0, 50)
   design.layers[3] = layer(:gravel, 50, 200)
@@ -147,4 +159,34 @@ test "a well with an outer casing needs no surface seal in its main ring" {
   var design = deep_well()
   design.layers[2] = layer(:gravel, 0, 160)
   expect cautions_for(design) == []
+}
+
+test "a ring under the limit for its units is thin, and one at the limit isn't" {
+  units = each(Units.all)
+  limit: Diameter = if units == :us { 8 } else { 56 }
+  hole: Diameter = each(limit, limit - 0.000001)
+  design = Design { ..sound_well(), holes: [section(0, 20, hole), section(20, 100, 58)] }
+  expected: List<Caution> = if hole < limit { [:thin_ring(span(0, 20), none)] } else { [] }
+  expect find(estimate.of(Job { ..job_for(design), units }), units) == expected
+}
+
+test "a thin ring comes after its row's other cautions" {
+  design = Design {
+    holes: [section(0, 30, 12)],
+    casings: [section(0, 30, 6)],
+    screens: [span(10, 20)],
+    layers: [layer(:seal, 10, 20)],
+    outers: [outer("top", 30, 8, 7.5)],
+    rest: :grout,
+  }
+
+  expect cautions_for(design) == [
+    :thin_ring(span(0, 10), none),
+    :grout_meets_screen(10),
+    :seal_on_screen(span(10, 20)),
+    :screen_in_outer(span(10, 20), "top"),
+    :thin_ring(span(10, 20), none),
+    :grout_meets_screen(20),
+    :thin_ring(span(20, 30), none),
+  ]
 }

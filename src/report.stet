@@ -21,6 +21,12 @@ fn depths(span: Span, units: Units) -> Text {
   "from {plain(span.top)} to {plain(span.bottom)} {units.depth}"
 }
 
+// `outside` names the ring's outer casing, and is none for the main ring.
+fn depths_in_ring(span: Span, outside: Text?, units: Units) -> Text {
+  place = depths(span, units)
+  if outside is some(name) { "{place} outside {name}" } else { place }
+}
+
 fn remark(row: Row, ring: Ring) -> Text {
   var words = List<Text>()
   if row.has_screen { words.push("screen") }
@@ -107,6 +113,8 @@ fn describe(caution: Caution, units: Units) -> Text {
       "{depths(span, units)}, the hole is left open; no bags allow for fill that falls in"
     :screen_in_outer(span, name) =>
       "{depths(span, units)}, a screen is inside {name}, which shuts the water out"
+    :thin_ring(span, outside) => "{depths_in_ring(span, outside, units)}, the ring is under "
+      + "{plain(cautions.thinnest_ring(units))} {units.diameter} thick; check both diameters"
     :plugged_hole(span) => "{depths(span, units)}, the hole is plugged, and no screen lets water in"
     :no_surface_seal => "no seal or grout keeps surface water out of the well"
   }
@@ -125,7 +133,7 @@ pub fn of_estimate(result: Estimate, units: Units) -> Text {
 fn describe_finding(finding: Finding, units: Units) -> Text {
   ring = finding.ring.value
   place = depths(finding.span, units)
-  in_ring = if ring.pipe is some(outer) { "{place} outside {outer.name}" } else { place }
+  in_ring = depths_in_ring(finding.span, ring.pipe?.name, units)
   pipe = ring.pipe?.name else "the casing"
   match finding.fault {
     :no_hole => "{place}, no hole diameter is given"
