@@ -1095,6 +1095,28 @@ test "a thin ring comes before a plugged hole, and no surface seal comes last" w
   })
 }
 
+test "a file that's cut off at its last number's point is refused" with scenarios {
+  input = """
+    units us
+    bag grout 1.18 waste 20%
+    bag seal 0.7 waste 10%
+    bag gravel 0.5 waste 10%
+    casing 0 150 6.625
+    casing 150 180 4.5
+    screen 155 175
+    grout 0 140
+    seal 140 145
+    gravel 145 182
+    hole 0 20 12.25
+    hole 20 182 9.
+    """
+  stderr = "annulus: line 12: a diameter must be a plain number such as 6.625, "
+    + "with at most 12 digits before the point and 6 after, not \"9.\"\n"
+  with_tool(() => {
+    expect run_command("-", input: input) == CommandResult { exit_code: 2, stderr }
+  })
+}
+
 test "mistakes in the file, or no file, exit with 2" with scenarios {
   with_tool(() => {
     expect run_command("-", input: "units us\nhole 0 9\nseal 4 2") == CommandResult {
