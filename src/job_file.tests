@@ -96,6 +96,45 @@ test "a wrong line is refused, with its number and the reason" {
     and mistake.message.contains(wrong.says)
 }
 
+test "a number is digits, with perhaps a sign first and one point before the last digit" {
+  marks: List<Text> = ["", "5", "0", ".", "+", "-", ",", "_", "e"]
+  word = "{each(marks)}{each(marks)}{each(marks)}"
+  unsigned = word.strip_prefix("+") else word.trim_prefix("-")
+  is_number = unsigned.bytes.last() is some('0'..='9')
+    and unsigned.bytes.all(byte => byte is '0'..='9' | '.')
+    and unsigned.count(".") <= 1
+  is_refused = mistakes_in("bag seal 1 waste {word}%")
+    .any(mistake => mistake.message.starts_with("waste must be a plain number"))
+  expect is_refused == not is_number
+}
+
+test "wherever a number stands, it may start with its point but not end with it" {
+  line = each(
+    "hole N 20 8",
+    "hole 0 N 8",
+    "hole 0 5 N",
+    "casing N 20 4",
+    "casing 0 N 4",
+    "casing 0 5 N",
+    "screen N 20",
+    "screen 0 N",
+    "gravel N 20",
+    "grout 0 N",
+    "seal N 20 outside a",
+    "grout 0 N outside a",
+    "outer a N 7 6",
+    "outer a 5 N 0.1",
+    "outer a 5 7 N",
+    "bag seal N waste 5%",
+    "bag seal 1 waste N%",
+    "screen 0 N# slotted",
+  )
+  expect mistakes_in(line.replace("N", ".5")).all(mistake => mistake.line is none)
+  expect mistakes_in(line.replace("N", "5.")) is [mistake]
+    and mistake.message.contains("must be a plain number")
+    and mistake.message.ends_with("not \"5.\"")
+}
+
 test "a rest line has just the one word seal or grout" {
   line =
     each("rest", "rest gravel", "rest sand", "rest seal grout", "rest 0 5", "rest grout outside a")

@@ -3,10 +3,10 @@
 import ./design { Design, Layer, Length, Material, Outer, Quantity, Section, Span, Supply, Units }
 import ./job_file { Entry }
 
-// A decimal with up to six places, and no exponent.
+// A decimal with no exponent. If it has a point, one to six places follow.
 pub spec fn number<T: Decimal>(word: Str) -> T? {
   if word.has('e') { return none }
-  if word.find('.') is some(point) and word.size > point + 7 { return none }
+  if word.find('.') is some(point) and not 1 <= word.size - (point + 1) <= 6 { return none }
   T.read(word)
 }
 
