@@ -66,6 +66,8 @@ It exits with 0 for a report, 1 for a rejected design, 2 for a wrong command lin
 ## The file
 Lines may come in any order, capitals don't matter, and `#` starts a comment. Numbers are decimals with up to six places, so write 6⅝ as 6.625. Depths are measured down from the ground.
 
+A number may start with its point, as `.5` does. One that ends in its point, as in `9.` or `20.%`, is a mistake, since it may have been cut off. A number that's cut off elsewhere, such as `9.8` for `9.875`, can't be noticed.
+
 | Line | What it gives |
 |-|-|
 | `units us` or `units metric` | Depths in feet, diameters in inches and volumes in cubic feet, or else meters, millimeters and liters. |

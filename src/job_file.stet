@@ -27,10 +27,11 @@ type BadLine { message: Text }
 fn bad_line(take message: Text) -> BadLine { BadLine { message } }
 
 // `read` would also take any number of final zeros, and an exponent, so a typo of 1e8 for 1.8 would
-// make one bag seem to be enough. The word is in lower case.
+// make one bag seem to be enough. It would take 9. too, which may be all that's left of 9.875. The
+// word is in lower case.
 fn is_plain(word: Str) -> Bool {
   (_, fraction) = word.cut('.')
-  not word.has('e') and (fraction else "").size <= 6
+  not word.has('e') and (if fraction is some(places) { 1 <= places.size <= 6 } else { true })
 }
 
 fn number<T: Decimal>(word: Str, what: Str) -> T {
