@@ -11,10 +11,10 @@ None.
 5. A rejection names all the depths at fault and no others, and a sound design is never rejected.
 6. A line that can't be understood is never skipped or guessed at. I get no shopping list until it's mended.
 7. I never get a shopping list for gravel that lies directly on open hole, unless the casing stands on a ledge.
-8. Every well without outer casings or a `rest` line gets the same report or rejection as it did before they could be entered, except where a rule added since says otherwise.
+8. Every well without outer casings or a `rest` line gets the same report or rejection as it did before they could be entered, apart from the cautions for a thin ring, a plugged hole and no surface seal, and the refusal of a number that ends in its point.
 9. With a `rest` line, I'm never told that the annulus is unfilled.
 10. A `rest` line never replaces or doubles a layer that I wrote.
-11. Every file without a `rest` line gets the same report or rejection as it did before one could be entered, with the same exception.
+11. Every file without a `rest` line gets the same report or rejection as it did before one could be entered, with the same exceptions.
 12. I never get a shopping list in which a `rest` line puts anything against a screen.
 13. A caution changes no figure and no exit code.
 

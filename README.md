@@ -161,18 +161,19 @@ These are proved for every input.
 
 **The command.**
 - Any input that can be read is either refused or judged. Apart from `--help`, all that goes to standard output is one report, made from the estimate for that input and in its units. A rejection is made from that input's faults, in its units, and goes to standard error.
-- The exit code is 0 once the report is written, 1 for a rejection, 2 for a file that can't be read or has a mistake, and 3 if the write fails.
+- The report starts with its tables, and adding the cautions changes nothing in them.
+- The exit code is 0 once the report is written, with cautions or without, 1 for a rejection, 2 for a file that can't be read or has a mistake, and 3 if the write fails.
 - No input makes it panic, or loop forever while it reads the lines, judges them or writes up the answer. That doesn't cover running out of memory, or say how long it takes.
 
-The proofs stop where figures become text. They say which figures and units src/report.stet is given, but not what it does with them. They also rely on Stet's own libraries for splitting lines and words, reading decimals and large numbers.
+The proofs stop where figures become text. They say which figures and units src/report.stet is given, but not how it writes them. They also rely on Stet's own libraries for splitting lines and words, reading decimals and large numbers.
 
 **Only tested:**
 - The text of the report and of a rejection: its words, its units' names, its layout and which figure goes in which column.
-- The cautions, where the rows break, the order of the faults, and the joining of neighboring faults into one stretch.
+- Which cautions are given and in what order, where the rows break, the order of the faults, and the joining of neighboring faults into one stretch.
 - Printing the mistakes in a file, their words, and which missing lines are listed.
 - That the input is the file named on the command line, and that the figure for pi is above the true one.
-- That adding `outer` and `rest` lines to the program changed no report or rejection for a well that doesn't use them.
+- That the rules for `outer` and `rest` lines change no report or rejection for a well that doesn't use them.
 - That a `rest` line with nothing to fill leaves the report the same, word for word.
 - That 100,000 lines or outer casings get a prompt answer, whether they lie end to end or overlap, and that the largest numbers get one too.
 
-The tests compare the whole command with a separate model, src/model.tests, on generated wells. Those have up to three outer casings or none, either `rest` line or none, both units, the wrong units line, unlikely bags, fractional depths, every fault, overlapping screens, ledges and open hole below the casing, and every word and figure of the output has to match.
+The tests compare the whole command with a separate model, src/model.tests, on generated wells. Those have up to three outer casings or none, either `rest` line or none, both units, the wrong units line, unlikely bags, fractional depths, every fault, overlapping screens, thin rings, no surface seal, ledges, and open or plugged hole below the casing, and every word and figure of the output has to match.

@@ -120,11 +120,14 @@ fn describe(caution: Caution, units: Units) -> Text {
   }
 }
 
-pub fn of_estimate(result: Estimate, units: Units) -> Text {
+pub fn of_estimate(figures: Estimate, units: Units) -> Text {
   claim terminates
 
-  var text = tables(result, units)
-  found = cautions.find(result, units)
+  // Cautions only follow the tables, so they change no figure.
+  claim result.starts_with(tables(figures, units))
+
+  var text = tables(figures, units)
+  found = cautions.find(figures, units)
   if not found.is_empty() { text.add("\nCheck before you load\n") }
   for caution in found { text.add("  {describe(caution, units)}\n") }
   text

@@ -75,3 +75,18 @@ awk 'BEGIN {
 timeout 20 "$PROGRAM" striped > out || { echo "the striped well ended with $?"; exit 1; }
 [ "$(grep -Ec ' grout +0\.18$' out)" = 100000 ]
 grep -Eq '^grout +17453\.30 +0 +17453\.30 +1 +17454$' out
+
+# 50,000 thin rows of gravel, and below the casing 50,000 rows of grout.
+awk 'BEGIN {
+  print "units us\nbag gravel 0.5 waste 0%\nbag grout 1 waste 0%"
+  print "casing 0 50000 6\ngravel 0 50000\ngrout 50000 100000"
+  for (foot = 0; foot < 100000; foot++) print "hole", foot, foot + 1, 7
+}' > doubtful
+timeout 20 "$PROGRAM" doubtful > out || { echo "the doubtful well ended with $?"; exit 1; }
+sed '1,/^Check before you load$/d' out > cautions
+awk 'BEGIN {
+  words = "ft, the ring is under 1 in thick; check both diameters"
+  for (foot = 0; foot < 50000; foot++) print "  from", foot, "to", foot + 1, words
+  print "  from 50000 to 100000 ft, the hole is plugged, and no screen lets water in"
+  print "  no seal or grout keeps surface water out of the well"
+}' | cmp - cautions
