@@ -13,6 +13,13 @@ fn with_tool(scene: fn()) {
   scenarios.run(main, autostart: false, files: [("farm.well", farm_text())], scene)
 }
 
+// Runs the command on a design that it reads from standard input.
+fn answer_to(input: Str) -> CommandResult {
+  var answer: CommandResult? = none
+  with_tool(() => { answer = run_command("-", input: input) })
+  answer else panic("the scene runs the command")
+}
+
 test "the README's example" with scenarios {
   expected = """
     Volumes by depth
@@ -57,9 +64,7 @@ test "a metric job, from standard input" with scenarios {
     grout     314.13   12.5      353.40       25    15
 
     """
-  with_tool(() => {
-    expect run_command("-", input: input) == CommandResult { stdout: expected }
-  })
+  expect answer_to(input) == CommandResult { stdout: expected }
 }
 
 test "cautions follow the bags" with scenarios {
@@ -85,9 +90,7 @@ test "cautions follow the bags" with scenarios {
       from 8 to 50 ft, the hole is left open; no bags allow for fill that falls in
 
     """
-  with_tool(() => {
-    expect run_command("-", input: input) == CommandResult { stdout: expected }
-  })
+  expect answer_to(input) == CommandResult { stdout: expected }
 }
 
 test "inches under a metric units line are questioned" with scenarios {
@@ -116,9 +119,7 @@ test "inches under a metric units line are questioned" with scenarios {
       a hole diameter is under 50 mm; check the units line
 
     """
-  with_tool(() => {
-    expect run_command("-", input: input) == CommandResult { stdout: expected }
-  })
+  expect answer_to(input) == CommandResult { stdout: expected }
 }
 
 test "a bag's weight given as its volume is questioned, if that bag is used" with scenarios {
@@ -142,9 +143,7 @@ test "a bag's weight given as its volume is questioned, if that bag is used" wit
       a bag of gravel is given as 50 cu ft; check that this is its volume, not its weight
 
     """
-  with_tool(() => {
-    expect run_command("-", input: input) == CommandResult { stdout: expected }
-  })
+  expect answer_to(input) == CommandResult { stdout: expected }
 }
 
 test "the units are questioned first, then the bags, and then the depths" with scenarios {
@@ -172,9 +171,7 @@ test "the units are questioned first, then the bags, and then the depths" with s
       at 24 ft, grout meets the end of a screen with nothing between
 
     """
-  with_tool(() => {
-    expect run_command("-", input: input) == CommandResult { stdout: expected }
-  })
+  expect answer_to(input) == CommandResult { stdout: expected }
 }
 
 test "a rejection names the depths, and prints no bags" with scenarios {
@@ -186,9 +183,7 @@ test "a rejection names the depths, and prints no bags" with scenarios {
       from 155 to 157.5 ft, grout is against a screen
 
     """
-  with_tool(() => {
-    expect run_command("-", input: input) == CommandResult { exit_code: 1, stderr }
-  })
+  expect answer_to(input) == CommandResult { exit_code: 1, stderr }
 }
 
 test "each fault has its own words, and the file's units" with scenarios {
@@ -221,9 +216,7 @@ test "each fault has its own words, and the file's units" with scenarios {
       from 50 to 51 {depth}, grout is against a screen
 
     """
-  with_tool(() => {
-    expect run_command("-", input: input) == CommandResult { exit_code: 1, stderr }
-  })
+  expect answer_to(input) == CommandResult { exit_code: 1, stderr }
 }
 
 test "a metric job's cautions are in meters" with scenarios {
@@ -237,18 +230,14 @@ test "a metric job's cautions are in meters" with scenarios {
       from 2.5 to 15 m, the hole is left open; no bags allow for fill that falls in
 
     """
-  with_tool(() => {
-    expect run_command("-", input: input).stdout.ends_with(ending)
-  })
+  expect answer_to(input).stdout.ends_with(ending)
 }
 
 test "a screen that starts inside another still keeps grout out" with scenarios {
   input = "units us\nhole 0 100 10\ncasing 0 100 6\nscreen 60 80\nscreen 70 95\n"
     + "gravel 0 85\ngrout 85 100\nbag gravel 1 waste 0%\nbag grout 1 waste 0%\n"
   stderr = "annulus: the design is rejected:\n  from 85 to 95 ft, grout is against a screen\n"
-  with_tool(() => {
-    expect run_command("-", input: input) == CommandResult { exit_code: 1, stderr }
-  })
+  expect answer_to(input) == CommandResult { exit_code: 1, stderr }
 }
 
 fn farm_drilled_deeper() -> Text { farm_text().replace("hole     20     182", "hole 20 202") }
@@ -259,9 +248,7 @@ test "gravel over open hole is rejected" with scenarios {
       from 182 to 202 ft, the hole is left open under gravel, which would fall in
 
     """
-  with_tool(() => {
-    expect run_command("-", input: farm_drilled_deeper()) == CommandResult { exit_code: 1, stderr }
-  })
+  expect answer_to(farm_drilled_deeper()) == CommandResult { exit_code: 1, stderr }
 }
 
 test "a hole a little wider than the casing is no ledge, and is named once" with scenarios {
@@ -273,9 +260,7 @@ test "a hole a little wider than the casing is no ledge, and is named once" with
       from 30 to 55.5 m, the hole is left open under gravel, which would fall in
 
     """
-  with_tool(() => {
-    expect run_command("-", input: input) == CommandResult { exit_code: 1, stderr }
-  })
+  expect answer_to(input) == CommandResult { exit_code: 1, stderr }
 }
 
 test "gravel down to the bottom of the deeper hole takes 57 bags" with scenarios {
@@ -301,9 +286,7 @@ test "gravel down to the bottom of the deeper hole takes 57 bags" with scenarios
     grout      46.68     20       56.02     1.18    48
 
     """
-  with_tool(() => {
-    expect run_command("-", input: input) == CommandResult { stdout: expected }
-  })
+  expect answer_to(input) == CommandResult { stdout: expected }
 }
 
 test "a casing that stands on a ledge shuts the gravel out" with scenarios {
@@ -332,9 +315,7 @@ test "a casing that stands on a ledge shuts the gravel out" with scenarios {
       from 100 to 160 ft, the hole is left open; no bags allow for fill that falls in
 
     """
-  with_tool(() => {
-    expect run_command("-", input: input) == CommandResult { stdout: expected }
-  })
+  expect answer_to(input) == CommandResult { stdout: expected }
 }
 
 test "a bedrock well may be plugged back at the bottom" with scenarios {
@@ -362,9 +343,7 @@ test "a bedrock well may be plugged back at the bottom" with scenarios {
       from 62 to 280 ft, the hole is left open; no bags allow for fill that falls in
 
     """
-  with_tool(() => {
-    expect run_command("-", input: input) == CommandResult { stdout: expected }
-  })
+  expect answer_to(input) == CommandResult { stdout: expected }
 }
 
 test "a well with a conductor casing takes 174 bags of grout" with scenarios {
@@ -405,9 +384,7 @@ test "a well with a conductor casing takes 174 bags of grout" with scenarios {
     grout      174
 
     """
-  with_tool(() => {
-    expect run_command("-", input: input) == CommandResult { stdout: expected }
-  })
+  expect answer_to(input) == CommandResult { stdout: expected }
 }
 
 test "two outer casings make three rings, each with its own rows" with scenarios {
@@ -481,9 +458,7 @@ test "two outer casings make three rings, each with its own rows" with scenarios
     grout      673
 
     """
-  with_tool(() => {
-    expect run_command("-", input: input) == CommandResult { stdout: expected }
-  })
+  expect answer_to(input) == CommandResult { stdout: expected }
 }
 
 test "a screen inside an outer casing is accepted, with a caution" with scenarios {
@@ -543,9 +518,7 @@ test "a screen inside an outer casing is accepted, with a caution" with scenario
       from 32 to 40 ft, a screen is inside surface, which shuts the water out
 
     """
-  with_tool(() => {
-    expect run_command("-", input: input) == CommandResult { stdout: expected }
-  })
+  expect answer_to(input) == CommandResult { stdout: expected }
 }
 
 test "every ring's fill is judged, and the faults are listed from the top down" with scenarios {
@@ -576,9 +549,7 @@ test "every ring's fill is judged, and the faults are listed from the top down" 
       from 90 to 95 ft outside surface, the fill runs below the pipe's end
 
     """
-  with_tool(() => {
-    expect run_command("-", input: input) == CommandResult { exit_code: 1, stderr }
-  })
+  expect answer_to(input) == CommandResult { exit_code: 1, stderr }
 }
 
 test "each pipe must fit inside its wall, and none may go below the casing" with scenarios {
@@ -605,9 +576,7 @@ test "each pipe must fit inside its wall, and none may go below the casing" with
       from 85 to 90 ft, no hole diameter is given
 
     """
-  with_tool(() => {
-    expect run_command("-", input: input) == CommandResult { exit_code: 1, stderr }
-  })
+  expect answer_to(input) == CommandResult { exit_code: 1, stderr }
 }
 
 test "a layer without `outside` fills the main ring" with scenarios {
@@ -618,25 +587,19 @@ test "a layer without `outside` fills the main ring" with scenarios {
       from 0 to 40 ft, the annulus is filled more than once
 
     """
-  with_tool(() => {
-    expect run_command("-", input: input) == CommandResult { exit_code: 1, stderr }
-  })
+  expect answer_to(input) == CommandResult { exit_code: 1, stderr }
 }
 
 test "an unknown name is a missing line" with scenarios {
   input = deep_text().replace("outside conductor", "outside surface")
   stderr = "annulus: there's no outer line for surface\n"
-  with_tool(() => {
-    expect run_command("-", input: input) == CommandResult { exit_code: 2, stderr }
-  })
+  expect answer_to(input) == CommandResult { exit_code: 2, stderr }
 }
 
 test "an outer casing's diameters can't be swapped" with scenarios {
   input = deep_text().replace("14    13.5", "13.5 14")
   stderr = "annulus: line 10: the inside diameter, 14, must be less than the outside one, 13.5\n"
-  with_tool(() => {
-    expect run_command("-", input: input) == CommandResult { exit_code: 2, stderr }
-  })
+  expect answer_to(input) == CommandResult { exit_code: 2, stderr }
 }
 
 test "the help shows the lines for outer casings" with scenarios {
@@ -735,9 +698,7 @@ test "a rest line fills every ring, between layers too, in ordinary rows" with s
     grout      260
 
     """
-  with_tool(() => {
-    expect run_command("-", input: input) == CommandResult { stdout: expected }
-  })
+  expect answer_to(input) == CommandResult { stdout: expected }
 }
 
 test "a rest line leaves open hole open" with scenarios {
@@ -765,9 +726,7 @@ test "a rest line leaves open hole open" with scenarios {
       from 18.5 to 60 m, the hole is left open; no bags allow for fill that falls in
 
     """
-  with_tool(() => {
-    expect run_command("-", input: input) == CommandResult { stdout: expected }
-  })
+  expect answer_to(input) == CommandResult { stdout: expected }
 }
 
 test "a rest line with nothing left to fill adds nothing to the report" with scenarios {
@@ -804,20 +763,15 @@ test "a rest line with nothing left to fill adds nothing to the report" with sce
     grout      48.15     20       57.77     1.18    49
 
     """
-  with_tool(() => {
-    expect run_command("-", input: input) == CommandResult { stdout: expected }
-  })
+  expect answer_to(input) == CommandResult { stdout: expected }
 }
 
 test "a rest line's bag is questioned only if it fills something" with scenarios {
   input =
     "units us\nhole 0 9 8\ncasing 0 9 4\nrest seal\nbag seal 50 waste 0%\nbag grout 1 waste 0%\n"
   caution = "a bag of seal is given as 50 cu ft"
-  with_tool(() => {
-    expect run_command("-", input: input + "grout 0 8").stdout.contains(caution)
-    expect run_command("-", input: input + "grout 0 9")
-      == run_command("-", input: input.replace("rest seal", "grout 0 9"))
-  })
+  expect answer_to(input + "grout 0 8").stdout.contains(caution)
+  expect answer_to(input + "grout 0 9") == answer_to(input.replace("rest seal", "grout 0 9"))
 }
 
 test "with a rest line, overlaps and grout against a screen are still rejected" with scenarios {
@@ -827,9 +781,7 @@ test "with a rest line, overlaps and grout against a screen are still rejected" 
   )
   input = farm_with_rest().replace(line, changed)
   stderr = "annulus: the design is rejected:\n  from {fault}\n"
-  with_tool(() => {
-    expect run_command("-", input: input) == CommandResult { exit_code: 1, stderr }
-  })
+  expect answer_to(input) == CommandResult { exit_code: 1, stderr }
 }
 
 test "a wrong or second rest line, or one with no bag, exits with 2" with scenarios {
@@ -840,9 +792,7 @@ test "a wrong or second rest line, or one with no bag, exits with 2" with scenar
     (unsealed, "there's no bag line for seal"),
   )
   stderr = "annulus: {message}\n"
-  with_tool(() => {
-    expect run_command("-", input: input) == CommandResult { exit_code: 2, stderr }
-  })
+  expect answer_to(input) == CommandResult { exit_code: 2, stderr }
 }
 
 test "the help and the message for an unknown first word mention the rest line" with scenarios {
@@ -862,9 +812,7 @@ test "rest seal against a screen is rejected" with scenarios {
       from 162 to 175 ft, rest seal would plug a screen
 
     """
-  with_tool(() => {
-    expect run_command("-", input: input) == CommandResult { exit_code: 1, stderr }
-  })
+  expect answer_to(input) == CommandResult { exit_code: 1, stderr }
 }
 
 test "a seal line against a screen is accepted, even beside rest seal" with scenarios {
@@ -899,9 +847,7 @@ test "a seal line against a screen is accepted, even beside rest seal" with scen
       from 80 to 82 ft, seal is against a screen
 
     """
-  with_tool(() => {
-    expect run_command("-", input: input) == CommandResult { stdout: expected }
-  })
+  expect answer_to(input) == CommandResult { stdout: expected }
 }
 
 test "a bedrock well that's grouted shut gets a caution" with scenarios {
@@ -931,9 +877,7 @@ test "a bedrock well that's grouted shut gets a caution" with scenarios {
       from 100 to 300 ft, the hole is plugged, and no screen lets water in
 
     """
-  with_tool(() => {
-    expect run_command("-", input: input) == CommandResult { stdout: expected }
-  })
+  expect answer_to(input) == CommandResult { stdout: expected }
 }
 
 test "a well with no seal or grout above its screen gets a caution" with scenarios {
@@ -966,9 +910,7 @@ test "a well with no seal or grout above its screen gets a caution" with scenari
       no seal or grout keeps surface water out of the well
 
     """
-  with_tool(() => {
-    expect run_command("-", input: input) == CommandResult { stdout: expected }
-  })
+  expect answer_to(input) == CommandResult { stdout: expected }
 }
 
 test "each row of a ring that's too thin gets a caution" with scenarios {
@@ -999,9 +941,7 @@ test "each row of a ring that's too thin gets a caution" with scenarios {
       from 145 to 150 ft, the ring is under 1 in thick; check both diameters
 
     """
-  with_tool(() => {
-    expect run_command("-", input: input) == CommandResult { stdout: expected }
-  })
+  expect answer_to(input) == CommandResult { stdout: expected }
 }
 
 test "a thin ring outside an outer casing is named" with scenarios {
@@ -1052,9 +992,7 @@ test "a thin ring outside an outer casing is named" with scenarios {
       from 0 to 10 m outside top, the ring is under 25 mm thick; check both diameters
 
     """
-  with_tool(() => {
-    expect run_command("-", input: input) == CommandResult { stdout: expected }
-  })
+  expect answer_to(input) == CommandResult { stdout: expected }
 }
 
 test "a thin ring comes before a plugged hole, and no surface seal comes last" with scenarios {
@@ -1090,9 +1028,7 @@ test "a thin ring comes before a plugged hole, and no surface seal comes last" w
       no seal or grout keeps surface water out of the well
 
     """
-  with_tool(() => {
-    expect run_command("-", input: input) == CommandResult { stdout: expected }
-  })
+  expect answer_to(input) == CommandResult { stdout: expected }
 }
 
 test "a file that's cut off at its last number's point is refused" with scenarios {
@@ -1112,9 +1048,7 @@ test "a file that's cut off at its last number's point is refused" with scenario
     """
   stderr = "annulus: line 12: a diameter must be a plain number such as 6.625, "
     + "with at most 12 digits before the point and 6 after, not \"9.\"\n"
-  with_tool(() => {
-    expect run_command("-", input: input) == CommandResult { exit_code: 2, stderr }
-  })
+  expect answer_to(input) == CommandResult { exit_code: 2, stderr }
 }
 
 test "mistakes in the file, or no file, exit with 2" with scenarios {
@@ -1143,9 +1077,7 @@ test "every wrong line is printed, however many there are" (are_wrong: List<Bool
     }
   }
 
-  with_tool(() => {
-    expect run_command("-", input: input) == CommandResult { exit_code: 2, stderr }
-  })
+  expect answer_to(input) == CommandResult { exit_code: 2, stderr }
 }
 
 test "an empty file is told all that it lacks" with scenarios {
