@@ -9,6 +9,23 @@ const deep: [u8] = embed "../examples/deep.well"
 fn farm_text() -> Text { farm.utf8_lossy() }
 fn deep_text() -> Text { deep.utf8_lossy() }
 
+// Replaces the one line that has these words, however they're spaced. If there's no such line, the
+// test fails, since it would otherwise go on with the wrong well.
+fn replace_line(file: Str, words: Str, replacement: Str) -> Text {
+  var changed = "", matches = 0
+  for line in file.lines() {
+    if line.words().list().join(" ") == words {
+      changed.add("{replacement}\n")
+      matches += 1
+    } else {
+      changed.add("{line}\n")
+    }
+  }
+
+  expect matches == 1
+  changed
+}
+
 fn with_tool(scene: fn()) {
   scenarios.run(main, autostart: false, files: [("farm.well", farm_text())], scene)
 }
@@ -94,7 +111,7 @@ test "cautions follow the bags" with scenarios {
 }
 
 test "inches under a metric units line are questioned" with scenarios {
-  input = farm_text().replace("units us", "units metric")
+  input = replace_line(farm_text(), "units us", "units metric")
   expected = """
     Volumes by depth
     From   To   Hole  Casing  Material  Volume
@@ -175,7 +192,7 @@ test "the units are questioned first, then the bags, and then the depths" with s
 }
 
 test "a rejection names the depths, and prints no bags" with scenarios {
-  input = farm_text().replace("grout     0     140", "grout 3 157.5")
+  input = replace_line(farm_text(), "grout 0 140", "grout 3 157.5")
   stderr = """
     annulus: the design is rejected:
       from 0 to 3 ft, the annulus is unfilled
@@ -240,7 +257,9 @@ test "a screen that starts inside another still keeps grout out" with scenarios 
   expect answer_to(input) == CommandResult { exit_code: 1, stderr }
 }
 
-fn farm_drilled_deeper() -> Text { farm_text().replace("hole     20     182", "hole 20 202") }
+fn farm_drilled_deeper() -> Text {
+  replace_line(farm_text(), "hole 20 182 9.875", "hole 20 202 9.875")
+}
 
 test "gravel over open hole is rejected" with scenarios {
   stderr = """
@@ -264,7 +283,7 @@ test "a hole a little wider than the casing is no ledge, and is named once" with
 }
 
 test "gravel down to the bottom of the deeper hole takes 57 bags" with scenarios {
-  input = farm_drilled_deeper().replace("gravel  145     182", "gravel 145 202")
+  input = replace_line(farm_drilled_deeper(), "gravel 145 182", "gravel 145 202")
   expected = """
     Volumes by depth
     From   To   Hole  Casing  Material  Volume
@@ -580,7 +599,7 @@ test "each pipe must fit inside its wall, and none may go below the casing" with
 }
 
 test "a layer without `outside` fills the main ring" with scenarios {
-  input = deep_text().replace("outside conductor", "")
+  input = replace_line(deep_text(), "grout 0 40 outside conductor", "grout 0 40")
   stderr = """
     annulus: the design is rejected:
       from 0 to 40 ft outside conductor, the annulus is unfilled
@@ -591,13 +610,13 @@ test "a layer without `outside` fills the main ring" with scenarios {
 }
 
 test "an unknown name is a missing line" with scenarios {
-  input = deep_text().replace("outside conductor", "outside surface")
+  input = replace_line(deep_text(), "grout 0 40 outside conductor", "grout 0 40 outside surface")
   stderr = "annulus: there's no outer line for surface\n"
   expect answer_to(input) == CommandResult { exit_code: 2, stderr }
 }
 
 test "an outer casing's diameters can't be swapped" with scenarios {
-  input = deep_text().replace("14    13.5", "13.5 14")
+  input = replace_line(deep_text(), "outer conductor 40 14 13.5", "outer conductor 40 13.5 14")
   stderr = "annulus: line 10: the inside diameter, 14, must be less than the outside one, 13.5\n"
   expect answer_to(input) == CommandResult { exit_code: 2, stderr }
 }
@@ -611,7 +630,7 @@ test "the help shows the lines for outer casings" with scenarios {
   with_tool(() => { expect run_command("--help").stdout.contains(line) })
 }
 
-fn farm_with_rest() -> Text { farm_text().replace("grout     0     140", "rest grout") }
+fn farm_with_rest() -> Text { replace_line(farm_text(), "grout 0 140", "rest grout") }
 
 test "a rest line can stand in for the farm well's grout" with scenarios {
   with_tool(() => {
@@ -771,25 +790,27 @@ test "a rest line's bag is questioned only if it fills something" with scenarios
     "units us\nhole 0 9 8\ncasing 0 9 4\nrest seal\nbag seal 50 waste 0%\nbag grout 1 waste 0%\n"
   caution = "a bag of seal is given as 50 cu ft"
   expect answer_to(input + "grout 0 8").stdout.contains(caution)
-  expect answer_to(input + "grout 0 9") == answer_to(input.replace("rest seal", "grout 0 9"))
+  expect answer_to(input + "grout 0 9") == answer_to(replace_line(input, "rest seal", "grout 0 9"))
 }
 
 test "with a rest line, overlaps and grout against a screen are still rejected" with scenarios {
   (line, changed, fault) = each(
-    ("seal    140     145", "seal 140 147", "145 to 147 ft, the annulus is filled more than once"),
-    ("gravel  145     182", "gravel 160 182", "155 to 160 ft, grout is against a screen"),
+    ("seal 140 145", "seal 140 147", "145 to 147 ft, the annulus is filled more than once"),
+    ("gravel 145 182", "gravel 160 182", "155 to 160 ft, grout is against a screen"),
   )
-  input = farm_with_rest().replace(line, changed)
+  input = replace_line(farm_with_rest(), line, changed)
   stderr = "annulus: the design is rejected:\n  from {fault}\n"
   expect answer_to(input) == CommandResult { exit_code: 1, stderr }
 }
 
 test "a wrong or second rest line, or one with no bag, exits with 2" with scenarios {
-  unsealed = farm_text().replace("seal    140", "grout 140").replace("bag seal", "rest seal #")
+  // With no layer of seal, only the rest line needs the missing bag.
+  unsealed = replace_line(farm_text(), "seal 140 145", "grout 140 145")
+  without_bag = replace_line(unsealed, "bag seal 0.7 waste 10%", "rest seal")
   (input, message) = each(
     (farm_text() + "rest gravel", "line 19: expected: rest seal, or rest grout"),
     (farm_with_rest() + "rest grout", "line 19: the rest line was already given"),
-    (unsealed, "there's no bag line for seal"),
+    (without_bag, "there's no bag line for seal"),
   )
   stderr = "annulus: {message}\n"
   expect answer_to(input) == CommandResult { exit_code: 2, stderr }
@@ -806,7 +827,8 @@ test "the help and the message for an unknown first word mention the rest line" 
 }
 
 test "rest seal against a screen is rejected" with scenarios {
-  input = farm_text().replace("grout     0     140", "rest seal").replace("145     182", "145 162")
+  with_rest = replace_line(farm_text(), "grout 0 140", "rest seal")
+  input = replace_line(with_rest, "gravel 145 182", "gravel 145 162")
   stderr = """
     annulus: the design is rejected:
       from 162 to 175 ft, rest seal would plug a screen
@@ -914,7 +936,7 @@ test "a well with no seal or grout above its screen gets a caution" with scenari
 }
 
 test "each row of a ring that's too thin gets a caution" with scenarios {
-  input = farm_text().replace("9.875", "6.875")
+  input = replace_line(farm_text(), "hole 20 182 9.875", "hole 20 182 6.875")
   expected = """
     Volumes by depth
     From   To   Hole  Casing  Material  Volume
