@@ -621,13 +621,16 @@ test "an outer casing's diameters can't be swapped" with scenarios {
   expect answer_to(input) == CommandResult { exit_code: 2, stderr }
 }
 
-test "the help shows the lines for outer casings" with scenarios {
-  line = each(
+test "the help shows how to write the file's lines" with scenarios {
+  form = each(
+    "casing TOP BOTTOM OUTSIDE_DIAMETER",
     "outer NAME BOTTOM OUTSIDE_DIAMETER INSIDE_DIAMETER\n",
     "grout TOP BOTTOM outside NAME\n",
     "seal TOP BOTTOM outside NAME\n",
+    "rest grout",
+    "rest seal",
   )
-  with_tool(() => { expect run_command("--help").stdout.contains(line) })
+  with_tool(() => { expect run_command("--help").stdout.contains(form) })
 }
 
 fn farm_with_rest() -> Text { replace_line(farm_text(), "grout 0 140", "rest grout") }
@@ -816,14 +819,10 @@ test "a wrong or second rest line, or one with no bag, exits with 2" with scenar
   expect answer_to(input) == CommandResult { exit_code: 2, stderr }
 }
 
-test "the help and the message for an unknown first word mention the rest line" with scenarios {
+test "an unknown first word is told all the words that can start a line" with scenarios {
   stderr = "annulus: line 1: a line must start with units, hole, casing, outer, screen, gravel, "
     + "seal, grout, rest or bag, not \"fill\"\n"
-  with_tool(() => {
-    help = run_command("--help").stdout
-    expect help.contains("rest grout") and help.contains("rest seal")
-    expect run_command("-", input: "fill grout") == CommandResult { exit_code: 2, stderr }
-  })
+  expect answer_to("fill grout") == CommandResult { exit_code: 2, stderr }
 }
 
 test "rest seal against a screen is rejected" with scenarios {
@@ -1073,20 +1072,22 @@ test "a file that's cut off at its last number's point is refused" with scenario
   expect answer_to(input) == CommandResult { exit_code: 2, stderr }
 }
 
-test "mistakes in the file, or no file, exit with 2" with scenarios {
-  with_tool(() => {
-    expect run_command("-", input: "units us\nhole 0 9\nseal 4 2") == CommandResult {
-      exit_code: 2,
-      stderr: "annulus: line 2: expected: hole TOP BOTTOM DIAMETER\n"
-        + "annulus: line 3: the bottom, 2, must be deeper than the top, 4\n",
-    }
+test "wrong or missing lines exit with 2" with scenarios {
+  expect answer_to("units us\nhole 0 9\nseal 4 2") == CommandResult {
+    exit_code: 2,
+    stderr: "annulus: line 2: expected: hole TOP BOTTOM DIAMETER\n"
+      + "annulus: line 3: the bottom, 2, must be deeper than the top, 4\n",
+  }
 
-    expect run_command("-", input: "units us\nhole 0 9 9")
-      == CommandResult { exit_code: 2, stderr: "annulus: there's no casing line\n" }
+  expect answer_to("units us\nhole 0 9 9")
+    == CommandResult { exit_code: 2, stderr: "annulus: there's no casing line\n" }
+}
+
+test "a missing file, or none named, exits with 2" with scenarios {
+  with_tool(() => {
     expect run_command("x")
       == CommandResult { exit_code: 2, stderr: "annulus: \"x\": no such file or folder\n" }
     expect run_command("").exit_code == 2
-    expect run_command("--help").stdout.contains("casing TOP BOTTOM OUTSIDE_DIAMETER")
   })
 }
 
