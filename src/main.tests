@@ -1,17 +1,18 @@
-// These tests run the real main on a simulated machine.
+// The helpers that run the real main on a simulated machine, and the tests of its command line and
+// streams. The tests of each rule are in cases/.
 import tasks
-import server/scenarios { CommandResult, run_command, start_command, write_file }
+import server/scenarios { CommandResult, run_command, start_command }
 import ./model { Choice, Foot, Outcome, OuterChoice, OuterFill, RestFill, Well }
 
-const farm: [u8] = embed "../examples/farm.well"
+pub const farm: [u8] = embed "../examples/farm.well"
 const deep: [u8] = embed "../examples/deep.well"
 
-fn farm_text() -> Text { farm.utf8_lossy() }
-fn deep_text() -> Text { deep.utf8_lossy() }
+pub fn farm_text() -> Text { farm.utf8_lossy() }
+pub fn deep_text() -> Text { deep.utf8_lossy() }
 
 // Replaces the one line that has these words, however they're spaced. If there's no such line, the
 // test fails, since it would otherwise go on with the wrong well.
-fn replace_line(file: Str, words: Str, replacement: Str) -> Text {
+pub fn replace_line(file: Str, words: Str, replacement: Str) -> Text {
   var changed = "", matches = 0
   for line in file.lines() {
     if line.words().list().join(" ") == words {
@@ -26,62 +27,15 @@ fn replace_line(file: Str, words: Str, replacement: Str) -> Text {
   changed
 }
 
-fn with_tool(scene: fn()) {
+pub fn with_tool(scene: fn()) {
   scenarios.run(main, autostart: false, files: [("farm.well", farm_text())], scene)
 }
 
 // Runs the command on a design that it reads from standard input.
-fn answer_to(input: Str) -> CommandResult {
+pub fn answer_to(input: Str) -> CommandResult {
   var answer: CommandResult? = none
   with_tool(() => { answer = run_command("-", input: input) })
   answer else panic("the scene runs the command")
-}
-
-test "the README's example" with scenarios {
-  expected = """
-    Volumes by depth
-    From   To   Hole  Casing  Material  Volume
-      ft   ft     in      in             cu ft
-       0   20  12.25   6.625  grout      11.59
-      20  140  9.875   6.625  grout      35.10
-     140  145  9.875   6.625  seal        1.47
-     145  150  9.875   6.625  gravel      1.47
-     150  155  9.875     4.5  gravel      2.11
-     155  175  9.875     4.5  gravel      8.43  screen
-     175  180  9.875     4.5  gravel      2.11
-     180  182  9.875    none  gravel      1.07
-
-    Bags to buy
-    Material  Volume  Waste  With waste  Per bag  Bags
-               cu ft      %       cu ft    cu ft
-    gravel     15.17     10       16.69      0.5    34
-    seal        1.47     10        1.61      0.7     3
-    grout      46.68     20       56.02     1.18    48
-
-    """
-  with_tool(() => {
-    expect run_command("farm.well") == CommandResult { stdout: expected }
-  })
-}
-
-test "a metric job, from standard input" with scenarios {
-  input = "units metric\nhole 0 10 250\ncasing 0 10 150\nseal 0 0.001\ngrout 0.001 10\n"
-    + "bag seal 20 waste 0%\nbag grout 25 waste 12.5%\n"
-  expected = """
-    Volumes by depth
-     From     To  Hole  Casing  Material  Volume
-        m      m    mm      mm                 L
-        0  0.001   250     150  seal        0.04
-    0.001     10   250     150  grout     314.13
-
-    Bags to buy
-    Material  Volume  Waste  With waste  Per bag  Bags
-                   L      %           L        L
-    seal        0.04      0        0.04       20     1
-    grout     314.13   12.5      353.40       25    15
-
-    """
-  expect answer_to(input) == CommandResult { stdout: expected }
 }
 
 test "cautions follow the bags" with scenarios {
@@ -191,51 +145,6 @@ test "the units are questioned first, then the bags, and then the depths" with s
   expect answer_to(input) == CommandResult { stdout: expected }
 }
 
-test "a rejection names the depths, and prints no bags" with scenarios {
-  input = replace_line(farm_text(), "grout 0 140", "grout 3 157.5")
-  stderr = """
-    annulus: the design is rejected:
-      from 0 to 3 ft, the annulus is unfilled
-      from 140 to 157.5 ft, the annulus is filled more than once
-      from 155 to 157.5 ft, grout is against a screen
-
-    """
-  expect answer_to(input) == CommandResult { exit_code: 1, stderr }
-}
-
-test "each fault has its own words, and the file's units" with scenarios {
-  (units, depth) = each(("us", "ft"), ("metric", "m"))
-  input = """
-    units {units}
-    hole 0.5 20 10
-    hole 18 60 9
-    casing 0 10 6
-    casing 12 30 6
-    casing 28 35 6
-    casing 35 40 9
-    screen 50 55.25
-    gravel 0 22
-    gravel 24 45
-    grout 44 51
-    bag gravel 1 waste 0%
-    bag grout 1 waste 0%
-    """
-  stderr = """
-    annulus: the design is rejected:
-      from 0 to 0.5 {depth}, no hole diameter is given
-      from 10 to 12 {depth}, no casing diameter is given
-      from 18 to 20 {depth}, more than one hole diameter is given
-      from 22 to 24 {depth}, the annulus is unfilled
-      from 28 to 30 {depth}, more than one casing diameter is given
-      from 35 to 40 {depth}, the casing is as wide as the hole or wider
-      from 44 to 45 {depth}, the annulus is filled more than once
-      from 50 to 55.25 {depth}, a screen has no casing line to give its diameter
-      from 50 to 51 {depth}, grout is against a screen
-
-    """
-  expect answer_to(input) == CommandResult { exit_code: 1, stderr }
-}
-
 test "a metric job's cautions are in meters" with scenarios {
   input = "units metric\nhole 0 15 300\ncasing 0 2.5 150\nscreen 1.2 2.5\n"
     + "grout 0 1.2\nseal 1.2 2.5\nbag seal 20 waste 0%\nbag grout 25 waste 0%\n"
@@ -248,13 +157,6 @@ test "a metric job's cautions are in meters" with scenarios {
 
     """
   expect answer_to(input).stdout.ends_with(ending)
-}
-
-test "a screen that starts inside another still keeps grout out" with scenarios {
-  input = "units us\nhole 0 100 10\ncasing 0 100 6\nscreen 60 80\nscreen 70 95\n"
-    + "gravel 0 85\ngrout 85 100\nbag gravel 1 waste 0%\nbag grout 1 waste 0%\n"
-  stderr = "annulus: the design is rejected:\n  from 85 to 95 ft, grout is against a screen\n"
-  expect answer_to(input) == CommandResult { exit_code: 1, stderr }
 }
 
 fn farm_drilled_deeper() -> Text {
@@ -819,12 +721,6 @@ test "a wrong or second rest line, or one with no bag, exits with 2" with scenar
   expect answer_to(input) == CommandResult { exit_code: 2, stderr }
 }
 
-test "an unknown first word is told all the words that can start a line" with scenarios {
-  stderr = "annulus: line 1: a line must start with units, hole, casing, outer, screen, gravel, "
-    + "seal, grout, rest or bag, not \"fill\"\n"
-  expect answer_to("fill grout") == CommandResult { exit_code: 2, stderr }
-}
-
 test "rest seal against a screen is rejected" with scenarios {
   with_rest = replace_line(farm_text(), "grout 0 140", "rest seal")
   input = replace_line(with_rest, "gravel 145 182", "gravel 145 162")
@@ -1052,74 +948,11 @@ test "a thin ring comes before a plugged hole, and no surface seal comes last" w
   expect answer_to(input) == CommandResult { stdout: expected }
 }
 
-test "a file that's cut off at its last number's point is refused" with scenarios {
-  input = """
-    units us
-    bag grout 1.18 waste 20%
-    bag seal 0.7 waste 10%
-    bag gravel 0.5 waste 10%
-    casing 0 150 6.625
-    casing 150 180 4.5
-    screen 155 175
-    grout 0 140
-    seal 140 145
-    gravel 145 182
-    hole 0 20 12.25
-    hole 20 182 9.
-    """
-  stderr = "annulus: line 12: a diameter must be a plain number such as 6.625, "
-    + "with at most 12 digits before the point and 6 after, not \"9.\"\n"
-  expect answer_to(input) == CommandResult { exit_code: 2, stderr }
-}
-
-test "wrong or missing lines exit with 2" with scenarios {
-  expect answer_to("units us\nhole 0 9\nseal 4 2") == CommandResult {
-    exit_code: 2,
-    stderr: "annulus: line 2: expected: hole TOP BOTTOM DIAMETER\n"
-      + "annulus: line 3: the bottom, 2, must be deeper than the top, 4\n",
-  }
-
-  expect answer_to("units us\nhole 0 9 9")
-    == CommandResult { exit_code: 2, stderr: "annulus: there's no casing line\n" }
-}
-
 test "a missing file, or none named, exits with 2" with scenarios {
   with_tool(() => {
     expect run_command("x")
       == CommandResult { exit_code: 2, stderr: "annulus: \"x\": no such file or folder\n" }
     expect run_command("").exit_code == 2
-  })
-}
-
-test "every wrong line is printed, however many there are" (are_wrong: List<Bool>) with scenarios {
-  var input = "", stderr = ""
-  for at, is_wrong in [true] + are_wrong {
-    input.add(if is_wrong { "screen 5\n" } else { "screen 5 6\n" })
-    if is_wrong {
-      stderr.add("annulus: line {at + 1}: expected: screen TOP BOTTOM\n")
-    }
-  }
-
-  expect answer_to(input) == CommandResult { exit_code: 2, stderr }
-}
-
-test "an empty file is told all that it lacks" with scenarios {
-  stderr = """
-    annulus: there's no units line; add units us, or units metric
-    annulus: there's no hole line
-    annulus: there's no casing line
-
-    """
-  with_tool(() => {
-    expect run_command("-", input: "") == CommandResult { exit_code: 2, stderr }
-  })
-}
-
-test "odd bytes do no harm in a comment, and can't reach the terminal" with scenarios {
-  with_tool(() => {
-    write_file("latin", concat([farm, "# 6", [0xbd], " inch"]))
-    expect run_command("latin") == run_command("farm.well")
-    expect run_command("-", input: "\u{1b}[31m").stderr.contains("\"\u{fffd}[31m\"")
   })
 }
 
