@@ -48,3 +48,27 @@ test "a metric job, from standard input" with scenarios {
     """
   expect answer_to(input) == CommandResult { stdout: expected }
 }
+
+test "a byte order mark, CR LF, tabs, capitals and the order of lines change no figure"
+    with scenarios {
+  input = "\u{feff}# Back field\r\n\r\nBAG Gravel .5 WASTE 12.5%\r\n"
+    + "Gravel\t30\t42#washed\r\nScreen 32 40\r\nSEAL 0 30.0\r\nCasing 0 40 4.500\r\n"
+    + "Hole 0 42 8.75\r\nbag seal .7 waste 0%\r\nUnits US"
+  expected = """
+    Volumes by depth
+    From  To  Hole  Casing  Material  Volume
+      ft  ft    in      in             cu ft
+       0  30  8.75     4.5  seal        9.22
+      30  32  8.75     4.5  gravel      0.62
+      32  40  8.75     4.5  gravel      2.46  screen
+      40  42  8.75    none  gravel      0.84
+
+    Bags to buy
+    Material  Volume  Waste  With waste  Per bag  Bags
+               cu ft      %       cu ft    cu ft
+    gravel      3.91   12.5        4.40      0.5     9
+    seal        9.22      0        9.22      0.7    14
+
+    """
+  expect answer_to(input) == CommandResult { stdout: expected }
+}

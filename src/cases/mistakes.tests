@@ -13,6 +13,28 @@ test "wrong or missing lines exit with 2" with scenarios {
     == CommandResult { exit_code: 2, stderr: "annulus: there's no casing line\n" }
 }
 
+test "each kind of wrong line has its own words" with scenarios {
+  input = """
+    units us
+    hole 0 1e2 10
+    casing -2 100 6
+    screen 95 80
+    bag grout 1.18 waste 0.2
+    units us
+    # slotted\rscreen 5 6
+    """
+  stderr = """
+    annulus: line 2: a depth must be a plain number such as 6.625, with at most 12 digits before the point and 6 after, not "1e2"
+    annulus: line 3: a depth can't be negative; start anything that stands above the ground at 0
+    annulus: line 4: the bottom, 80, must be deeper than the top, 95
+    annulus: line 5: waste needs a percent sign, as in 15%
+    annulus: line 6: the units were already given
+    annulus: line 7: the comment has an unusual line break that could hide a line; retype the break
+
+    """
+  expect answer_to(input) == CommandResult { exit_code: 2, stderr }
+}
+
 test "every wrong line is printed, however many there are" (are_wrong: List<Bool>) with scenarios {
   var input = "", stderr = ""
   for at, is_wrong in [true] + are_wrong {
@@ -61,6 +83,24 @@ test "an empty file is told all that it lacks" with scenarios {
   with_tool(() => {
     expect run_command("-", input: "") == CommandResult { exit_code: 2, stderr }
   })
+}
+
+test "missing lines are listed in order: units, hole, casing, bags and outer casings"
+    with scenarios {
+  input = """
+    grout 0 20 outside top
+    rest seal
+    """
+  stderr = """
+    annulus: there's no units line; add units us, or units metric
+    annulus: there's no hole line
+    annulus: there's no casing line
+    annulus: there's no bag line for seal
+    annulus: there's no bag line for grout
+    annulus: there's no outer line for top
+
+    """
+  expect answer_to(input) == CommandResult { exit_code: 2, stderr }
 }
 
 test "odd bytes do no harm in a comment, and can't reach the terminal" with scenarios {

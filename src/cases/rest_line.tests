@@ -167,6 +167,29 @@ test "with a rest line, overlaps and grout against a screen are still rejected" 
   expect answer_to(input) == CommandResult { exit_code: 1, stderr }
 }
 
+test "rest grout is rejected at each end of a screen that the gravel leaves bare" with scenarios {
+  input = """
+    units us
+    hole 0 50 16
+    hole 50 100 10
+    outer top 50 12.75 12
+    casing 0 100 6
+    screen 45 95
+    gravel 55 90
+    rest grout
+    bag grout 1.18 waste 20%
+    bag seal 0.7 waste 10%
+    bag gravel 0.5 waste 10%
+    """
+  stderr = """
+    annulus: the design is rejected:
+      from 45 to 55 ft, grout is against a screen
+      from 90 to 95 ft, grout is against a screen
+
+    """
+  expect answer_to(input) == CommandResult { exit_code: 1, stderr }
+}
+
 test "rest seal against a screen is rejected" with scenarios {
   with_rest = replace_line(farm_text(), "grout 0 140", "rest seal")
   input = replace_line(with_rest, "gravel 145 182", "gravel 145 162")

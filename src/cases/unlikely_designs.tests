@@ -184,6 +184,61 @@ test "a thin ring outside an outer casing is named" with scenarios {
   expect answer_to(input) == CommandResult { stdout: expected }
 }
 
+test "each row's cautions come together, with its thin ring last" with scenarios {
+  input = """
+    units us
+    hole 0 40 14
+    outer top 40 8.625 8
+    casing 0 40 6.625
+    screen 20 30
+    seal 20 30
+    rest grout
+    bag grout 1.18 waste 20%
+    bag seal 0.7 waste 10%
+    bag gravel 0.5 waste 10%
+    """
+  expected = """
+    Outside top: volumes by depth
+    From  To  Hole  Casing  Material  Volume
+      ft  ft    in      in             cu ft
+       0  40    14   8.625  grout      26.54
+
+    Outside top: bags to load
+    Material  Volume  Waste  With waste  Per bag  Bags
+               cu ft      %       cu ft    cu ft
+    grout      26.54     20       31.84     1.18    27
+
+    Main ring: volumes by depth
+    From  To  Hole  Casing  Material  Volume
+      ft  ft    in      in             cu ft
+       0  20     8   6.625  grout       2.20  in top
+      20  30     8   6.625  seal        1.10  screen in top
+      30  40     8   6.625  grout       1.10  in top
+
+    Main ring: bags to load
+    Material  Volume  Waste  With waste  Per bag  Bags
+               cu ft      %       cu ft    cu ft
+    seal        1.10     10        1.21      0.7     2
+    grout       3.30     20        3.95     1.18     4
+
+    Bags to buy
+    Material  Bags
+    seal         2
+    grout       31
+
+    Check before you load
+      from 0 to 20 ft, the ring is under 1 in thick; check both diameters
+      at 20 ft, grout meets the end of a screen with nothing between
+      from 20 to 30 ft, seal is against a screen
+      from 20 to 30 ft, a screen is inside top, which shuts the water out
+      from 20 to 30 ft, the ring is under 1 in thick; check both diameters
+      at 30 ft, grout meets the end of a screen with nothing between
+      from 30 to 40 ft, the ring is under 1 in thick; check both diameters
+
+    """
+  expect answer_to(input) == CommandResult { stdout: expected }
+}
+
 test "a bedrock well that's grouted shut gets a caution" with scenarios {
   input = """
     units us
@@ -242,6 +297,60 @@ test "a well with no seal or grout above its screen gets a caution" with scenari
 
     Check before you load
       no seal or grout keeps surface water out of the well
+
+    """
+  expect answer_to(input) == CommandResult { stdout: expected }
+}
+
+test "a shallow outer casing seals the surface, and a hole with a foot open isn't plugged"
+    with scenarios {
+  input = """
+    units us
+    hole 0 5 14
+    hole 5 60 8
+    hole 60 90 6
+    outer top 5 12 11
+    casing 0 60 6
+    seal 0 5 outside top
+    gravel 0 60
+    grout 60 89
+    bag grout 1.18 waste 20%
+    bag seal 0.7 waste 10%
+    bag gravel 0.5 waste 10%
+    """
+  expected = """
+    Outside top: volumes by depth
+    From  To  Hole  Casing  Material  Volume
+      ft  ft    in      in             cu ft
+       0   5    14      12  seal        1.42
+
+    Outside top: bags to load
+    Material  Volume  Waste  With waste  Per bag  Bags
+               cu ft      %       cu ft    cu ft
+    seal        1.42     10        1.56      0.7     3
+
+    Main ring: volumes by depth
+    From  To  Hole  Casing  Material  Volume
+      ft  ft    in      in             cu ft
+       0   5    11       6  gravel      2.32  in top
+       5  60     8       6  gravel      8.40
+      60  89     6    none  grout       5.70
+      89  90     6    none  open           -
+
+    Main ring: bags to load
+    Material  Volume  Waste  With waste  Per bag  Bags
+               cu ft      %       cu ft    cu ft
+    gravel     10.72     10       11.79      0.5    24
+    grout       5.70     20        6.84     1.18     6
+
+    Bags to buy
+    Material  Bags
+    gravel      24
+    seal         3
+    grout        6
+
+    Check before you load
+      from 89 to 90 ft, the hole is left open; no bags allow for fill that falls in
 
     """
   expect answer_to(input) == CommandResult { stdout: expected }
