@@ -134,7 +134,7 @@ test "any well that leaves stretches to a rest line is judged as modeled, and ne
 test "a well with one odd slice is judged as the model judges it" (well: Well, odd: Choice, at: u8)
     with scenarios {
   var nearly_sound = well.mended()
-  nearly_sound.rest.insert(Int(at) % (well.rest.size + 1), odd)
+  nearly_sound.more_cased.insert(Int(at) % (well.more_cased.size + 1), odd)
   expect_as_modeled(nearly_sound)
 }
 
@@ -161,9 +161,9 @@ test "one odd slice of an outer ring is judged as the model judges it" (
   ring: u8,
   at: u8,
 ) with scenarios {
-  var nearly_sound = well.mended(), slice = nearly_sound.first
+  var nearly_sound = well.mended(), slice = nearly_sound.first_cased
   slice.outside[Int(ring) % 3] = odd
-  nearly_sound.rest.insert(Int(at) % (well.rest.size + 1), slice)
+  nearly_sound.more_cased.insert(Int(at) % (well.more_cased.size + 1), slice)
   expect_as_modeled(nearly_sound)
 }
 
@@ -172,7 +172,7 @@ test "a hole that's plugged below the casing, or all but one slice, gets the mod
   odd: Choice,
   at: u8,
 ) with scenarios {
-  var changed = well.plugged()
+  var changed = well.with_plugged_hole()
   changed.below_casing.insert(Int(at) % (well.below_casing.size + 1), odd)
   expect_as_modeled(each(changed.without_screens(), changed).mended())
 }

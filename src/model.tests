@@ -49,8 +49,8 @@ pub data Bag { size: u8, waste: u8 }
 pub data Well {
   system: System,
   units_line: System,  // If it differs, the diameters are the other system's.
-  first: Choice,
-  rest: List<Choice>,
+  first_cased: Choice,
+  more_cased: List<Choice>,
   below_casing: List<Choice>,
   outers: [OuterChoice?; 3],
   rest_line: RestFill?,
@@ -63,8 +63,8 @@ pub data Well {
 pub fn Well.mended(self) -> Well {
   var well = Well {
     ..self,
-    first: @first.mended(),
-    rest: @rest.map(choice => choice.mended()),
+    first_cased: @first_cased.mended(),
+    more_cased: @more_cased.map(choice => choice.mended()),
     below_casing: @below_casing.map(choice => Choice {
       ..choice.mended(),
       screens: (false, false),
@@ -76,7 +76,7 @@ pub fn Well.mended(self) -> Well {
     outer = outer.map(given => OuterChoice { ..given, slip: none })
   }
 
-  var above = (well.rest.last() else well.first).contents(@system, true)
+  var above = (well.more_cased.last() else well.first_cased).contents(@system, true)
   for edit choice in well.below_casing {
     if spills_into(above, choice.contents(@system, false)) { choice.slip = none }
     above = choice.contents(@system, false)
@@ -92,7 +92,7 @@ pub data Foot { last: Choice, below: List<(Choice, Bool)> }
 pub fn Well.with_foot(self, foot: Foot) -> Well {
   Well {
     ..self,
-    rest: @rest + [foot.last],
+    more_cased: @more_cased + [foot.last],
     below_casing: foot.below.map(((choice, is_filled)) => Choice {
       ..choice,
       screens: (false, false),
@@ -118,14 +118,14 @@ pub fn Well.without_rest_line(self) -> Well { Well { ..self, rest_line: none } }
 
 pub fn Well.without_screens(self) -> Well {
   var well = self
-  well.first.screens = (false, false)
-  for edit choice in well.rest { choice.screens = (false, false) }
+  well.first_cased.screens = (false, false)
+  for edit choice in well.more_cased { choice.screens = (false, false) }
   for edit choice in well.below_casing { choice.screens = (false, false) }
   well
 }
 
 // Fills all of the hole below the casing with seal and grout.
-pub fn Well.plugged(self) -> Well {
+pub fn Well.with_plugged_hole(self) -> Well {
   Well {
     ..self,
     below_casing: @below_casing.map(choice => Choice {
@@ -139,7 +139,7 @@ pub fn Well.plugged(self) -> Well {
 // Leaves about half of the fill along each pipe to a rest line. A sound well stays sound, unless
 // that includes its screens.
 pub fn Well.leaving_to(self, fill: RestFill, seed: u16, screens_too: Bool = false) -> Well {
-  var rng = random.new(seed), cased = [@first] + @rest
+  var rng = random.new(seed), cased = [@first_cased] + @more_cased
   for edit choice in cased {
     may_leave = screens_too or choice.screens == (false, false)
     if may_leave and rng.below(2) == 0 { choice.slip = Slip.no_fill }
@@ -148,7 +148,7 @@ pub fn Well.leaving_to(self, fill: RestFill, seed: u16, screens_too: Bool = fals
     }
   }
 
-  Well { ..self, first: cased[0], rest: cased[1..], rest_line: fill }
+  Well { ..self, first_cased: cased[0], more_cased: cased[1..], rest_line: fill }
 }
 
 data OuterPipe { name: Text, last_slice: Int, outside: Int, inside: Int }
@@ -158,7 +158,7 @@ data OuterPipe { name: Text, last_slice: Int, outside: Int, inside: Int }
 fn Well.outer_pipes(self) -> List<OuterPipe> {
   var ends = @outers.filter_map(outer => outer).map(outer => {
     extra = if outer.slip == :may_pass_casing { @below_casing.size } else { 0 }
-    (Int(outer.last_slice) % (1 + @rest.size + extra), outer.slip)
+    (Int(outer.last_slice) % (1 + @more_cased.size + extra), outer.slip)
   })
 
   ends.sort_by(((last_slice, _)) => last_slice)
@@ -195,8 +195,9 @@ data Contents {
   fills: List<Fill>,
   screens: (Bool, Bool),
   outer: List<OuterContents> = [],
-  wall: Text? = none,     // In one ring's stretches, the pipe whose inside stands in for the hole.
-  is_rest: Bool = false,  // The fill is the rest line's, so it shares no row with a layer.
+  wall: Text? = none,  // In one ring's stretches, the pipe whose inside stands in for the hole.
+  // The fill is the rest line's, so it shares no row with a layer.
+  is_from_rest_line: Bool = false,
 }
 
 data OuterContents { pipes: List<Int>, fills: List<Fill> }
@@ -262,8 +263,8 @@ fn joined(stretches: [Stretch]) -> List<Stretch> {
 fn Well.stretches(self) -> List<Stretch> {
   outer_pipes = @outer_pipes()
   var slices = List<Stretch>(), top = 0
-  for at, choice in [@first] + @rest + @below_casing {
-    var has = choice.contents(@system, at <= @rest.size)
+  for at, choice in [@first_cased] + @more_cased + @below_casing {
+    var has = choice.contents(@system, at <= @more_cased.size)
     for ring, pipe in outer_pipes {
       has_pipe = at <= pipe.last_slice
       has.outer.push(OuterContents {
@@ -302,7 +303,7 @@ fn Well.ring(self, ring: Int) -> List<Stretch> {
 
     if @rest_line is some(fill) and has.pipes.size > 0 and has.fills.is_empty() {
       has.fills = [fill]
-      has.is_rest = true
+      has.is_from_rest_line = true
     }
 
     Stretch { ..stretch, has }
@@ -393,19 +394,19 @@ fn lines_for(
     .map(((top, bottom)) => "{keyword} {written(top)} {written(bottom)} {ending}")
 }
 
-table Wrong    | words: Str {
-  no_hole      | "no hole diameter is given"
-  two_holes    | "more than one hole diameter is given"
-  no_pipe      | "no casing diameter is given"
-  two_pipes    | "more than one casing diameter is given"
-  tight_pipe   | "the casing is as wide as the hole or wider"
-  jammed       | "the casing doesn't fit inside WALL"
-  loose_screen | "a screen has no casing line to give its diameter"
-  gap          | "the annulus is unfilled"
-  overlap      | "the annulus is filled more than once"
-  plugged      | "grout is against a screen"
-  sealed_off   | "rest seal would plug a screen"
-  undermined   | "the hole is left open under gravel, which would fall in"
+table Wrong      | words: Str {
+  no_hole        | "no hole diameter is given"
+  two_holes      | "more than one hole diameter is given"
+  no_pipe        | "no casing diameter is given"
+  two_pipes      | "more than one casing diameter is given"
+  tight_pipe     | "the casing is as wide as the hole or wider"
+  jammed         | "the casing doesn't fit inside WALL"
+  loose_screen   | "a screen has no casing line to give its diameter"
+  gap            | "the annulus is unfilled"
+  overlap        | "the annulus is filled more than once"
+  grouted_screen | "grout is against a screen"
+  sealed_screen  | "rest seal would plug a screen"
+  undermined     | "the hole is left open under gravel, which would fall in"
 }
 
 // It has no layer, and lies between the casing's end and the deepest depth in the file.
@@ -431,8 +432,8 @@ fn Wrong.is_in(self, stretch: Stretch, stretches: [Stretch]) -> Bool {
     :loose_screen => has.is_screened() and has.pipes.size == 0
     :gap => has.fills.size == 0 and has.holes.size > 0 and has.pipes.size > 0
     :overlap => has.fills.size == 2
-    :plugged => has.is_screened() and has.fills.has(:grout)
-    :sealed_off => has.is_screened() and has.is_rest and has.fills.has(:seal)
+    :grouted_screen => has.is_screened() and has.fills.has(:grout)
+    :sealed_screen => has.is_screened() and has.is_from_rest_line and has.fills.has(:seal)
     :undermined => is_open(stretch, stretches)
       and stretches.find_last_where(one => one.top < stretch.top and not is_open(one, stretches))
         is some(lid)
