@@ -6,9 +6,14 @@ import random
 // Numbers from the file are held in millionths.
 const million = 1_000_000
 
-table System | depth: Str | diameter: Str | volume: Str | holes: [Int; 3]                         | pipes: [Int; 3] {
-  us         | "ft"       | "in"          | "cu ft"     | [8_000_000, 9_875_000, 12_250_000]      | [4_000_000, 4_500_000, 6_625_000]
-  metric     | "m"        | "mm"          | "L"         | [200_000_000, 250_800_000, 311_150_000] | [100_000_000, 114_300_000, 168_275_000]
+table Units | depth: Str | diameter: Str | volume: Str {
+  us        | "ft"       | "in"          | "cu ft"
+  metric    | "m"        | "mm"          | "L"
+}
+
+table System | holes: [Int; 3]                         | pipes: [Int; 3] {
+  us         | [8_000_000, 9_875_000, 12_250_000]      | [4_000_000, 4_500_000, 6_625_000]
+  metric     | [200_000_000, 250_800_000, 311_150_000] | [100_000_000, 114_300_000, 168_275_000]
 }
 
 const heights = [1_000_000, 100_000, 2_500_000, 1, 30_480_000, 333_333]
@@ -44,24 +49,25 @@ pub data Choice {
   outside: [OuterFill; 3],
 }
 
-pub data Bag { size: u8, waste: u8 }
+pub data BagChoice { size: u8, waste: u8 }
 
-pub data Well {
+// The choices for a whole well. Its slices run from the top down, and at least one has casing.
+pub data Sketch {
   system: System,
-  units_line: System,  // If it differs, the diameters are the other system's.
+  units_line: Units,  // If it differs, the diameters are the other system's.
   first_cased: Choice,
   more_cased: List<Choice>,
   below_casing: List<Choice>,
   outers: [OuterChoice?; 3],
   rest_line: RestFill?,
-  bags: [Bag; 3],
+  bags: [BagChoice; 3],
   line_order: u16,
 }
 
 // Takes out the slips, except that the hole below the casing may be left open where no gravel would
 // fall in.
-pub fn Well.mended(self) -> Well {
-  var well = Well {
+pub fn Sketch.mended(self) -> Sketch {
+  var sketch = Sketch {
     ..self,
     first_cased: @first_cased.mended(),
     more_cased: @more_cased.map(choice => choice.mended()),
@@ -72,25 +78,25 @@ pub fn Well.mended(self) -> Well {
     }),
   }
 
-  for edit outer in well.outers {
+  for edit outer in sketch.outers {
     outer = outer.map(given => OuterChoice { ..given, slip: none })
   }
 
-  var above = (well.more_cased.last() else well.first_cased).contents(@system, true)
-  for edit choice in well.below_casing {
+  var above = (sketch.more_cased.last() else sketch.first_cased).contents(@system, true)
+  for edit choice in sketch.below_casing {
     if spills_into(above, choice.contents(@system, false)) { choice.slip = none }
     above = choice.contents(@system, false)
   }
 
-  well
+  sketch
 }
 
 // The casing's last slice, and those below it, which are open unless they're marked as filled.
 pub data Foot { last: Choice, below: List<(Choice, Bool)> }
 
 // Open hole is rare among the slips, so this is how to get plenty of it.
-pub fn Well.with_foot(self, foot: Foot) -> Well {
-  Well {
+pub fn Sketch.with_foot(self, foot: Foot) -> Sketch {
+  Sketch {
     ..self,
     more_cased: @more_cased + [foot.last],
     below_casing: foot.below.map(((choice, is_filled)) => Choice {
@@ -112,21 +118,21 @@ fn Choice.mended(self) -> Choice {
   choice
 }
 
-pub fn Well.without_outers(self) -> Well { Well { ..self, outers: [none, none, none] } }
+pub fn Sketch.without_outers(self) -> Sketch { Sketch { ..self, outers: [none, none, none] } }
 
-pub fn Well.without_rest_line(self) -> Well { Well { ..self, rest_line: none } }
+pub fn Sketch.without_rest_line(self) -> Sketch { Sketch { ..self, rest_line: none } }
 
-pub fn Well.without_screens(self) -> Well {
-  var well = self
-  well.first_cased.screens = (false, false)
-  for edit choice in well.more_cased { choice.screens = (false, false) }
-  for edit choice in well.below_casing { choice.screens = (false, false) }
-  well
+pub fn Sketch.without_screens(self) -> Sketch {
+  var sketch = self
+  sketch.first_cased.screens = (false, false)
+  for edit choice in sketch.more_cased { choice.screens = (false, false) }
+  for edit choice in sketch.below_casing { choice.screens = (false, false) }
+  sketch
 }
 
 // Fills all of the hole below the casing with seal and grout.
-pub fn Well.with_plugged_hole(self) -> Well {
-  Well {
+pub fn Sketch.with_plugged_hole(self) -> Sketch {
+  Sketch {
     ..self,
     below_casing: @below_casing.map(choice => Choice {
       ..choice,
@@ -138,7 +144,7 @@ pub fn Well.with_plugged_hole(self) -> Well {
 
 // Leaves about half of the fill along each pipe to a rest line. A sound well stays sound, unless
 // that includes its screens.
-pub fn Well.leaving_to(self, fill: RestFill, seed: u16, screens_too: Bool = false) -> Well {
+pub fn Sketch.leaving_to(self, fill: RestFill, seed: u16, screens_too: Bool = false) -> Sketch {
   var rng = random.new(seed), cased = [@first_cased] + @more_cased
   for edit choice in cased {
     may_leave = screens_too or choice.screens == (false, false)
@@ -148,14 +154,14 @@ pub fn Well.leaving_to(self, fill: RestFill, seed: u16, screens_too: Bool = fals
     }
   }
 
-  Well { ..self, first_cased: cased[0], more_cased: cased[1..], rest_line: fill }
+  Sketch { ..self, first_cased: cased[0], more_cased: cased[1..], rest_line: fill }
 }
 
 data OuterPipe { name: Text, last_slice: Int, outside: Int, inside: Int }
 
 // Returns the outer casings from the outside in. Without slips, they all fit between the narrowest
 // hole and the widest casing.
-fn Well.outer_pipes(self) -> List<OuterPipe> {
+fn Sketch.outer_pipes(self) -> List<OuterPipe> {
   var ends = @outers.filter_map(outer => outer).map(outer => {
     extra = if outer.slip == :may_pass_casing { @below_casing.size } else { 0 }
     (Int(outer.last_slice) % (1 + @more_cased.size + extra), outer.slip)
@@ -260,7 +266,7 @@ fn joined(stretches: [Stretch]) -> List<Stretch> {
   found
 }
 
-fn Well.stretches(self) -> List<Stretch> {
+fn Sketch.stretches(self) -> List<Stretch> {
   outer_pipes = @outer_pipes()
   var slices = List<Stretch>(), top = 0
   for at, choice in [@first_cased] + @more_cased + @below_casing {
@@ -284,8 +290,7 @@ fn Well.stretches(self) -> List<Stretch> {
 // Returns the stretches with one ring's own wall, pipe, screens and fill. The main ring is the
 // last.
 fn Well.ring(self, ring: Int) -> List<Stretch> {
-  outer_pipes = @outer_pipes()
-  @stretches().map(stretch => {
+  @stretches.map(stretch => {
     var has = stretch.has
     if stretch.has.outer.get(ring) is some(own) {
       has = Contents {
@@ -297,8 +302,8 @@ fn Well.ring(self, ring: Int) -> List<Stretch> {
     }
 
     if ring > 0 and stretch.has.outer[ring - 1].pipes.size > 0 {
-      has.holes = [outer_pipes[ring - 1].inside]
-      has.wall = outer_pipes[ring - 1].name
+      has.holes = [@outer_pipes[ring - 1].inside]
+      has.wall = @outer_pipes[ring - 1].name
     }
 
     if @rest_line is some(fill) and has.pipes.size > 0 and has.fills.is_empty() {
@@ -312,14 +317,37 @@ fn Well.ring(self, ring: Int) -> List<Stretch> {
 
 // The stretches that a sound well's ring has as its rows. No other ring's lines break them.
 fn Well.rows(self, ring: Int) -> List<Stretch> {
-  is_main = ring == @outer_pipes().size
+  is_main = ring == @outer_pipes.size
   var own = @ring(ring)
   for edit stretch in own { stretch.has.outer.clear() }
   joined(own).filter(row => if is_main { not row.has.is_bare() } else { row.has.pipes.size > 0 })
 }
 
-fn Well.bag_size(self, fill: Fill) -> Int { bag_sizes[Int(@bags[Int(fill)].size) % bag_sizes.size] }
-fn Well.waste(self, fill: Fill) -> Int { wastes[Int(@bags[Int(fill)].waste) % wastes.size] }
+data Bag { size: Int, waste: Int }
+
+pub data Well {
+  units: Units,
+  stretches: List<Stretch>,      // from the top down
+  outer_pipes: List<OuterPipe>,  // from the outside in
+  rest_line: RestFill?,
+  bags: List<Bag>,  // one for each Fill, in order
+}
+
+fn Well.bag_size(self, fill: Fill) -> Int { @bags[Int(fill)].size }
+fn Well.waste(self, fill: Fill) -> Int { @bags[Int(fill)].waste }
+
+pub fn Sketch.well(self) -> Well {
+  Well {
+    units: @units_line,
+    stretches: @stretches(),
+    outer_pipes: @outer_pipes(),
+    rest_line: @rest_line,
+    bags: @bags.map(bag => Bag {
+      size: bag_sizes[Int(bag.size) % bag_sizes.size],
+      waste: wastes[Int(bag.waste) % wastes.size],
+    }),
+  }
+}
 
 fn written(millionths: Int) -> Text {
   var text = "{millionths / million}.{(millionths % million).zero_pad(6)}"
@@ -342,28 +370,28 @@ fn runs(stretches: [Stretch], is_in: fn(Stretch) -> Bool) -> List<(Int, Int)> {
 }
 
 // Each line is as long as it can be, so layers cross changes of diameter. The lines are shuffled.
-pub fn Well.file(self) -> Text {
-  stretches = @stretches()
-  var lines: List<Text> = ["units {@units_line.name}"]
+pub fn Well.file(self, line_order: u16) -> Text {
+  widths = Set.of(@stretches.flat_map(stretch => stretch.has.holes + stretch.has.pipes))
+  var lines: List<Text> = ["units {@units.name}"]
   for index in 0..2 {
-    for width in @system.holes[..] + @system.pipes[..] {
-      lines += lines_for(stretches, "hole", written(width), has => has.holes.get(index) == width)
-      lines += lines_for(stretches, "casing", written(width), has => has.pipes.get(index) == width)
+    for width in widths {
+      lines += lines_for(@stretches, "hole", written(width), has => has.holes.get(index) == width)
+      lines += lines_for(@stretches, "casing", written(width), has => has.pipes.get(index) == width)
     }
 
     for fill in Fill.all {
-      lines += lines_for(stretches, fill.name, "", has => has.fills.get(index) == fill)
+      lines += lines_for(@stretches, fill.name, "", has => has.fills.get(index) == fill)
     }
   }
 
-  for ring, pipe in @outer_pipes() {
-    (_, bottom) = runs(stretches, stretch => stretch.has.outer[ring].pipes.size > 0)[0]
+  for ring, pipe in @outer_pipes {
+    (_, bottom) = runs(@stretches, stretch => stretch.has.outer[ring].pipes.size > 0)[0]
     lines.push("outer {pipe.name} {written(bottom)} {written(pipe.outside)} {written(pipe.inside)}")
     ending = "outside {pipe.name}"
     for index in 0..2 {
       for fill in Fill.all {
         lines += lines_for(
-          stretches,
+          @stretches,
           fill.name,
           ending,
           has => has.outer[ring].fills.get(index) == fill,
@@ -372,14 +400,14 @@ pub fn Well.file(self) -> Text {
     }
   }
 
-  lines += lines_for(stretches, "screen", "", has => has.screens.0)
-  lines += lines_for(stretches, "screen", "", has => has.screens.1)
+  lines += lines_for(@stretches, "screen", "", has => has.screens.0)
+  lines += lines_for(@stretches, "screen", "", has => has.screens.1)
   if @rest_line is some(fill) { lines.push("rest {fill.name}") }
   for fill in Fill.all {
     lines.push("bag {fill.name} {written(@bag_size(fill))} waste {written(@waste(fill))}%")
   }
 
-  var rng = random.new(@line_order)
+  var rng = random.new(line_order)
   rng.shuffle(edit lines)
   lines.join("\n")
 }
@@ -464,18 +492,17 @@ fn OuterWrong.is_in(self, stretch: Stretch, whole_well: [Stretch]) -> Bool {
 }
 
 fn Well.depths(self, top: Int, bottom: Int) -> Text {
-  "from {written(top)} to {written(bottom)} {@units_line.depth}"
+  "from {written(top)} to {written(bottom)} {@units.depth}"
 }
 
 fn Well.complaints(self) -> List<Text> {
-  stretches = @stretches()
   var found = List<(Int, Text)>()
-  names = @outer_pipes().map(pipe => pipe.name)
+  names = @outer_pipes.map(pipe => pipe.name)
   for ring, name in names {
     own = @ring(ring)
     for wrong in OuterWrong.all {
       words = wrong.words.replace("PIPE", name).replace("WALL", names.get(ring - 1) else "")
-      for (top, bottom) in runs(own, stretch => wrong.is_in(stretch, stretches)) {
+      for (top, bottom) in runs(own, stretch => wrong.is_in(stretch, @stretches)) {
         found.push((top, "  {@depths(top, bottom)}{words}\n"))
       }
     }
@@ -484,7 +511,7 @@ fn Well.complaints(self) -> List<Text> {
   main_ring = @ring(names.size)
   for wrong in Wrong.all {
     words = wrong.words.replace("WALL", names.last() else "")
-    judged = if wrong is :no_hole | :two_holes { stretches } else { main_ring }
+    judged = if wrong is :no_hole | :two_holes { @stretches } else { main_ring }
     for (top, bottom) in runs(judged, stretch => wrong.is_in(stretch, judged)) {
       found.push((top, "  {@depths(top, bottom)}, {words}\n"))
     }
@@ -498,7 +525,7 @@ fn real(millionths: Int) -> F64 { F64(millionths) / 1e6 }
 // In cubic feet or liters.
 fn Well.volume(self, stretch: Stretch) -> F64 {
   // A foot is 12 inches, a meter is 1,000 millimeters, and a cubic meter is 1,000 liters.
-  (per_depth, per_cube) = if @units_line == :us { (12.0, 1.0) } else { (1000.0, 1000.0) }
+  (per_depth, per_cube) = if @units == :us { (12.0, 1.0) } else { (1000.0, 1000.0) }
   outer = real(stretch.has.holes[0]) / 2.0 / per_depth
   inner = real(stretch.has.pipes.first() else 0) / 2.0 / per_depth
   pi * (outer * outer - inner * inner) * real(stretch.bottom - stretch.top) * per_cube
@@ -537,13 +564,13 @@ fn lets_runoff_in(main_rows: [Stretch]) -> Bool {
 
 fn Well.row_cautions(self, ring: Int, doubts_units: Bool) -> List<Text> {
   rows = @rows(ring)
-  outside = @outer_pipes().get(ring).map(pipe => " outside {pipe.name}") else ""
-  thinnest = if @units_line == :us { 1 } else { 25 }
+  outside = @outer_pipes.get(ring).map(pipe => " outside {pipe.name}") else ""
+  thinnest = if @units == :us { 1 } else { 25 }
   var lines = List<Text>()
   for at, stretch in rows {
     pair = rows[max(at - 1, 0)..at + 1]
     if pair.any(one => one.has.is_screened()) and pair.any(one => one.has.fills.has(:grout)) {
-      place = "at {written(stretch.top)} {@units_line.depth}"
+      place = "at {written(stretch.top)} {@units.depth}"
       lines.push("{place}, grout meets the end of a screen with nothing between")
     }
 
@@ -563,7 +590,7 @@ fn Well.row_cautions(self, ring: Int, doubts_units: Bool) -> List<Text> {
     if not doubts_units
         and stretch.has.pipes is [pipe]
         and (stretch.has.holes[0] - pipe) / 2 < thinnest * million {
-      words = "the ring is under {thinnest} {@units_line.diameter} thick; check both diameters"
+      words = "the ring is under {thinnest} {@units.diameter} thick; check both diameters"
       lines.push("{depths}{outside}, {words}")
     }
   }
@@ -572,28 +599,27 @@ fn Well.row_cautions(self, ring: Int, doubts_units: Bool) -> List<Text> {
 }
 
 fn Well.cautions(self, main_rows: [Stretch]) -> List<Text> {
-  stretches = @stretches()
   var lines = List<Text>()
-  holes = stretches.flat_map(stretch => stretch.has.holes)
-  if @units_line == :us and holes.any(hole => hole > 60 * million) {
+  holes = @stretches.flat_map(stretch => stretch.has.holes)
+  if @units == :us and holes.any(hole => hole > 60 * million) {
     lines.push("a hole diameter is over 60 in; check the units line")
   }
 
-  if @units_line == :metric and holes.any(hole => hole < 50 * million) {
+  if @units == :metric and holes.any(hole => hole < 50 * million) {
     lines.push("a hole diameter is under 50 mm; check the units line")
   }
 
   doubts_units = not lines.is_empty()
-  all_rows = List.filled_by(@outer_pipes().size + 1, ring => @rows(ring)).flat_map(rows => rows)
+  all_rows = List.filled_by(@outer_pipes.size + 1, ring => @rows(ring)).flat_map(rows => rows)
   for fill in Fill.all {
     is_used = all_rows.any(row => row.has.fills.has(fill))
-    if is_used and @bag_size(fill) > (if @units_line == :us { 10 } else { 300 }) * million {
-      given = "a bag of {fill.name} is given as {written(@bag_size(fill))} {@units_line.volume}"
+    if is_used and @bag_size(fill) > (if @units == :us { 10 } else { 300 }) * million {
+      given = "a bag of {fill.name} is given as {written(@bag_size(fill))} {@units.volume}"
       lines.push("{given}; check that this is its volume, not its weight")
     }
   }
 
-  for ring in 0..=@outer_pipes().size { lines += @row_cautions(ring, doubts_units) }
+  for ring in 0..=@outer_pipes.size { lines += @row_cautions(ring, doubts_units) }
 
   uncased = main_rows.filter(row => row.has.pipes.is_empty())
   has_inlet =
@@ -603,7 +629,7 @@ fn Well.cautions(self, main_rows: [Stretch]) -> List<Text> {
     lines.push("{depths}, the hole is plugged, and no screen lets water in")
   }
 
-  if @outer_pipes().is_empty() and lets_runoff_in(main_rows) {
+  if @outer_pipes.is_empty() and lets_runoff_in(main_rows) {
     lines.push("no seal or grout keeps surface water out of the well")
   }
 
@@ -611,8 +637,8 @@ fn Well.cautions(self, main_rows: [Stretch]) -> List<Text> {
 }
 
 fn Well.report(self) -> Text {
-  (depth, diameter, volume) = (@units_line.depth, @units_line.diameter, @units_line.volume)
-  var titles = @outer_pipes().map(pipe => "Outside {pipe.name}")
+  (depth, diameter, volume) = (@units.depth, @units.diameter, @units.volume)
+  var titles = @outer_pipes.map(pipe => "Outside {pipe.name}")
   titles.push("Main ring")
   has_outers = titles.size > 1
   var lines = List<Text>(), totals = Map<Fill, F64>()
@@ -650,10 +676,12 @@ fn Well.report(self) -> Text {
 pub data Outcome { exit_code: Int = 0, report: Text = "", stderr: Text = "" }
 
 pub fn Well.outcome(self) -> Outcome {
-  stretches = @stretches()
   var lacks = ""
-  if stretches.all(one => one.has.holes.is_empty()) { lacks.add("annulus: there's no hole line\n") }
-  if stretches.all(one => one.has.pipes.is_empty()) {
+  if @stretches.all(one => one.has.holes.is_empty()) {
+    lacks.add("annulus: there's no hole line\n")
+  }
+
+  if @stretches.all(one => one.has.pipes.is_empty()) {
     lacks.add("annulus: there's no casing line\n")
   }
 
