@@ -176,4 +176,4 @@ The proofs stop where figures become text. They say which figures and units src/
 - That a `rest` line with nothing to fill leaves the report the same, word for word.
 - That 100,000 lines or outer casings get a prompt answer, whether they lie end to end or overlap, and that the largest numbers get one too.
 
-The tests compare the whole command with a separate model, src/model.tests, on generated wells. Those have up to three outer casings or none, either `rest` line or none, both units, the wrong units line, unlikely bags, fractional depths, every fault, overlapping screens, thin rings, no surface seal, ledges, and open or plugged hole below the casing, and every word and figure of the output has to match.
+The tests compare the whole command with a separate model, src/model, on generated wells. Those have up to three outer casings or none, either `rest` line or none, both units, the wrong units line, unlikely bags, fractional depths, every fault, overlapping screens, thin rings, no surface seal, ledges, and open or plugged hole below the casing, and every word and figure of the output has to match.
