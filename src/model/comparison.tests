@@ -1,11 +1,14 @@
-// Compares the whole command with a model, on generated wells.
+// Compares the whole command with a model, on generated wells. sketches.tests draws a well,
+// well_file.tests writes its file, and expected.tests works out the answer that it should get.
 import server/scenarios { run_command }
 import /src/main { with_tool }
+import ./expected { Outcome }
 import ./sketches { Choice, Foot, OuterChoice, OuterFill, Sketch }
-import ./wells { Outcome, RestFill }
+import ./well_file
+import ./wells { RestFill }
 
 fn outcome_of(sketch: Sketch) -> Outcome {
-  ran = run_command("-", input: sketch.well().file(sketch.line_order))
+  ran = run_command("-", input: well_file.of(sketch.well(), sketch.line_order))
   report = ran.stdout.lines().map(line => line.words().list().join(" ")).join("\n")
   Outcome { exit_code: ran.exit_code, report, stderr: ran.stderr }
 }
@@ -18,7 +21,7 @@ fn expect_as_modeled(given: Sketch) {
   }
 
   with_tool(() => {
-    for sketch in variants { expect outcome_of(sketch) == sketch.well().outcome() }
+    for sketch in variants { expect outcome_of(sketch) == expected.outcome(sketch.well()) }
   })
 }
 
@@ -30,7 +33,7 @@ test "a sound well gets the model's whole report" (sketch: Sketch) with scenario
   sound = each(sketch.without_outers(), sketch).mended()
   with_tool(() => {
     outcome = outcome_of(sound)
-    expect outcome.exit_code == 0 and outcome == sound.well().outcome()
+    expect outcome.exit_code == 0 and outcome == expected.outcome(sound.well())
   })
 }
 
@@ -42,7 +45,7 @@ test "a sound well that leaves stretches to a rest line gets the model's whole r
   sound = each(sketch.without_outers(), sketch).mended().leaving_to(fill, seed)
   with_tool(() => {
     outcome = outcome_of(sound)
-    expect outcome.exit_code == 0 and outcome == sound.well().outcome()
+    expect outcome.exit_code == 0 and outcome == expected.outcome(sound.well())
   })
 }
 
@@ -55,7 +58,7 @@ test "any well that leaves stretches to a rest line is judged as modeled, and ne
   changed = each(sketch, sketch.mended()).leaving_to(fill, seed, screens_too)
   with_tool(() => {
     outcome = outcome_of(changed)
-    expect outcome == changed.well().outcome() and not outcome.stderr.contains("unfilled")
+    expect outcome == expected.outcome(changed.well()) and not outcome.stderr.contains("unfilled")
   })
 }
 

@@ -1,8 +1,8 @@
 // Draws wells for the model, from generated choices. Nothing here works out an answer.
 import random
+import ./expected { spills_into }
 import ./wells {
   Bag, Contents, Fill, OuterContents, OuterPipe, RestFill, Stretch, Units, Well, joined,
-  spills_into,
 }
 
 table System | holes: [Int; 3]                         | pipes: [Int; 3] {
