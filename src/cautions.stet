@@ -43,7 +43,7 @@ pub table thinnest_ring(units: Units) -> Length {
 }
 
 fn is_thin(row: Row, units: Units) -> Bool {
-  row.casing is some(pipe) and row.wall - pipe < 2 * thinnest_ring(units)
+  row.pipe is some(pipe) and row.wall - pipe < 2 * thinnest_ring(units)
 }
 
 fn is_grout_beside_screen(row: Row, neighbor: Row) -> Bool {
@@ -79,7 +79,7 @@ fn is_sealed(row: Row) -> Bool { row.material == :seal or row.material == :grout
 // Returns the hole below the casing, if it's the only way in for water and all of it is sealed.
 fn plugged_hole(main_rows: [Row]) -> Span? {
   if main_rows.any(row => row.has_screen) { return none }
-  uncased = main_rows.filter(row => row.casing is none)
+  uncased = main_rows.filter(row => row.pipe is none)
   if not uncased.all(row => is_sealed(row)) { return none }
 
   top = try uncased.map(row => row.span.top).min()
@@ -89,7 +89,7 @@ fn plugged_hole(main_rows: [Row]) -> Span? {
 
 // Seal or grout lies above the first depth where water could get into the casing.
 fn has_surface_seal(main_rows: [Row]) -> Bool {
-  inlet = main_rows.find_where(row => row.has_screen or row.casing is none) else main_rows.size
+  inlet = main_rows.find_where(row => row.has_screen or row.pipe is none) else main_rows.size
   main_rows[..inlet].any(row => is_sealed(row))
 }
 

@@ -26,33 +26,33 @@ pub data Finding { ring: Frozen<Ring>, fault: Fault, span: Span }
 // These are about the drilled hole, whichever ring's wall it is.
 fn Fault.is_about_hole(self) -> Bool { self is :no_hole | :hole_twice }
 
-// The casing just above is at least as wide as the hole just below, and each has a single diameter.
+// The pipe just above is at least as wide as the wall just below, and each has a single diameter.
 fn is_ledge(above: Level, below: Level) -> Bool {
-  above.casing is some(casing)
-    and not above.has_second_casing
-    and below.hole is some(hole)
-    and not below.has_second_hole
-    and hole <= casing
+  above.pipe is some(pipe)
+    and not above.has_second_pipe
+    and below.wall is some(wall)
+    and not below.has_second_wall
+    and wall <= pipe
 }
 
 // `above` is the level just above this one, and `is_above_too` says whether that has the fault.
 pub fn Fault.is_at(self, ring: Ring, level: Level, above: Level, is_above_too: Bool) -> Bool {
-  is_tight = level.casing is some(casing) and level.hole is some(hole) and casing >= hole
+  is_tight = level.pipe is some(pipe) and level.wall is some(wall) and pipe >= wall
   match self {
-    :no_hole => ring.is_main() and level.hole is none
-    :hole_twice => ring.is_main() and level.has_second_hole
-    :no_casing => level.casing is none and not level.is_below_casing and not level.has_screen
-    :casing_twice => level.has_second_casing
+    :no_hole => ring.is_main() and level.wall is none
+    :hole_twice => ring.is_main() and level.has_second_wall
+    :no_casing => level.pipe is none and not level.is_below_pipe and not level.has_screen
+    :casing_twice => level.has_second_pipe
     :casing_too_wide => is_tight and not level.is_in_outer
     :no_fit => is_tight and level.is_in_outer
-    :screen_off_casing => level.has_screen and level.casing is none
-    :unfilled => level.material is none and level.hole is not none and level.casing is not none
+    :screen_off_casing => level.has_screen and level.pipe is none
+    :unfilled => level.material is none and level.wall is not none and level.pipe is not none
     :filled_twice => level.has_second_layer
-    :fill_below_pipe => not ring.is_main() and level.is_below_casing and level.material is not none
+    :fill_below_pipe => not ring.is_main() and level.is_below_pipe and level.material is not none
     :pipe_too_deep => level.is_too_deep
     :grout_on_screen => level.has_screen and level.has_grout
     :rest_seal_on_screen => level.has_screen and level.has_rest_seal
-    :open_under_gravel => level.is_below_casing
+    :open_under_gravel => level.is_below_pipe
       and level.material is none
       and (is_above_too or (above.has_gravel and not is_ledge(above, level)))
   }
@@ -63,13 +63,13 @@ spec fn is_open(design: Design, ring: Ring, top: Depth, depth: Depth) -> Bool {
   own = true_rings.lines(design, ring)
   top <= depth
     and true_rings.goes_below(design, ring, depth)
-    and own.casings.all(pipe => pipe.span.bottom <= top)
+    and own.pipes.all(pipe => pipe.span.bottom <= top)
     and own.layers.all(layer => layer.span.bottom <= top or depth < layer.span.top)
 }
 
 // Just one casing line ends at this depth, and the one wall below it is no wider.
 spec fn stands_on_ledge(design: Design, ring: Ring, depth: Depth) -> Bool {
-  true_rings.lines(design, ring).casings.filter(pipe => pipe.span.bottom == depth) is [pipe]
+  true_rings.lines(design, ring).pipes.filter(pipe => pipe.span.bottom == depth) is [pipe]
     and true_rings.walls(design, ring, depth) is [wall]
     and wall <= pipe.diameter
 }
@@ -81,24 +81,23 @@ pub spec fn is_at_fault(design: Design, ring: Ring, fault: Fault, depth: Depth) 
   is_main = ring.pipe is none
   holes = design.holes.count(hole => hole.span.covers(depth))
   walls = true_rings.walls(design, ring, depth)
-  casings = own.casings.count(pipe => pipe.span.covers(depth))
+  pipes = own.pipes.count(pipe => pipe.span.covers(depth))
   layers = own.layers.count(layer => layer.span.covers(depth))
   is_screened = own.screens.any(screen => screen.covers(depth))
   is_tight = any wall in walls {
-    any pipe in own.casings { pipe.span.covers(depth) and pipe.diameter >= wall }
+    any pipe in own.pipes { pipe.span.covers(depth) and pipe.diameter >= wall }
   }
 
   match fault {
     :no_hole => is_main and holes == 0 and true_rings.file_goes_below(design, depth)
     :hole_twice => is_main and holes > 1
-    :no_casing =>
-      casings == 0 and not is_screened and own.casings.any(pipe => depth < pipe.span.top)
-    :casing_twice => casings > 1
+    :no_casing => pipes == 0 and not is_screened and own.pipes.any(pipe => depth < pipe.span.top)
+    :casing_twice => pipes > 1
     :casing_too_wide => is_tight and not true_rings.is_in_outer(ring, depth)
     :no_fit => is_tight and true_rings.is_in_outer(ring, depth)
-    :screen_off_casing => is_screened and casings == 0
+    :screen_off_casing => is_screened and pipes == 0
     :unfilled => walls.size > 0
-      and casings > 0
+      and pipes > 0
       and layers == 0
       and true_rings.rest_at(design, ring, depth) is none
     :filled_twice => layers > 1
@@ -147,7 +146,7 @@ proof fn gravel_rules_agree(design: Design, ring: Ring, depth: Depth) {
 
   claim is_at_fault(design, ring, :open_under_gravel, depth)
     == (true_rings.goes_below(design, ring, depth)
-      and level.is_below_casing
+      and level.is_below_pipe
       and level.material is none
       and (is_at_fault_above(design, ring, :open_under_gravel, depth)
         or (above.has_gravel and not is_ledge(above, level))))
@@ -155,12 +154,12 @@ proof fn gravel_rules_agree(design: Design, ring: Ring, depth: Depth) {
   own = true_rings.lines(design, ring)
   prove is_open(design, ring, depth, depth)
     == (true_rings.goes_below(design, ring, depth)
-      and level.is_below_casing
+      and level.is_below_pipe
       and level.material is none)
   if depth > 0 and is_open(design, ring, depth, depth) {
     // Below the casing, the pipe just above is the one that ends here.
-    prove own.casings.filter(pipe => pipe.span.bottom == depth)
-      == own.casings.filter(pipe => pipe.span.covers(depth - step))
+    prove own.pipes.filter(pipe => pipe.span.bottom == depth)
+      == own.pipes.filter(pipe => pipe.span.covers(depth - step))
     prove above.has_gravel
       == own.layers.any(layer => layer.material == :gravel and layer.span.bottom == depth)
   }
@@ -355,7 +354,7 @@ spec fn times_filled(design: Design, outside: Text?, depth: Depth) -> Int {
 proof fn is_filled_once(design: Design, ring: Ring, pipe: Section, depth: Depth) {
   own = true_rings.lines(design, ring)
 
-  require is_sound_in(design, ring), own.casings.has(pipe), pipe.span.covers(depth)
+  require is_sound_in(design, ring), own.pipes.has(pipe), pipe.span.covers(depth)
 
   claim times_filled(design, ring.pipe?.name, depth) == 1
 

@@ -5,10 +5,11 @@
 // sort. So the work for n lines grows as n log n.
 import ./design { Depth, Diameter, Layer, Material, Sealant, Section, Span }
 
-// Lines of a design that lie together, such as one ring's.
+// Lines of a design that lie together, such as one ring's. A pipe is the well's casing or an outer
+// one.
 pub data Lines {
   holes: List<Section> = [],
-  casings: List<Section> = [],
+  pipes: List<Section> = [],
   screens: List<Span> = [],
   layers: List<Layer> = [],
 }
@@ -16,47 +17,47 @@ pub data Lines {
 // What the lines put at one depth. It stays this small however many lines overlap there.
 // Where the design is sound, there's no second of anything.
 pub data Level {
-  hole: Diameter? = none,      // the narrowest
-  casing: Diameter? = none,    // the widest
+  wall: Diameter? = none,      // the narrowest
+  pipe: Diameter? = none,      // the widest
   material: Material? = none,  // the first in the file
-  has_second_hole: Bool = false,
-  has_second_casing: Bool = false,
+  has_second_wall: Bool = false,
+  has_second_pipe: Bool = false,
   has_second_layer: Bool = false,
   has_gravel: Bool = false,
   has_grout: Bool = false,
   has_rest_seal: Bool = false,
   has_screen: Bool = false,
-  is_below_casing: Bool = true,
-  is_in_outer: Bool = false,  // `hole` is the inside of an outer casing
-  is_too_deep: Bool = false,  // `casing` is an outer one, below the end of the well's own
+  is_below_pipe: Bool = true,
+  is_in_outer: Bool = false,  // The wall is the inside of an outer casing, and not the hole.
+  is_too_deep: Bool = false,  // The pipe is an outer casing, below the end of the well's own.
 }
 
 // What two sets of lines put at a depth between them.
 fn Level.plus(self, other: Level) -> Level {
   var both = Level {
-    hole: @hole else other.hole,
-    casing: @casing else other.casing,
+    wall: @wall else other.wall,
+    pipe: @pipe else other.pipe,
     material: @material else other.material,
-    has_second_hole: @has_second_hole or other.has_second_hole,
-    has_second_casing: @has_second_casing or other.has_second_casing,
+    has_second_wall: @has_second_wall or other.has_second_wall,
+    has_second_pipe: @has_second_pipe or other.has_second_pipe,
     has_second_layer: @has_second_layer or other.has_second_layer,
     has_gravel: @has_gravel or other.has_gravel,
     has_grout: @has_grout or other.has_grout,
     has_rest_seal: @has_rest_seal or other.has_rest_seal,
     has_screen: @has_screen or other.has_screen,
-    is_below_casing: @is_below_casing and other.is_below_casing,
+    is_below_pipe: @is_below_pipe and other.is_below_pipe,
     is_in_outer: @is_in_outer or other.is_in_outer,
     is_too_deep: @is_too_deep or other.is_too_deep,
   }
 
-  if @hole is some(one) and other.hole is some(another) {
-    both.hole = min(one, another)
-    both.has_second_hole = true
+  if @wall is some(one) and other.wall is some(another) {
+    both.wall = min(one, another)
+    both.has_second_wall = true
   }
 
-  if @casing is some(one) and other.casing is some(another) {
-    both.casing = max(one, another)
-    both.has_second_casing = true
+  if @pipe is some(one) and other.pipe is some(another) {
+    both.pipe = max(one, another)
+    both.has_second_pipe = true
   }
 
   if @material is not none and other.material is not none { both.has_second_layer = true }
@@ -66,7 +67,7 @@ fn Level.plus(self, other: Level) -> Level {
 // Adds the rest line's material, if there's a pipe here with no layer around it.
 pub fn Level.with_rest(self, rest: Sealant?) -> Level {
   material = rest else return self
-  if @casing is none or @material is not none { return self }
+  if @pipe is none or @material is not none { return self }
   Level { ..self, material, has_grout: material == :grout, has_rest_seal: material == :seal }
 }
 
@@ -74,26 +75,26 @@ pub data Piece { span: Span, level: Level }
 
 pub spec fn level_at(lines: Lines, depth: Depth) -> Level {
   holes = lines.holes.filter(hole => hole.span.covers(depth)).map(hole => hole.diameter)
-  casings = lines.casings.filter(pipe => pipe.span.covers(depth)).map(pipe => pipe.diameter)
+  pipes = lines.pipes.filter(pipe => pipe.span.covers(depth)).map(pipe => pipe.diameter)
   materials = lines.layers.filter(layer => layer.span.covers(depth)).map(layer => layer.material)
   Level {
-    hole: holes.min(),
-    casing: casings.max(),
+    wall: holes.min(),
+    pipe: pipes.max(),
     material: materials.first(),
-    has_second_hole: holes.size > 1,
-    has_second_casing: casings.size > 1,
+    has_second_wall: holes.size > 1,
+    has_second_pipe: pipes.size > 1,
     has_second_layer: materials.size > 1,
     has_gravel: materials.has(:gravel),
     has_grout: materials.has(:grout),
     has_screen: lines.screens.any(screen => screen.covers(depth)),
-    is_below_casing: lines.casings.all(pipe => pipe.span.bottom <= depth),
+    is_below_pipe: lines.pipes.all(pipe => pipe.span.bottom <= depth),
   }
 }
 
 // Some line goes deeper than `depth`.
 pub spec fn goes_below(lines: Lines, depth: Depth) -> Bool {
   lines.holes.any(hole => depth < hole.span.bottom)
-    or lines.casings.any(pipe => depth < pipe.span.bottom)
+    or lines.pipes.any(pipe => depth < pipe.span.bottom)
     or lines.screens.any(screen => depth < screen.bottom)
     or lines.layers.any(layer => depth < layer.span.bottom)
 }
@@ -185,19 +186,19 @@ fn cut_lines(lines: Lines) -> List<List<Piece>> {
   for at, hole in lines.holes {
     invariant are_cuts_of(cuts, Lines { holes: lines.holes[..at] })
 
-    cuts.push(cut_line(hole.span, Level { hole: hole.diameter }))
+    cuts.push(cut_line(hole.span, Level { wall: hole.diameter }))
   }
 
-  for at, pipe in lines.casings {
+  for at, pipe in lines.pipes {
     invariant are_cuts_of(cuts, Lines {
       ..lines,
-      casings: lines.casings[..at],
+      pipes: lines.pipes[..at],
       screens: [],
       layers: [],
     })
 
-    above = Level { is_below_casing: false }
-    cuts.push(cut_line(pipe.span, Level { ..above, casing: pipe.diameter }, above))
+    above = Level { is_below_pipe: false }
+    cuts.push(cut_line(pipe.span, Level { ..above, pipe: pipe.diameter }, above))
   }
 
   for at, screen in lines.screens {

@@ -4,7 +4,7 @@ test "a design is cut wherever anything starts or ends" {
   well = sound_well()
   pieces = cut(Lines {
     holes: well.holes,
-    casings: well.casings,
+    pipes: well.casings,
     screens: well.screens,
     layers: well.layers,
   })
@@ -13,12 +13,12 @@ test "a design is cut wherever anything starts or ends" {
   expect pieces[5] == Piece {
     span: span(80, 95),
     level: Level {
-      hole: 10,
-      casing: 4,
+      wall: 10,
+      pipe: 4,
       material: :gravel,
       has_gravel: true,
       has_screen: true,
-      is_below_casing: false,
+      is_below_pipe: false,
     },
   }
 }
@@ -26,7 +26,7 @@ test "a design is cut wherever anything starts or ends" {
 test "gaps and overlaps get pieces of their own, whatever the order" {
   pieces = cut(Lines {
     holes: [section(5, 30, 8)],
-    casings: [],
+    pipes: [],
     screens: [],
     layers: [layer(:seal, 15, 30), layer(:grout, 5, 20)],
   })
@@ -37,16 +37,16 @@ test "gaps and overlaps get pieces of their own, whatever the order" {
   expect pieces.map(piece => piece.level.has_grout) == [false, true, true, false]
 }
 
-expect cut(Lines { holes: [], casings: [], screens: [], layers: [] }).is_empty()
+expect cut(Lines { holes: [], pipes: [], screens: [], layers: [] }).is_empty()
 
 test "where lines overlap, the narrowest hole and the widest casing are kept" {
   pieces = cut(Lines {
     holes: [section(0, 30, 10), section(10, 20, 7), section(0, 30, 9)],
-    casings: [section(0, 30, 4), section(0, 10, 8), section(0, 20, 6)],
+    pipes: [section(0, 30, 4), section(0, 10, 8), section(0, 20, 6)],
     screens: [],
     layers: [],
   })
 
-  expect pieces.map(piece => piece.level.hole) == [9, 7, 9]
-  expect pieces.map(piece => piece.level.casing) == [8, 6, 4]
+  expect pieces.map(piece => piece.level.wall) == [9, 7, 9]
+  expect pieces.map(piece => piece.level.pipe) == [8, 6, 4]
 }

@@ -39,7 +39,7 @@ fn row_cells(row: Row, ring: Ring, units: Units) -> List<Text> {
     plain(row.span.top),
     plain(row.span.bottom),
     plain(row.wall),
-    row.casing.map(casing => plain(casing)) else "none",
+    row.pipe.map(pipe => plain(pipe)) else "none",
     if row.material is some(material) { material.name } else { "open" },
     if row.material is none { "-" } else { with_two_places(row.volume().hundredths(units)) },
     remark(row, ring),

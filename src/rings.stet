@@ -19,7 +19,6 @@ pub fn Ring.upper_wall(self) -> Str {
   if @next_out is some(outer) { outer.name } else { "the hole" }
 }
 
-// In a ring's levels, `hole` is its wall and `casing` is its pipe.
 pub data Cut { ring: Ring, pieces: List<Piece> }
 
 // The drilled hole by itself, and the rings from the outermost in.
@@ -27,14 +26,14 @@ pub data Cuts { hole: List<Piece>, rings: List<Cut> }
 
 pub spec fn hole_at(design: Design, depth: Depth) -> Level {
   holes = true_rings.holes(design, depth)
-  Level { hole: holes.min(), has_second_hole: holes.size > 1 }
+  Level { wall: holes.min(), has_second_wall: holes.size > 1 }
 }
 
 spec fn wall_at(design: Design, ring: Ring, depth: Depth) -> Level {
   walls = true_rings.walls(design, ring, depth)
   Level {
-    hole: walls.min(),
-    has_second_hole: walls.size > 1,
+    wall: walls.min(),
+    has_second_wall: walls.size > 1,
     is_in_outer: true_rings.is_in_outer(ring, depth),
   }
 }
@@ -43,8 +42,8 @@ spec fn level_without_rest(design: Design, ring: Ring, depth: Depth) -> Level {
   wall = wall_at(design, ring, depth)
   Level {
     ..profile.level_at(true_rings.lines(design, ring), depth),
-    hole: wall.hole,
-    has_second_hole: wall.has_second_hole,
+    wall: wall.wall,
+    has_second_wall: wall.has_second_wall,
     is_in_outer: wall.is_in_outer,
     is_too_deep: true_rings.is_too_deep(design, ring, depth),
   }
@@ -122,7 +121,7 @@ fn cut_wall(ring: Ring, hole: [Piece], design: ProofOnly<Design>) -> List<Piece>
   if ring.next_out is some(outer) {
     pieces.push(Piece {
       span: outer.span(),
-      level: Level { hole: outer.inside, is_in_outer: true },
+      level: Level { wall: outer.inside, is_in_outer: true },
     })
 
     top = outer.bottom
@@ -176,10 +175,10 @@ fn cut_contents(design: Design, ring: Ring, layers: [Layer], casing_end: Depth) 
   }
 
   pipe = ring.pipe
-    else return profile.cut(Lines { casings: design.casings, screens: design.screens, layers })
+    else return profile.cut(Lines { pipes: design.casings, screens: design.screens, layers })
 
   casing = Section { span: pipe.span(), diameter: pipe.outside }
-  pieces = profile.cut(Lines { casings: [casing], layers })
+  pieces = profile.cut(Lines { pipes: [casing], layers })
   if pipe.bottom <= casing_end { return pieces }
 
   excess = Span { top: casing_end, bottom: pipe.bottom }

@@ -4,7 +4,7 @@ import ./samples { deep_well, section, sound_well, span }
 fn cuts_of(design: Design) -> List<Cut> { cut(design).rings }
 
 fn walls(one: Cut) -> List<(Span, Diameter?, Bool)> {
-  one.pieces.map(piece => (piece.span, piece.level.hole, piece.level.is_in_outer))
+  one.pieces.map(piece => (piece.span, piece.level.wall, piece.level.is_in_outer))
 }
 
 test "a well without outer casings is one ring" {
@@ -35,6 +35,6 @@ test "a ring's wall is the next pipe out and then the hole, and no other line cu
 
 test "the hole is cut down to the deepest depth in the file" {
   design = Design { ..deep_well(), holes: [section(0, 50, 24)] }
-  expect cut_hole(design).map(piece => (piece.span, piece.level.hole))
+  expect cut_hole(design).map(piece => (piece.span, piece.level.wall))
     == [(span(0, 50), 24), (span(50, 200), none)]
 }

@@ -7,12 +7,12 @@ import ./true_rings
 import ./true_volume
 import ./volume { Volume }
 
-// A piece of a sound ring. Only the hole below the casing has no casing, or no material.
+// A piece of a sound ring. Only the hole below the casing has no pipe, or no material.
 pub data Row {
   span: Span,
   wall: Diameter,
   is_in_outer: Bool,  // The wall is the next pipe out, and not the hole.
-  casing: Diameter?,
+  pipe: Diameter?,
   has_screen: Bool,
   material: Material?,
 }
@@ -25,25 +25,25 @@ pub fn Row.hole(self) -> Diameter? {
 pub fn Row.volume(self) -> Volume {
   claim if @material is some(material) { result.measure.value() == measure_of(self, material) }
 
-  volume.ring(@span, @wall, @casing else 0)
+  volume.ring(@span, @wall, @pipe else 0)
 }
 
 fn row_of(piece: Piece) -> Row {
-  proved require piece.level.hole is not none
+  proved require piece.level.wall is not none
 
-  wall = piece.level.hole else panic("a sound ring has a wall at each depth")
+  wall = piece.level.wall else panic("a sound ring has a wall at each depth")
   Row {
     span: piece.span,
     wall,
     is_in_outer: piece.level.is_in_outer,
-    casing: piece.level.casing,
+    pipe: piece.level.pipe,
     has_screen: piece.level.has_screen,
     material: piece.level.material,
   }
 }
 
 spec fn area_of(row: Row, material: Material) -> Int {
-  inner = if row.casing is some(casing) { casing.units } else { 0 }
+  inner = if row.pipe is some(pipe) { pipe.units } else { 0 }
   if row.material == material { row.wall.units * row.wall.units - inner * inner } else { 0 }
 }
 
@@ -68,7 +68,7 @@ proof fn row_has_true_area(
   depth: Depth,
 ) {
   require faults.is_sound_in(design, ring), rings.level_at(design, ring, depth) == piece.level
-  require piece.level.hole is not none
+  require piece.level.wall is not none
   claim true_volume.area_at(design, ring, material, depth) == area_of(row_of(piece), material)
 
   row_shows_level(design, ring, piece, depth)
@@ -79,11 +79,11 @@ proof fn row_has_true_area(
 // The row shows what the driller's own lines put at this depth, and nothing that they don't.
 spec fn shows_at(row: Row, design: Design, ring: Ring, depth: Depth) -> Bool {
   own = true_rings.lines(design, ring)
-  casings = own.casings.filter(pipe => pipe.span.covers(depth)).map(pipe => pipe.diameter)
+  pipes = own.pipes.filter(pipe => pipe.span.covers(depth)).map(pipe => pipe.diameter)
   materials = own.layers.filter(layer => layer.span.covers(depth)).map(layer => layer.material)
   true_rings.walls(design, ring, depth) == [row.wall]
     and row.is_in_outer == true_rings.is_in_outer(ring, depth)
-    and (if row.casing is some(casing) { casings == [casing] } else { casings.size == 0 })
+    and (if row.pipe is some(pipe) { pipes == [pipe] } else { pipes.size == 0 })
     and materials.size <= 1
     and row.material == (materials.first() else true_rings.rest_at(design, ring, depth))
     and row.has_screen == own.screens.any(screen => screen.covers(depth))
@@ -96,16 +96,16 @@ pub spec fn shows(row: Row, design: Design, ring: Ring) -> Bool {
   }
 }
 
-// The harms, as the driller would see them in the table: no room around the casing, nothing in that
+// The harms, as the driller would see them in the table: no room around the pipe, nothing in that
 // room, or grout on a screen.
 pub spec fn is_safe(row: Row) -> Bool {
-  (if row.casing is some(casing) { casing < row.wall and row.material is not none })
+  (if row.pipe is some(pipe) { pipe < row.wall and row.material is not none })
     and not (row.has_screen and row.material == :grout)
 }
 
 proof fn row_shows_level(design: Design, ring: Ring, piece: Piece, depth: Depth) {
   require faults.is_sound_in(design, ring), rings.level_at(design, ring, depth) == piece.level
-  require piece.level.hole is not none
+  require piece.level.wall is not none
   claim shows_at(row_of(piece), design, ring, depth)
   claim is_safe(row_of(piece))
 
@@ -144,7 +144,7 @@ pub fn of(cut: Cut, design: ProofOnly<Design>) -> List<Row> {
   for at, piece in pieces {
     invariant rows.size == at and every i in 0..at { rows[i].span == pieces[i].span }
 
-    prove piece.level.hole is not none by { faults.has_wall(design, ring, piece.span.top) }
+    prove piece.level.wall is not none by { faults.has_wall(design, ring, piece.span.top) }
 
     row = row_of(piece)
     prove is_safe(row) by { row_shows_level(design, ring, piece, piece.span.top) }
@@ -225,7 +225,7 @@ pub proof fn no_layer_is_replaced(
 
 // Where there's no pipe, only a layer line can fill the hole.
 pub proof fn open_hole_stays_open(row: Row, design: Design, ring: Ring, depth: Depth) {
-  require shows(row, design, ring), row.span.covers(depth), row.casing is none
+  require shows(row, design, ring), row.span.covers(depth), row.pipe is none
   claim row.material is none
     or design.layers.any(layer => layer.outside == ring.pipe?.name and layer.span.covers(depth))
 }

@@ -52,9 +52,9 @@ pub proof fn each_outer_has_a_ring(design: Design, pipe: Outer) {
 pub spec fn lines(design: Design, ring: Ring) -> Lines {
   opaque
   layers = design.layers.filter(layer => layer.outside == ring.pipe?.name)
-  pipe = ring.pipe else return Lines { casings: design.casings, screens: design.screens, layers }
+  pipe = ring.pipe else return Lines { pipes: design.casings, screens: design.screens, layers }
   casing = Section { span: Span { top: 0, bottom: pipe.bottom }, diameter: pipe.outside }
-  Lines { casings: [casing], layers }
+  Lines { pipes: [casing], layers }
 }
 
 // What the rest line puts in the ring at a depth. It fills along the ring's pipe, wherever no layer
@@ -63,7 +63,7 @@ pub spec fn rest_at(design: Design, ring: Ring, depth: Depth) -> Material? {
   own = lines(design, ring)
   material = try design.rest
   if own.layers.any(layer => layer.span.covers(depth)) { return none }
-  if own.casings.any(pipe => pipe.span.covers(depth)) { material } else { none }
+  if own.pipes.any(pipe => pipe.span.covers(depth)) { material } else { none }
 }
 
 // A layer line or the rest line puts the material in the ring at this depth.
@@ -128,7 +128,7 @@ pub proof fn outer_ring_has_one_pipe(design: Design, ring: Ring) {
   claim if ring.pipe is some(pipe) {
     own.holes.size == 0
       and own.screens.size == 0
-      and own.casings is [only]
+      and own.pipes is [only]
       and only.span == pipe.span()
   }
 }

@@ -16,7 +16,7 @@ pub spec fn area_at(design: Design, ring: Ring, material: Material, depth: Depth
   if not true_rings.is_filled_with(design, ring, material, depth) { return 0 }
 
   true_rings.walls(design, ring, depth).sum(wall => wall.units * wall.units)
-    - squared_diameter(own.casings, depth)
+    - squared_diameter(own.pipes, depth)
 }
 
 // The material's volume in a ring between the ground and `depth`, as a Volume measures it.
