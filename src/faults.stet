@@ -46,14 +46,14 @@ pub fn Fault.is_at(self, ring: Ring, level: Level, above: Level, is_above_too: B
     :casing_too_wide => is_tight and not level.is_in_outer
     :no_fit => is_tight and level.is_in_outer
     :screen_off_casing => level.has_screen and level.pipe is none
-    :unfilled => level.material is none and level.wall is not none and level.pipe is not none
+    :unfilled => not level.is_filled() and level.wall is not none and level.pipe is not none
     :filled_twice => level.has_second_layer
-    :fill_below_pipe => not ring.is_main() and level.is_below_pipe and level.material is not none
+    :fill_below_pipe => not ring.is_main() and level.is_below_pipe and level.is_filled()
     :pipe_too_deep => level.is_too_deep
     :grout_on_screen => level.has_screen and level.has_grout
-    :rest_seal_on_screen => level.has_screen and level.has_rest_seal
+    :rest_seal_on_screen => level.has_screen and level.has_seal and level.is_from_rest_line
     :open_under_gravel => level.is_below_pipe
-      and level.material is none
+      and not level.is_filled()
       and (is_above_too or (above.has_gravel and not is_ledge(above, level)))
   }
 }
@@ -147,7 +147,7 @@ proof fn gravel_rules_agree(design: Design, ring: Ring, depth: Depth) {
   claim is_at_fault(design, ring, :open_under_gravel, depth)
     == (true_rings.goes_below(design, ring, depth)
       and level.is_below_pipe
-      and level.material is none
+      and not level.is_filled()
       and (is_at_fault_above(design, ring, :open_under_gravel, depth)
         or (above.has_gravel and not is_ledge(above, level))))
 
@@ -155,7 +155,7 @@ proof fn gravel_rules_agree(design: Design, ring: Ring, depth: Depth) {
   prove is_open(design, ring, depth, depth)
     == (true_rings.goes_below(design, ring, depth)
       and level.is_below_pipe
-      and level.material is none)
+      and not level.is_filled())
   if depth > 0 and is_open(design, ring, depth, depth) {
     // Below the casing, the pipe just above is the one that ends here.
     prove own.pipes.filter(pipe => pipe.span.bottom == depth)
@@ -181,8 +181,7 @@ proof fn rules_agree(design: Design, ring: Ring, fault: Fault, depth: Depth) {
   true_rings.reaches_its_lines(design, ring, depth)
   true_rings.outer_ring_has_one_pipe(design, ring)
   prove level.has_second_layer == (layers > 1)
-  prove (level.material is none)
-    == (layers == 0 and true_rings.rest_at(design, ring, depth) is none)
+  prove (not level.is_filled()) == (layers == 0 and true_rings.rest_at(design, ring, depth) is none)
   if fault == :open_under_gravel { gravel_rules_agree(design, ring, depth) }
 }
 

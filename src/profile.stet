@@ -17,19 +17,38 @@ pub data Lines {
 // What the lines put at one depth. It stays this small however many lines overlap there.
 // Where the design is sound, there's no second of anything.
 pub data Level {
-  wall: Diameter? = none,      // the narrowest
-  pipe: Diameter? = none,      // the widest
-  material: Material? = none,  // the first in the file
+  wall: Diameter? = none,  // the narrowest
   has_second_wall: Bool = false,
+  is_in_outer: Bool = false,  // The wall is the inside of an outer casing, and not the hole.
+
+  pipe: Diameter? = none,  // the widest
   has_second_pipe: Bool = false,
-  has_second_layer: Bool = false,
-  has_gravel: Bool = false,
-  has_grout: Bool = false,
-  has_rest_seal: Bool = false,
   has_screen: Bool = false,
   is_below_pipe: Bool = true,
-  is_in_outer: Bool = false,  // The wall is the inside of an outer casing, and not the hole.
   is_too_deep: Bool = false,  // The pipe is an outer casing, below the end of the well's own.
+
+  // Each material has a flag, since grout plugs a screen even where another layer overlaps it.
+  has_gravel: Bool = false,
+  has_seal: Bool = false,
+  has_grout: Bool = false,
+  has_second_layer: Bool = false,
+  is_from_rest_line: Bool = false,
+}
+
+pub fn Level.is_filled(self) -> Bool { @has_gravel or @has_seal or @has_grout }
+
+// Where layers overlap, this is only one of their materials.
+pub fn Level.material(self) -> Material? {
+  if @has_gravel { :gravel } else if @has_seal { :seal } else if @has_grout { :grout } else { none }
+}
+
+fn Level.filled_with(self, material: Material) -> Level {
+  Level {
+    ..self,
+    has_gravel: material == :gravel,
+    has_seal: material == :seal,
+    has_grout: material == :grout,
+  }
 }
 
 // What two sets of lines put at a depth between them.
@@ -37,13 +56,13 @@ fn Level.plus(self, other: Level) -> Level {
   var both = Level {
     wall: @wall else other.wall,
     pipe: @pipe else other.pipe,
-    material: @material else other.material,
     has_second_wall: @has_second_wall or other.has_second_wall,
     has_second_pipe: @has_second_pipe or other.has_second_pipe,
     has_second_layer: @has_second_layer or other.has_second_layer,
     has_gravel: @has_gravel or other.has_gravel,
+    has_seal: @has_seal or other.has_seal,
     has_grout: @has_grout or other.has_grout,
-    has_rest_seal: @has_rest_seal or other.has_rest_seal,
+    is_from_rest_line: @is_from_rest_line or other.is_from_rest_line,
     has_screen: @has_screen or other.has_screen,
     is_below_pipe: @is_below_pipe and other.is_below_pipe,
     is_in_outer: @is_in_outer or other.is_in_outer,
@@ -60,15 +79,15 @@ fn Level.plus(self, other: Level) -> Level {
     both.has_second_pipe = true
   }
 
-  if @material is not none and other.material is not none { both.has_second_layer = true }
+  if @is_filled() and other.is_filled() { both.has_second_layer = true }
   both
 }
 
 // Adds the rest line's material, if there's a pipe here with no layer around it.
 pub fn Level.with_rest(self, rest: Sealant?) -> Level {
   material = rest else return self
-  if @pipe is none or @material is not none { return self }
-  Level { ..self, material, has_grout: material == :grout, has_rest_seal: material == :seal }
+  if @pipe is none or @is_filled() { return self }
+  Level { ..@filled_with(material), is_from_rest_line: true }
 }
 
 pub data Piece { span: Span, level: Level }
@@ -80,11 +99,11 @@ pub spec fn level_at(lines: Lines, depth: Depth) -> Level {
   Level {
     wall: holes.min(),
     pipe: pipes.max(),
-    material: materials.first(),
     has_second_wall: holes.size > 1,
     has_second_pipe: pipes.size > 1,
     has_second_layer: materials.size > 1,
     has_gravel: materials.has(:gravel),
+    has_seal: materials.has(:seal),
     has_grout: materials.has(:grout),
     has_screen: lines.screens.any(screen => screen.covers(depth)),
     is_below_pipe: lines.pipes.all(pipe => pipe.span.bottom <= depth),
@@ -210,11 +229,7 @@ fn cut_lines(lines: Lines) -> List<List<Piece>> {
   for at, layer in lines.layers {
     invariant are_cuts_of(cuts, Lines { ..lines, layers: lines.layers[..at] })
 
-    filled = Level {
-      material: layer.material,
-      has_gravel: layer.material == :gravel,
-      has_grout: layer.material == :grout,
-    }
+    filled = Level {}.filled_with(layer.material)
 
     // The level is a large record, so this one line's part in it is proved by itself.
     prove every depth: Depth {

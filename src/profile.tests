@@ -12,14 +12,7 @@ test "a design is cut wherever anything starts or ends" {
   expect pieces.map(piece => piece.span.top) == [0, 20, 60, 65, 70, 80, 95]
   expect pieces[5] == Piece {
     span: span(80, 95),
-    level: Level {
-      wall: 10,
-      pipe: 4,
-      material: :gravel,
-      has_gravel: true,
-      has_screen: true,
-      is_below_pipe: false,
-    },
+    level: Level { wall: 10, pipe: 4, has_gravel: true, has_screen: true, is_below_pipe: false },
   }
 }
 
@@ -32,7 +25,7 @@ test "gaps and overlaps get pieces of their own, whatever the order" {
   })
 
   expect pieces.map(piece => piece.span) == [span(0, 5), span(5, 15), span(15, 20), span(20, 30)]
-  expect pieces.map(piece => piece.level.material) == [none, :grout, :seal, :seal]
+  expect pieces.map(piece => piece.level.material()) == [none, :grout, :seal, :seal]
   expect pieces.map(piece => piece.level.has_second_layer) == [false, false, true, false]
   expect pieces.map(piece => piece.level.has_grout) == [false, true, true, false]
 }

@@ -38,7 +38,7 @@ fn row_of(piece: Piece) -> Row {
     is_in_outer: piece.level.is_in_outer,
     pipe: piece.level.pipe,
     has_screen: piece.level.has_screen,
-    material: piece.level.material,
+    material: piece.level.material(),
   }
 }
 
