@@ -2,7 +2,7 @@
 import big { Integer }
 import ./design { Depth, Design, Job, Material, Supply }
 import ./faults { Finding }
-import ./rings { Cut, Ring }
+import ./rings { RingPieces, Ring }
 import ./rows { Row }
 import ./true_rings
 import ./true_volume
@@ -69,18 +69,18 @@ proof fn has_supply(job: Job, ring: Ring, material: Material) {
   claim job.supplies.has(material)
 }
 
-fn of_ring(job: Job, cut: Cut) -> RingEstimate {
-  proved require faults.is_sound_in(job.design, cut.ring)
-  proved require rings.is_cut_of(cut.pieces, job.design, cut.ring)
-  claim result.ring == cut.ring
+fn of_ring(job: Job, one: RingPieces) -> RingEstimate {
+  proved require faults.is_sound_in(job.design, one.ring)
+  proved require rings.is_cut_of(one.pieces, job.design, one.ring)
+  claim result.ring == one.ring
   claim has_right_rows(result, job.design) and has_right_orders(result, job)
 
-  all_rows = rows.of(cut, proof_only(job.design))
+  all_rows = rows.of(one, proof_only(job.design))
   prove every material: Material {
     all_rows.any(row => row.material == material)
-      == true_rings.is_used(job.design, cut.ring, material)
+      == true_rings.is_used(job.design, one.ring, material)
   } by {
-    rows.show_each_material(all_rows, job.design, cut.ring, material)
+    rows.show_each_material(all_rows, job.design, one.ring, material)
   }
 
   var orders = List<Order>()
@@ -91,12 +91,12 @@ fn of_ring(job: Job, cut: Cut) -> RingEstimate {
     }
 
     if all_rows.any(row => row.material == material) {
-      proof has_supply(job, cut.ring, material)
-      orders.push(order_for(job, proof_only(cut.ring), all_rows, material))
+      proof has_supply(job, one.ring, material)
+      orders.push(order_for(job, proof_only(one.ring), all_rows, material))
     }
   }
 
-  RingEstimate { ring: cut.ring, rows: all_rows, orders }
+  RingEstimate { ring: one.ring, rows: all_rows, orders }
 }
 
 // The bags of a material that all the rings order between them.
@@ -159,8 +159,8 @@ pub fn of(job: Job) -> Estimate {
     job.design.rest is none or every finding in rejected.findings { finding.fault != :unfilled }
   }
 
-  cuts = rings.cut(job.design)
-  findings = faults.of(cuts, proof_only(job.design))
+  well = rings.cut(job.design)
+  findings = faults.of(well, proof_only(job.design))
   if not findings.is_empty() {
     // Any one finding shows that the design isn't sound.
     spec first = findings[0]
@@ -170,7 +170,7 @@ pub fn of(job: Job) -> Estimate {
   }
 
   var all_rings = List<RingEstimate>()
-  for cut in cuts.rings { all_rings.push(of_ring(job, cut)) }
+  for one in well.rings { all_rings.push(of_ring(job, one)) }
 
   var totals = List<Total>()
   for at, material in Material.all {

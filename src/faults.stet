@@ -1,7 +1,7 @@
 // The reasons to reject a design, and the depths at which each applies.
 import ./design { Depth, Design, Layer, Outer, Section, Span }
 import ./profile { Level, Piece }
-import ./rings { Cut, Cuts, Ring }
+import ./rings { RingPieces, WellPieces, Ring }
 import ./true_rings
 
 // A ring's faults that start at one depth are listed in this order.
@@ -242,24 +242,24 @@ fn spans_with(fault: Fault, ring: Ring, pieces: [Piece], design: ProofOnly<Desig
 }
 
 // Returns all that's wrong with one ring, a fault at a time.
-fn of_ring(cut: Cut, hole: [Piece], design: ProofOnly<Design>) -> List<Finding> {
-  proved require rings.is_cut_of(cut.pieces, design, cut.ring), rings.is_hole_of(hole, design)
-  claim every finding in result { finding.ring.value == cut.ring and is_true(finding, design) }
-  claim names_all(result, design, cut.ring)
+fn of_ring(one: RingPieces, hole: [Piece], design: ProofOnly<Design>) -> List<Finding> {
+  proved require rings.is_cut_of(one.pieces, design, one.ring), rings.is_hole_of(hole, design)
+  claim every finding in result { finding.ring.value == one.ring and is_true(finding, design) }
+  claim names_all(result, design, one.ring)
 
-  ring = Frozen.of(cut.ring)
+  ring = Frozen.of(one.ring)
   var findings = List<Finding>()
   for at, fault in Fault.all {
     invariant every done in Fault.all[..at] {
       every depth: Depth {
-        if is_at_fault(design, cut.ring, done, depth) { names(findings, cut.ring, done, depth) }
+        if is_at_fault(design, one.ring, done, depth) { names(findings, one.ring, done, depth) }
       }
     }
 
-    if fault.is_about_hole() and not cut.ring.is_main() { continue }
-    pieces = if fault.is_about_hole() { hole } else { cut.pieces[..] }
+    if fault.is_about_hole() and not one.ring.is_main() { continue }
+    pieces = if fault.is_about_hole() { hole } else { one.pieces[..] }
     proof profile.none_passes_the_last(pieces)
-    spans = spans_with(fault, cut.ring, pieces, design)
+    spans = spans_with(fault, one.ring, pieces, design)
     findings.append(spans.map(span => Finding { ring, fault, span }))
   }
 
@@ -267,12 +267,12 @@ fn of_ring(cut: Cut, hole: [Piece], design: ProofOnly<Design>) -> List<Finding> 
 }
 
 // Returns all that's wrong with a design, from the top down, and at one depth from the outside in.
-pub fn of(cuts: Cuts, design: ProofOnly<Design>) -> List<Finding> {
-  proved require rings.are_cuts_of(cuts, design)
+pub fn of(well: WellPieces, design: ProofOnly<Design>) -> List<Finding> {
+  proved require rings.are_pieces_of(well, design)
   claim are_faults_of(result, design)
 
   var findings = List<Finding>()
-  for cut in cuts.rings { findings.append(of_ring(cut, cuts.hole, design)) }
+  for one in well.rings { findings.append(of_ring(one, well.hole, design)) }
   findings.sort_by(finding => finding.span.top)
   findings
 }

@@ -19,10 +19,10 @@ pub fn Ring.upper_wall(self) -> Str {
   if @next_out is some(outer) { outer.name } else { "the hole" }
 }
 
-pub data Cut { ring: Ring, pieces: List<Piece> }
+pub data RingPieces { ring: Ring, pieces: List<Piece> }
 
 // The drilled hole by itself, and the rings from the outermost in.
-pub data Cuts { hole: List<Piece>, rings: List<Cut> }
+pub data WellPieces { hole: List<Piece>, rings: List<RingPieces> }
 
 pub spec fn hole_at(design: Design, depth: Depth) -> Level {
   holes = true_rings.holes(design, depth)
@@ -79,10 +79,10 @@ pub spec fn is_cut_of(pieces: [Piece], design: Design, ring: Ring) -> Bool {
     }
 }
 
-pub spec fn are_cuts_of(cuts: Cuts, design: Design) -> Bool {
-  is_hole_of(cuts.hole, design)
-    and cuts.rings.map(one => one.ring) == true_rings.all(design)
-    and every one in cuts.rings { is_cut_of(one.pieces, design, one.ring) }
+pub spec fn are_pieces_of(well: WellPieces, design: Design) -> Bool {
+  is_hole_of(well.hole, design)
+    and well.rings.map(one => one.ring) == true_rings.all(design)
+    and every one in well.rings { is_cut_of(one.pieces, design, one.ring) }
 }
 
 // With no depths at all, that's the ground.
@@ -186,7 +186,7 @@ fn cut_contents(design: Design, ring: Ring, layers: [Layer], casing_end: Depth) 
 }
 
 // Each of the rest line's stretches starts and ends where a pipe or a layer does, so it needs no
-// cuts of its own.
+// pieces of its own.
 fn fill_rest(take pieces: List<Piece>, rest: Sealant?) -> List<Piece> {
   claim result.size == (old pieces).size
   claim every at, piece in old pieces {
@@ -211,17 +211,17 @@ fn nest(design: Design) -> List<Ring> {
 }
 
 // Cuts each ring wherever a line of its own wall, pipe, screens or layers starts or ends.
-pub fn cut(design: Design) -> Cuts {
-  claim are_cuts_of(result, design)
+pub fn cut(design: Design) -> WellPieces {
+  claim are_pieces_of(result, design)
 
   hole = cut_hole(design)
   casing_end = deepest(design.casings.map(pipe => pipe.span.bottom))
   layers = design.layers.group_by(layer => layer.outside)
-  var cuts = List<Cut>()
+  var done = List<RingPieces>()
   all_rings = nest(design)
   for at, ring in all_rings {
-    invariant cuts.map(one => one.ring) == all_rings[..at]
-    invariant every one in cuts { is_cut_of(one.pieces, design, one.ring) }
+    invariant done.map(one => one.ring) == all_rings[..at]
+    invariant every one in done { is_cut_of(one.pieces, design, one.ring) }
 
     proof true_rings.each_ring_is_nested(design, ring)
     contents = cut_contents(design, ring, layers.get(ring.pipe?.name) else [], casing_end)
@@ -244,8 +244,8 @@ pub fn cut(design: Design) -> Cuts {
 
     filled = fill_rest(pieces, design.rest)
     prove is_cut_of(filled, design, ring)
-    cuts.push(Cut { ring, pieces: filled })
+    done.push(RingPieces { ring, pieces: filled })
   }
 
-  Cuts { hole, rings: cuts }
+  WellPieces { hole, rings: done }
 }

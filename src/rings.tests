@@ -1,26 +1,26 @@
 import ./design { Diameter }
 import ./samples { deep_well, section, sound_well, span }
 
-fn cuts_of(design: Design) -> List<Cut> { cut(design).rings }
+fn rings_of(design: Design) -> List<RingPieces> { cut(design).rings }
 
-fn walls(one: Cut) -> List<(Span, Diameter?, Bool)> {
+fn walls(one: RingPieces) -> List<(Span, Diameter?, Bool)> {
   one.pieces.map(piece => (piece.span, piece.level.wall, piece.level.is_in_outer))
 }
 
 test "a well without outer casings is one ring" {
-  expect cuts_of(sound_well()) is [only]
+  expect rings_of(sound_well()) is [only]
     and only.ring == Ring {}
     and only.pieces.map(piece => piece.span.top) == [0, 20, 60, 65, 70, 80, 95]
 }
 
 test "outer casings nest by depth, whatever their order in the file" {
-  expect cuts_of(deep_well()).map(one => (one.ring.pipe?.bottom, one.ring.next_out?.bottom))
+  expect rings_of(deep_well()).map(one => (one.ring.pipe?.bottom, one.ring.next_out?.bottom))
     == [(40, none), (90, 40), (none, 90)]
 }
 
 test "a ring's wall is the next pipe out and then the hole, and no other line cuts it" {
   holes = [section(0, 10, 30), section(10, 50, 24), section(50, 95, 17), section(95, 200, 12)]
-  expect cuts_of(Design { ..deep_well(), holes }).map(one => walls(one)) == [
+  expect rings_of(Design { ..deep_well(), holes }).map(one => walls(one)) == [
     [(span(0, 10), 30, false), (span(10, 40), 24, false)],
     [(span(0, 40), 19, true), (span(40, 50), 24, false), (span(50, 90), 17, false)],
     [

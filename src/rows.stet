@@ -2,7 +2,7 @@
 import ./design { Depth, Design, Diameter, Layer, Material, Span }
 import ./faults
 import ./profile { Piece }
-import ./rings { Cut, Ring }
+import ./rings { RingPieces, Ring }
 import ./true_rings
 import ./true_volume
 import ./volume { Volume }
@@ -128,17 +128,17 @@ pub spec fn accounts_for(rows: [Row], design: Design, ring: Ring) -> Bool {
     and every layer in true_rings.lines(design, ring).layers { layer.span.bottom <= reach(rows) }
 }
 
-pub fn of(cut: Cut, design: ProofOnly<Design>) -> List<Row> {
-  spec ring = cut.ring
+pub fn of(one: RingPieces, design: ProofOnly<Design>) -> List<Row> {
+  spec ring = one.ring
 
-  proved require faults.is_sound_in(design, ring), rings.is_cut_of(cut.pieces, design, ring)
+  proved require faults.is_sound_in(design, ring), rings.is_cut_of(one.pieces, design, ring)
   claim accounts_for(result, design, ring)
   claim every row in result { shows(row, design, ring) and is_safe(row) }
   claim every depth: Depth {
     (depth < reach(result)) == true_rings.goes_below(design, ring, depth)
   }
 
-  pieces = cut.pieces
+  pieces = one.pieces
   proof profile.none_passes_the_last(pieces)
   var rows = List<Row>()
   for at, piece in pieces {
