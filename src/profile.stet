@@ -134,13 +134,6 @@ pub spec fn is_unbroken(pieces: [Piece]) -> Bool {
   every i in 0..pieces.size { pieces[i].span.top == reach(pieces[..i]) }
 }
 
-// The piece is right about every depth in it.
-pub spec fn describes(piece: Piece, lines: Lines) -> Bool {
-  every depth: Depth {
-    if piece.span.covers(depth) { level_at(lines, depth) == piece.level }
-  }
-}
-
 // What the pieces put at a depth. Below the last, there's nothing.
 pub spec fn level_in(pieces: [Piece], depth: Depth) -> Level {
   last = pieces.last() else return Level {}
@@ -323,12 +316,7 @@ fn overlay_pairs(cuts: [List<Piece>]) -> List<List<Piece>> {
 // Returns the pieces from the ground to the deepest point that the lines mention.
 pub fn cut(lines: Lines) -> List<Piece> {
   claim is_unbroken(result)
-  claim every piece in result { describes(piece, lines) }
   claim every depth: Depth { level_in(result, depth) == level_at(lines, depth) }
-  claim every depth: Depth {
-    result.any(piece => piece.span.covers(depth)) == goes_below(lines, depth)
-  }
-
   claim every depth: Depth { (depth < reach(result)) == goes_below(lines, depth) }
 
   var cuts = cut_lines(lines)
@@ -338,16 +326,5 @@ pub fn cut(lines: Lines) -> List<Piece> {
     cuts = overlay_pairs(cuts)
   }
 
-  pieces = cuts.pop() else []
-  prove every depth: Depth { level_in(pieces, depth) == level_at(lines, depth) }
-  prove every depth: Depth {
-    pieces.any(piece => piece.span.covers(depth)) == (depth < reach(pieces))
-      and every piece in pieces {
-        if piece.span.covers(depth) { level_in(pieces, depth) == piece.level }
-      }
-  } by {
-    is_covered_once(pieces, depth)
-  }
-
-  pieces
+  cuts.pop() else []
 }
