@@ -53,30 +53,35 @@ pub spec fn level_at(design: Design, ring: Ring, depth: Depth) -> Level {
   level_without_rest(design, ring, depth).with_rest(design.rest)
 }
 
-// The pieces go as deep as the file does, and are right about the drilled hole at every depth.
-pub spec fn is_hole_of(pieces: [Piece], design: Design) -> Bool {
+// The pieces cover just the depths that are in range, and have the true level at each.
+spec fn is_true_cut(
+  pieces: [Piece],
+  is_in_range: fn(Depth) -> Bool,
+  true_level: fn(Depth) -> Level,
+) -> Bool {
   profile.is_unbroken(pieces)
-    and (every depth: Depth {
-      (depth < profile.reach(pieces)) == true_rings.file_goes_below(design, depth)
-    })
+    and (every depth: Depth { (depth < profile.reach(pieces)) == is_in_range(depth) })
     and every piece in pieces {
       every depth: Depth {
-        if piece.span.covers(depth) { hole_at(design, depth) == piece.level }
+        if piece.span.covers(depth) { true_level(depth) == piece.level }
       }
     }
 }
 
-// The pieces go as deep as the ring does, and are right about it at every depth.
+pub spec fn is_hole_of(pieces: [Piece], design: Design) -> Bool {
+  is_true_cut(
+    pieces,
+    depth => true_rings.file_goes_below(design, depth),
+    depth => hole_at(design, depth),
+  )
+}
+
 pub spec fn is_cut_of(pieces: [Piece], design: Design, ring: Ring) -> Bool {
-  profile.is_unbroken(pieces)
-    and (every depth: Depth {
-      (depth < profile.reach(pieces)) == true_rings.goes_below(design, ring, depth)
-    })
-    and every piece in pieces {
-      every depth: Depth {
-        if piece.span.covers(depth) { level_at(design, ring, depth) == piece.level }
-      }
-    }
+  is_true_cut(
+    pieces,
+    depth => true_rings.goes_below(design, ring, depth),
+    depth => level_at(design, ring, depth),
+  )
 }
 
 pub spec fn are_pieces_of(well: WellPieces, design: Design) -> Bool {
