@@ -145,7 +145,7 @@ These are proved for every input.
 - Every hole, casing, outer, screen and layer line is read as you wrote it. So are the units, the `rest` line's material, the bag volumes and the waste. No line is lost or made up.
 - A file is refused exactly when a line can't be understood, a `units`, `rest` or `bag` line is repeated, an `outer` line repeats a name or a bottom, or a needed line is missing. Every wrong line is found, and no other is blamed.
 
-**Judging the design.** src/true_rings.stet says what the rings are and what a `rest` line fills, and src/faults.stet what each fault is.
+**Judging the design.** src/true_rings.stet says what the rings are and what a `rest` line fills, and src/true_faults.stet what each fault is.
 - A design is rejected exactly when some ring has a fault at some depth, and the rejection has all those rings and depths and no others.
 - In an accepted design, every depth along every pipe is filled exactly once, by a layer line or else by the `rest` line. No layer outside an outer casing runs below that pipe's end.
 - In an accepted design, no grout line of the main ring overlaps a screen line. A gravel or seal line covers every part of each screen, so a `rest` line puts nothing there.

@@ -2,8 +2,9 @@
 import big { Integer }
 import ./design { Depth, Design, Job, Material, Supply }
 import ./faults { Finding }
-import ./rings { RingPieces, Ring }
+import ./rings { Ring, RingPieces }
 import ./rows { Row }
+import ./true_faults
 import ./true_rings
 import ./true_volume
 import ./volume { Volume }
@@ -70,7 +71,7 @@ proof fn has_supply(job: Job, ring: Ring, material: Material) {
 }
 
 fn of_ring(job: Job, one: RingPieces) -> RingEstimate {
-  proved require faults.is_sound_in(job.design, one.ring)
+  proved require true_faults.is_sound_in(job.design, one.ring)
   proved require rings.is_cut_of(one.pieces, job.design, one.ring)
   claim result.ring == one.ring
   claim has_right_rows(result, job.design) and has_right_orders(result, job)
@@ -129,7 +130,7 @@ fn total_for(job: Job, all_rings: [RingEstimate], material: Material) -> Total {
 
 pub fn of(job: Job) -> Estimate {
   claim terminates
-  claim succeeds == faults.is_sound(job.design)
+  claim succeeds == true_faults.is_sound(job.design)
   claim if succeeds {
     result.rings.map(figures => figures.ring) == true_rings.all(job.design)
   }
@@ -152,7 +153,7 @@ pub fn of(job: Job) -> Estimate {
     }
   }
 
-  claim if fails Rejected(rejected) { faults.are_faults_of(rejected.findings, job.design) }
+  claim if fails Rejected(rejected) { true_faults.are_faults_of(rejected.findings, job.design) }
 
   // A driller who wrote a rest line is never told that the annulus is unfilled.
   claim if fails Rejected(rejected) {
@@ -164,7 +165,7 @@ pub fn of(job: Job) -> Estimate {
   if not findings.is_empty() {
     // Any one finding shows that the design isn't sound.
     spec first = findings[0]
-    prove faults.is_at_fault(job.design, first.ring.value, first.fault, first.span.top)
+    prove true_faults.is_at_fault(job.design, first.ring.value, first.fault, first.span.top)
     proof faults.rest_leaves_no_gap(findings, job.design)
     fail Rejected { findings }
   }

@@ -1,7 +1,8 @@
 // The reasons to reject a design, and the depths at which each applies.
 import ./design { Depth, Design, Layer, Outer, Section, Span }
 import ./profile { Level, Piece }
-import ./rings { RingPieces, WellPieces, Ring }
+import ./rings { Ring, RingPieces, WellPieces }
+import ./true_faults
 import ./true_rings
 
 // A ring's faults that start at one depth are listed in this order.
@@ -58,61 +59,6 @@ pub fn Fault.is_at(self, ring: Ring, level: Level, above: Level, is_above_too: B
   }
 }
 
-// All from `top` down to `depth` is below the casing's end, and the ring has no layer in any of it.
-spec fn is_open(design: Design, ring: Ring, top: Depth, depth: Depth) -> Bool {
-  own = true_rings.lines(design, ring)
-  top <= depth
-    and true_rings.goes_below(design, ring, depth)
-    and own.pipes.all(pipe => pipe.span.bottom <= top)
-    and own.layers.all(layer => layer.span.bottom <= top or depth < layer.span.top)
-}
-
-// Just one casing line ends at this depth, and the one wall below it is no wider.
-spec fn stands_on_ledge(design: Design, ring: Ring, depth: Depth) -> Bool {
-  true_rings.lines(design, ring).pipes.filter(pipe => pipe.span.bottom == depth) is [pipe]
-    and true_rings.walls(design, ring, depth) is [wall]
-    and wall <= pipe.diameter
-}
-
-// The same rules in terms of the driller's own lines, with no pieces or levels.
-pub spec fn is_at_fault(design: Design, ring: Ring, fault: Fault, depth: Depth) -> Bool {
-  opaque
-  own = true_rings.lines(design, ring)
-  is_main = ring.pipe is none
-  holes = design.holes.count(hole => hole.span.covers(depth))
-  walls = true_rings.walls(design, ring, depth)
-  pipes = own.pipes.count(pipe => pipe.span.covers(depth))
-  layers = own.layers.count(layer => layer.span.covers(depth))
-  is_screened = own.screens.any(screen => screen.covers(depth))
-  is_tight = any wall in walls {
-    any pipe in own.pipes { pipe.span.covers(depth) and pipe.diameter >= wall }
-  }
-
-  match fault {
-    :no_hole => is_main and holes == 0 and true_rings.file_goes_below(design, depth)
-    :hole_twice => is_main and holes > 1
-    :no_casing => pipes == 0 and not is_screened and own.pipes.any(pipe => depth < pipe.span.top)
-    :casing_twice => pipes > 1
-    :casing_too_wide => is_tight and not true_rings.is_in_outer(ring, depth)
-    :no_fit => is_tight and true_rings.is_in_outer(ring, depth)
-    :screen_off_casing => is_screened and pipes == 0
-    :unfilled => walls.size > 0
-      and pipes > 0
-      and layers == 0
-      and true_rings.rest_at(design, ring, depth) is none
-    :filled_twice => layers > 1
-    :fill_below_pipe => ring.pipe is some(pipe) and pipe.bottom <= depth and layers > 0
-    :pipe_too_deep => true_rings.is_too_deep(design, ring, depth)
-    :grout_on_screen => is_screened and true_rings.is_filled_with(design, ring, :grout, depth)
-    :rest_seal_on_screen => is_screened and true_rings.rest_at(design, ring, depth) == :seal
-    :open_under_gravel => any layer in own.layers {
-      layer.material == :gravel
-        and is_open(design, ring, layer.span.bottom, depth)
-        and not stands_on_ledge(design, ring, layer.span.bottom)
-    }
-  }
-}
-
 // The smallest step that a depth can take.
 const step: Depth = 0.000001
 
@@ -127,7 +73,7 @@ spec fn level_above(design: Design, ring: Ring, fault: Fault, depth: Depth) -> L
 }
 
 spec fn is_at_fault_above(design: Design, ring: Ring, fault: Fault, depth: Depth) -> Bool {
-  depth > 0 and is_at_fault(design, ring, fault, depth - step)
+  depth > 0 and true_faults.is_at_fault(design, ring, fault, depth - step)
 }
 
 // The piece lies within the ring, and has the level for this fault at every depth in it.
@@ -144,7 +90,7 @@ proof fn gravel_rules_agree(design: Design, ring: Ring, depth: Depth) {
   level = rings.level_at(design, ring, depth)
   above = level_above(design, ring, :open_under_gravel, depth)
 
-  claim is_at_fault(design, ring, :open_under_gravel, depth)
+  claim true_faults.is_at_fault(design, ring, :open_under_gravel, depth)
     == (true_rings.goes_below(design, ring, depth)
       and level.is_below_pipe
       and not level.is_filled()
@@ -152,11 +98,11 @@ proof fn gravel_rules_agree(design: Design, ring: Ring, depth: Depth) {
         or (above.has_gravel and not is_ledge(above, level))))
 
   own = true_rings.lines(design, ring)
-  prove is_open(design, ring, depth, depth)
+  prove true_faults.is_open(design, ring, depth, depth)
     == (true_rings.goes_below(design, ring, depth)
       and level.is_below_pipe
       and not level.is_filled())
-  if depth > 0 and is_open(design, ring, depth, depth) {
+  if depth > 0 and true_faults.is_open(design, ring, depth, depth) {
     // Below the casing, the pipe just above is the one that ends here.
     prove own.pipes.filter(pipe => pipe.span.bottom == depth)
       == own.pipes.filter(pipe => pipe.span.covers(depth - step))
@@ -166,7 +112,7 @@ proof fn gravel_rules_agree(design: Design, ring: Ring, depth: Depth) {
 }
 
 proof fn rules_agree(design: Design, ring: Ring, fault: Fault, depth: Depth) {
-  claim is_at_fault(design, ring, fault, depth)
+  claim true_faults.is_at_fault(design, ring, fault, depth)
     == (true_rings.goes_below(design, ring, depth)
       and fault.is_at(
         ring,
@@ -188,7 +134,8 @@ proof fn rules_agree(design: Design, ring: Ring, fault: Fault, depth: Depth) {
 // A piece has a fault all the way down, or not at all.
 proof fn is_even(design: Design, ring: Ring, fault: Fault, piece: Piece, depth: Depth) {
   require describes(piece, design, ring, fault), piece.span.covers(depth)
-  claim is_at_fault(design, ring, fault, depth) == is_at_fault(design, ring, fault, piece.span.top)
+  claim true_faults.is_at_fault(design, ring, fault, depth)
+    == true_faults.is_at_fault(design, ring, fault, piece.span.top)
 
   if depth > piece.span.top {
     is_even(design, ring, fault, piece, depth - step)
@@ -206,7 +153,7 @@ fn spans_with(fault: Fault, ring: Ring, pieces: [Piece], design: ProofOnly<Desig
   }
 
   claim every depth: Depth {
-    result.any(span => span.covers(depth)) == is_at_fault(design, ring, fault, depth)
+    result.any(span => span.covers(depth)) == true_faults.is_at_fault(design, ring, fault, depth)
   }
 
   var spans = List<Span>(), above = Level {}, has_fault = false
@@ -215,16 +162,19 @@ fn spans_with(fault: Fault, ring: Ring, pieces: [Piece], design: ProofOnly<Desig
     invariant has_fault == is_at_fault_above(design, ring, fault, profile.reach(pieces[..at]))
     invariant every depth: Depth {
       spans.any(span => span.covers(depth))
-        == (depth < profile.reach(pieces[..at]) and is_at_fault(design, ring, fault, depth))
+        == (depth < profile.reach(pieces[..at])
+          and true_faults.is_at_fault(design, ring, fault, depth))
     }
 
     has_fault = fault.is_at(ring, piece.level, above, has_fault)
-    prove has_fault == is_at_fault(design, ring, fault, piece.span.top) by {
+    prove has_fault == true_faults.is_at_fault(design, ring, fault, piece.span.top) by {
       rules_agree(design, ring, fault, piece.span.top)
     }
 
     prove every depth: Depth {
-      if piece.span.covers(depth) { is_at_fault(design, ring, fault, depth) == has_fault }
+      if piece.span.covers(depth) {
+        true_faults.is_at_fault(design, ring, fault, depth) == has_fault
+      }
     } by {
       if piece.span.covers(depth) { is_even(design, ring, fault, piece, depth) }
     }
@@ -244,15 +194,20 @@ fn spans_with(fault: Fault, ring: Ring, pieces: [Piece], design: ProofOnly<Desig
 // Returns all that's wrong with one ring, a fault at a time.
 fn of_ring(one: RingPieces, hole: [Piece], design: ProofOnly<Design>) -> List<Finding> {
   proved require rings.is_cut_of(one.pieces, design, one.ring), rings.is_hole_of(hole, design)
-  claim every finding in result { finding.ring.value == one.ring and is_true(finding, design) }
-  claim names_all(result, design, one.ring)
+  claim every finding in result {
+    finding.ring.value == one.ring and true_faults.is_true(finding, design)
+  }
+
+  claim true_faults.names_all(result, design, one.ring)
 
   ring = Frozen.of(one.ring)
   var findings = List<Finding>()
   for at, fault in Fault.all {
     invariant every done in Fault.all[..at] {
       every depth: Depth {
-        if is_at_fault(design, one.ring, done, depth) { names(findings, one.ring, done, depth) }
+        if true_faults.is_at_fault(design, one.ring, done, depth) {
+          true_faults.names(findings, one.ring, done, depth)
+        }
       }
     }
 
@@ -269,7 +224,7 @@ fn of_ring(one: RingPieces, hole: [Piece], design: ProofOnly<Design>) -> List<Fi
 // Returns all that's wrong with a design, from the top down, and at one depth from the outside in.
 pub fn of(well: WellPieces, design: ProofOnly<Design>) -> List<Finding> {
   proved require rings.are_pieces_of(well, design)
-  claim are_faults_of(result, design)
+  claim true_faults.are_faults_of(result, design)
 
   var findings = List<Finding>()
   for one in well.rings { findings.append(of_ring(one, well.hole, design)) }
@@ -277,106 +232,21 @@ pub fn of(well: WellPieces, design: ProofOnly<Design>) -> List<Finding> {
   findings
 }
 
-// The findings name every fault of every ring at all its depths, and nothing else.
-pub spec fn are_faults_of(findings: [Finding], design: Design) -> Bool {
-  (every ring in true_rings.all(design) { names_all(findings, design, ring) })
-    and every finding in findings {
-      true_rings.all(design).has(finding.ring.value) and is_true(finding, design)
-    }
-}
-
-// The ring has that fault at every depth that's named.
-spec fn is_true(finding: Finding, design: Design) -> Bool {
-  every depth: Depth {
-    if finding.span.covers(depth) {
-      is_at_fault(design, finding.ring.value, finding.fault, depth)
-    }
-  }
-}
-
-spec fn names(findings: [Finding], ring: Ring, fault: Fault, depth: Depth) -> Bool {
-  any finding in findings {
-    finding.ring.value == ring and finding.fault == fault and finding.span.covers(depth)
-  }
-}
-
-// Each of the ring's faults is named, at every depth that has it.
-spec fn names_all(findings: [Finding], design: Design, ring: Ring) -> Bool {
-  every fault: Fault {
-    every depth: Depth {
-      if is_at_fault(design, ring, fault, depth) { names(findings, ring, fault, depth) }
-    }
-  }
-}
-
-spec fn has_no_fault(design: Design, ring: Ring) -> Bool {
-  every fault: Fault {
-    every depth: Depth { not is_at_fault(design, ring, fault, depth) }
-  }
-}
-
-pub spec fn is_sound(design: Design) -> Bool {
-  every ring in true_rings.all(design) { has_no_fault(design, ring) }
-}
-
-// A ring's wall also depends on the hole, whose faults are among the main ring's.
-pub spec fn is_sound_in(design: Design, ring: Ring) -> Bool {
-  true_rings.all(design).has(ring)
-    and has_no_fault(design, ring)
-    and has_no_fault(design, true_rings.main_ring(design))
-}
-
-pub proof fn has_wall(design: Design, ring: Ring, depth: Depth) {
-  require is_sound_in(design, ring), true_rings.goes_below(design, ring, depth)
-  claim true_rings.walls(design, ring, depth).size == 1
-
-  true_rings.each_ring_is_nested(design, ring)
-  if true_rings.lines(design, ring).layers.first_where(one => depth < one.span.bottom)
-      is some(layer) {
-    prove not is_at_fault(design, ring, :fill_below_pipe, max(layer.span.top, depth))
-  }
-
-  true_rings.outer_ring_has_one_pipe(design, ring)
-  prove if ring.pipe is some(pipe) { depth < pipe.bottom }
-  prove true_rings.file_goes_below(design, depth)
-  prove not is_at_fault(design, true_rings.main_ring(design), :no_hole, depth)
-  prove not is_at_fault(design, true_rings.main_ring(design), :hole_twice, depth)
-}
-
-// How many times the file fills around a pipe, at a depth that the pipe reaches. `outside` is none
-// for the well's casing.
-spec fn times_filled(design: Design, outside: Text?, depth: Depth) -> Int {
-  layers = design.layers.count(layer => layer.outside == outside and layer.span.covers(depth))
-  if layers == 0 and design.rest is not none { 1 } else { layers }
-}
-
-proof fn is_filled_once(design: Design, ring: Ring, pipe: Section, depth: Depth) {
-  own = true_rings.lines(design, ring)
-
-  require is_sound_in(design, ring), own.pipes.has(pipe), pipe.span.covers(depth)
-
-  claim times_filled(design, ring.pipe?.name, depth) == 1
-
-  has_wall(design, ring, depth)
-  prove not is_at_fault(design, ring, :unfilled, depth)
-  prove not is_at_fault(design, ring, :filled_twice, depth)
-}
-
 // These state the harms directly, in case the rules above leave a way around them.
 
 // No accepted well has a void or a double fill anywhere around its casing.
 pub proof fn casing_is_surrounded_once(design: Design, pipe: Section, depth: Depth) {
-  require is_sound(design), design.casings.has(pipe), pipe.span.covers(depth)
-  claim times_filled(design, none, depth) == 1
+  require true_faults.is_sound(design), design.casings.has(pipe), pipe.span.covers(depth)
+  claim true_faults.times_filled(design, none, depth) == 1
 
-  is_filled_once(design, true_rings.main_ring(design), pipe, depth)
+  true_faults.is_filled_once(design, true_rings.main_ring(design), pipe, depth)
 }
 
 // Nor has it around any outer casing, whose fill ends exactly where the pipe does.
 pub proof fn outer_is_surrounded_once(design: Design, pipe: Outer, depth: Depth) {
-  require is_sound(design), design.outers.has(pipe)
+  require true_faults.is_sound(design), design.outers.has(pipe)
   claim if depth < pipe.bottom {
-    times_filled(design, pipe.name, depth) == 1
+    true_faults.times_filled(design, pipe.name, depth) == 1
   } else {
     design.layers.count(layer => layer.outside == pipe.name and layer.span.covers(depth)) == 0
   }
@@ -384,50 +254,55 @@ pub proof fn outer_is_surrounded_once(design: Design, pipe: Outer, depth: Depth)
   true_rings.each_outer_has_a_ring(design, pipe)
   ring = true_rings.all(design).first_where(one => one.pipe == pipe) else Ring {}
   if depth < pipe.bottom {
-    is_filled_once(design, ring, Section { span: pipe.span(), diameter: pipe.outside }, depth)
+    true_faults.is_filled_once(
+      design,
+      ring,
+      Section { span: pipe.span(), diameter: pipe.outside },
+      depth,
+    )
   } else {
-    prove not is_at_fault(design, ring, :fill_below_pipe, depth)
+    prove not true_faults.is_at_fault(design, ring, :fill_below_pipe, depth)
   }
 }
 
 // In an accepted well, each layer of grout in the main ring is wholly above or wholly below each
 // screen.
 pub proof fn no_screen_is_plugged(design: Design, grout: Layer, screen: Span) {
-  require is_sound(design), design.layers.has(grout), design.screens.has(screen)
+  require true_faults.is_sound(design), design.layers.has(grout), design.screens.has(screen)
   require grout.material == :grout, grout.outside is none
   claim grout.span.bottom <= screen.top or screen.bottom <= grout.span.top
 
   // If they overlapped at all, both would cover the deeper of their two tops.
   depth = max(grout.span.top, screen.top)
-  prove not is_at_fault(design, true_rings.main_ring(design), :grout_on_screen, depth)
+  prove not true_faults.is_at_fault(design, true_rings.main_ring(design), :grout_on_screen, depth)
 }
 
 // Nor is any part of a screen left to a rest line, whatever its material.
 pub proof fn rest_plugs_no_screen(design: Design, screen: Span, depth: Depth) {
-  require is_sound(design), design.screens.has(screen), screen.covers(depth)
+  require true_faults.is_sound(design), design.screens.has(screen), screen.covers(depth)
   claim any layer in design.layers {
     layer.outside is none and layer.material != :grout and layer.span.covers(depth)
   }
 
   ring = true_rings.main_ring(design)
-  prove not is_at_fault(design, ring, :screen_off_casing, depth)
-  has_wall(design, ring, depth)
-  prove not is_at_fault(design, ring, :unfilled, depth)
-  prove not is_at_fault(design, ring, :grout_on_screen, depth)
-  prove not is_at_fault(design, ring, :rest_seal_on_screen, depth)
+  prove not true_faults.is_at_fault(design, ring, :screen_off_casing, depth)
+  true_faults.has_wall(design, ring, depth)
+  prove not true_faults.is_at_fault(design, ring, :unfilled, depth)
+  prove not true_faults.is_at_fault(design, ring, :grout_on_screen, depth)
+  prove not true_faults.is_at_fault(design, ring, :rest_seal_on_screen, depth)
 }
 
 // With a rest line, no finding is that the annulus is unfilled.
 pub proof fn rest_leaves_no_gap(findings: [Finding], design: Design) {
-  require are_faults_of(findings, design)
+  require true_faults.are_faults_of(findings, design)
   claim design.rest is none or every finding in findings { finding.fault != :unfilled }
 }
 
 // A rest line mends gaps, and may plug a screen. It adds and hides no other fault.
 pub proof fn rest_changes_no_other_fault(design: Design, ring: Ring, fault: Fault, depth: Depth) {
   require fault is not :unfilled | :grout_on_screen | :rest_seal_on_screen
-  claim is_at_fault(design, ring, fault, depth)
-    == is_at_fault(Design { ..design, rest: none }, ring, fault, depth)
+  claim true_faults.is_at_fault(design, ring, fault, depth)
+    == true_faults.is_at_fault(Design { ..design, rest: none }, ring, fault, depth)
 }
 
 // In an accepted well, gravel has something to lie on: the bottom of the hole, another layer, a
@@ -435,7 +310,7 @@ pub proof fn rest_changes_no_other_fault(design: Design, ring: Ring, fault: Faul
 pub proof fn gravel_is_held_up(design: Design, gravel: Layer, hole: Section) {
   foot = gravel.span.bottom
 
-  require is_sound(design), design.layers.has(gravel), gravel.material == :gravel
+  require true_faults.is_sound(design), design.layers.has(gravel), gravel.material == :gravel
   require design.holes.has(hole), hole.span.covers(foot)
 
   claim design.layers.any(layer => layer.outside is none and layer.span.covers(foot))
@@ -447,20 +322,20 @@ pub proof fn gravel_is_held_up(design: Design, gravel: Layer, hole: Section) {
   if own.layers.any(layer => layer.span.covers(foot)) { return }
   if true_rings.rest_at(design, ring, foot) is not none { return }
 
-  prove not is_at_fault(design, ring, :unfilled, foot)
-  prove not is_at_fault(design, ring, :no_casing, foot)
-  prove not is_at_fault(design, ring, :screen_off_casing, foot)
-  prove is_open(design, ring, foot, foot)
+  prove not true_faults.is_at_fault(design, ring, :unfilled, foot)
+  prove not true_faults.is_at_fault(design, ring, :no_casing, foot)
+  prove not true_faults.is_at_fault(design, ring, :screen_off_casing, foot)
+  prove true_faults.is_open(design, ring, foot, foot)
 
   // Open hole under gravel is accepted only at a ledge.
-  prove not is_at_fault(design, ring, :open_under_gravel, foot)
-  prove stands_on_ledge(design, ring, foot)
+  prove not true_faults.is_at_fault(design, ring, :open_under_gravel, foot)
+  prove true_faults.stands_on_ledge(design, ring, foot)
 
   // No outer casing goes below the casing's end, so the ledge is rock.
   if ring.next_out is some(wall) {
     true_rings.each_ring_is_nested(design, ring)
     true_rings.each_outer_has_a_ring(design, wall)
     next = true_rings.all(design).first_where(one => one.pipe == wall) else Ring {}
-    prove not is_at_fault(design, next, :pipe_too_deep, foot)
+    prove not true_faults.is_at_fault(design, next, :pipe_too_deep, foot)
   }
 }

@@ -4,6 +4,7 @@ import ./design {
   Sealant, Section, Span, Supply, Units,
 }
 import ./faults
+import ./true_faults
 import ./true_reading
 
 // A mistake has no line if it's about something that the file lacks.
@@ -358,7 +359,7 @@ pub fn parse(text: Str) -> Job {
 pub proof fn no_screen_line_is_plugged(text: Str, job: Job, grout: Layer, screen: Span) {
   entries = true_reading.of_text(text)
 
-  require parse(text) returns parsed and identical(parsed, job), faults.is_sound(job.design)
+  require parse(text) returns parsed and identical(parsed, job), true_faults.is_sound(job.design)
   require entries.has(:layer(grout)), entries.has(:screen(screen)), grout.material == :grout
   require grout.outside is none
 

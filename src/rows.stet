@@ -1,8 +1,8 @@
 // The volumes by depth of a sound ring.
 import ./design { Depth, Design, Diameter, Layer, Material, Span }
-import ./faults
 import ./profile { Piece }
-import ./rings { RingPieces, Ring }
+import ./rings { Ring, RingPieces }
+import ./true_faults
 import ./true_rings
 import ./true_volume
 import ./volume { Volume }
@@ -67,7 +67,7 @@ proof fn row_has_true_area(
   material: Material,
   depth: Depth,
 ) {
-  require faults.is_sound_in(design, ring), rings.level_at(design, ring, depth) == piece.level
+  require true_faults.is_sound_in(design, ring), rings.level_at(design, ring, depth) == piece.level
   require piece.level.wall is not none
   claim true_volume.area_at(design, ring, material, depth) == area_of(row_of(piece), material)
 
@@ -104,17 +104,17 @@ pub spec fn is_safe(row: Row) -> Bool {
 }
 
 proof fn row_shows_level(design: Design, ring: Ring, piece: Piece, depth: Depth) {
-  require faults.is_sound_in(design, ring), rings.level_at(design, ring, depth) == piece.level
+  require true_faults.is_sound_in(design, ring), rings.level_at(design, ring, depth) == piece.level
   require piece.level.wall is not none
   claim shows_at(row_of(piece), design, ring, depth)
   claim is_safe(row_of(piece))
 
-  prove not faults.is_at_fault(design, true_rings.main_ring(design), :hole_twice, depth)
-  prove not faults.is_at_fault(design, ring, :casing_twice, depth)
-  prove not faults.is_at_fault(design, ring, :filled_twice, depth)
-  prove not faults.is_at_fault(design, ring, :casing_too_wide, depth)
-  prove not faults.is_at_fault(design, ring, :unfilled, depth)
-  prove not faults.is_at_fault(design, ring, :grout_on_screen, depth)
+  prove not true_faults.is_at_fault(design, true_rings.main_ring(design), :hole_twice, depth)
+  prove not true_faults.is_at_fault(design, ring, :casing_twice, depth)
+  prove not true_faults.is_at_fault(design, ring, :filled_twice, depth)
+  prove not true_faults.is_at_fault(design, ring, :casing_too_wide, depth)
+  prove not true_faults.is_at_fault(design, ring, :unfilled, depth)
+  prove not true_faults.is_at_fault(design, ring, :grout_on_screen, depth)
 }
 
 pub spec fn reach(rows: [Row]) -> Depth {
@@ -131,7 +131,7 @@ pub spec fn accounts_for(rows: [Row], design: Design, ring: Ring) -> Bool {
 pub fn of(one: RingPieces, design: ProofOnly<Design>) -> List<Row> {
   spec ring = one.ring
 
-  proved require faults.is_sound_in(design, ring), rings.is_cut_of(one.pieces, design, ring)
+  proved require true_faults.is_sound_in(design, ring), rings.is_cut_of(one.pieces, design, ring)
   claim accounts_for(result, design, ring)
   claim every row in result { shows(row, design, ring) and is_safe(row) }
   claim every depth: Depth {
@@ -144,7 +144,7 @@ pub fn of(one: RingPieces, design: ProofOnly<Design>) -> List<Row> {
   for at, piece in pieces {
     invariant rows.size == at and every i in 0..at { rows[i].span == pieces[i].span }
 
-    prove piece.level.wall is not none by { faults.has_wall(design, ring, piece.span.top) }
+    prove piece.level.wall is not none by { true_faults.has_wall(design, ring, piece.span.top) }
 
     row = row_of(piece)
     prove is_safe(row) by { row_shows_level(design, ring, piece, piece.span.top) }
