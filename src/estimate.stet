@@ -2,6 +2,7 @@
 import big { Integer }
 import ./design { Depth, Design, Job, Material, Supply }
 import ./faults { Finding }
+import ./promises
 import ./rings { Ring, RingPieces }
 import ./rows { Row }
 import ./true_faults
@@ -166,7 +167,7 @@ pub fn of(job: Job) -> Estimate {
     // Any one finding shows that the design isn't sound.
     spec first = findings[0]
     prove true_faults.is_at_fault(job.design, first.ring.value, first.fault, first.span.top)
-    proof faults.rest_leaves_no_gap(findings, job.design)
+    proof promises.rest_leaves_no_gap(findings, job.design)
     fail Rejected { findings }
   }
 

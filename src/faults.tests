@@ -1,4 +1,4 @@
-import ./design { Material }
+import ./design { Layer, Material, Section }
 import ./samples { deep_well, grout_outside, layer, outer, section, sound_well, span }
 
 fn finding(fault: Fault, top: Depth, bottom: Depth) -> Finding {

@@ -3,8 +3,6 @@ import ./design {
   BagVolume, Depth, Design, Diameter, Job, Layer, Length, Material, Outer, Percent, Quantity,
   Sealant, Section, Span, Supply, Units,
 }
-import ./faults
-import ./true_faults
 import ./true_reading
 
 // A mistake has no line if it's about something that the file lacks.
@@ -352,18 +350,4 @@ pub fn parse(text: Str) -> Job {
 
   units = draft.units else panic("a file with no units lacks them")
   Job { units, design: draft.design, supplies: draft.supplies }
-}
-
-// The harm, in terms of the file itself: if it's accepted, no grout line of the main ring
-// overlaps a screen line.
-pub proof fn no_screen_line_is_plugged(text: Str, job: Job, grout: Layer, screen: Span) {
-  entries = true_reading.of_text(text)
-
-  require parse(text) returns parsed and identical(parsed, job), true_faults.is_sound(job.design)
-  require entries.has(:layer(grout)), entries.has(:screen(screen)), grout.material == :grout
-  require grout.outside is none
-
-  claim grout.span.bottom <= screen.top or screen.bottom <= grout.span.top
-
-  faults.no_screen_is_plugged(job.design, grout, screen)
 }

@@ -1,5 +1,5 @@
 // The volumes by depth of a sound ring.
-import ./design { Depth, Design, Diameter, Layer, Material, Span }
+import ./design { Depth, Design, Diameter, Material, Span }
 import ./profile { Piece }
 import ./rings { Ring, RingPieces }
 import ./true_faults
@@ -208,26 +208,6 @@ pub proof fn show_each_material(rows: [Row], design: Design, ring: Ring, materia
       prove shows_at(rows[at], design, ring, depth)
     }
   }
-}
-
-// Whatever a rest line says, each layer line keeps its own depths and material in the table.
-pub proof fn no_layer_is_replaced(
-  row: Row,
-  design: Design,
-  ring: Ring,
-  layer: Layer,
-  depth: Depth,
-) {
-  require shows(row, design, ring), row.span.covers(depth)
-  require design.layers.has(layer), layer.outside == ring.pipe?.name, layer.span.covers(depth)
-  claim row.material == layer.material
-}
-
-// Where there's no pipe, only a layer line can fill the hole.
-pub proof fn open_hole_stays_open(row: Row, design: Design, ring: Ring, depth: Depth) {
-  require shows(row, design, ring), row.span.covers(depth), row.pipe is none
-  claim row.material is none
-    or design.layers.any(layer => layer.outside == ring.pipe?.name and layer.span.covers(depth))
 }
 
 pub fn total(rows: [Row], material: Material) -> Volume {
