@@ -1,5 +1,7 @@
-// The reasons to reject a design, and the depths at which each applies.
+// Finds the reasons to reject a design, and the depths at which each applies. true_faults.stet says
+// what each fault is.
 import ./design { Depth, Design, Span }
+import ./fault_lemmas
 import ./profile { Level, Piece }
 import ./rings { Ring, RingPieces, WellPieces }
 import ./true_faults
@@ -25,10 +27,10 @@ pub type Fault =
 pub data Finding { ring: Frozen<Ring>, fault: Fault, span: Span }
 
 // These are about the drilled hole, whichever ring's wall it is.
-fn Fault.is_about_hole(self) -> Bool { self is :no_hole | :hole_twice }
+pub fn Fault.is_about_hole(self) -> Bool { self is :no_hole | :hole_twice }
 
 // The pipe just above is at least as wide as the wall just below, and each has a single diameter.
-fn is_ledge(above: Level, below: Level) -> Bool {
+pub fn is_ledge(above: Level, below: Level) -> Bool {
   above.pipe is some(pipe)
     and not above.has_second_pipe
     and below.wall is some(wall)
@@ -59,95 +61,10 @@ pub fn Fault.is_at(self, ring: Ring, level: Level, above: Level, is_above_too: B
   }
 }
 
-// The smallest step that a depth can take.
-const step: Depth = 0.000001
-
-// The level that a fault is judged by.
-spec fn level_for(design: Design, ring: Ring, fault: Fault, depth: Depth) -> Level {
-  if fault.is_about_hole() { return rings.hole_at(design, depth) }
-  rings.level_at(design, ring, depth)
-}
-
-spec fn level_above(design: Design, ring: Ring, fault: Fault, depth: Depth) -> Level {
-  if depth == 0 { Level {} } else { level_for(design, ring, fault, depth - step) }
-}
-
-spec fn is_at_fault_above(design: Design, ring: Ring, fault: Fault, depth: Depth) -> Bool {
-  depth > 0 and true_faults.is_at_fault(design, ring, fault, depth - step)
-}
-
-// The piece lies within the ring, and has the level for this fault at every depth in it.
-spec fn describes(piece: Piece, design: Design, ring: Ring, fault: Fault) -> Bool {
-  every depth: Depth {
-    if piece.span.covers(depth) {
-      true_rings.goes_below(design, ring, depth)
-        and level_for(design, ring, fault, depth) == piece.level
-    }
-  }
-}
-
-proof fn gravel_rules_agree(design: Design, ring: Ring, depth: Depth) {
-  level = rings.level_at(design, ring, depth)
-  above = level_above(design, ring, :open_under_gravel, depth)
-
-  claim true_faults.is_at_fault(design, ring, :open_under_gravel, depth)
-    == (true_rings.goes_below(design, ring, depth)
-      and level.is_below_pipe
-      and not level.is_filled()
-      and (is_at_fault_above(design, ring, :open_under_gravel, depth)
-        or (above.has_gravel and not is_ledge(above, level))))
-
-  own = true_rings.lines(design, ring)
-  prove true_faults.is_open(design, ring, depth, depth)
-    == (true_rings.goes_below(design, ring, depth)
-      and level.is_below_pipe
-      and not level.is_filled())
-  if depth > 0 and true_faults.is_open(design, ring, depth, depth) {
-    // Below the casing, the pipe just above is the one that ends here.
-    prove own.pipes.filter(pipe => pipe.span.bottom == depth)
-      == own.pipes.filter(pipe => pipe.span.covers(depth - step))
-    prove above.has_gravel
-      == own.layers.any(layer => layer.material == :gravel and layer.span.bottom == depth)
-  }
-}
-
-proof fn rules_agree(design: Design, ring: Ring, fault: Fault, depth: Depth) {
-  claim true_faults.is_at_fault(design, ring, fault, depth)
-    == (true_rings.goes_below(design, ring, depth)
-      and fault.is_at(
-        ring,
-        level_for(design, ring, fault, depth),
-        level_above(design, ring, fault, depth),
-        is_at_fault_above(design, ring, fault, depth),
-      ))
-
-  own = true_rings.lines(design, ring)
-  level = rings.level_at(design, ring, depth)
-  layers = own.layers.count(layer => layer.span.covers(depth))
-  true_rings.reaches_its_lines(design, ring, depth)
-  true_rings.outer_ring_has_one_pipe(design, ring)
-  prove level.has_second_layer == (layers > 1)
-  prove (not level.is_filled()) == (layers == 0 and true_rings.rest_at(design, ring, depth) is none)
-  if fault == :open_under_gravel { gravel_rules_agree(design, ring, depth) }
-}
-
-// A piece has a fault all the way down, or not at all.
-proof fn is_even(design: Design, ring: Ring, fault: Fault, piece: Piece, depth: Depth) {
-  require describes(piece, design, ring, fault), piece.span.covers(depth)
-  claim true_faults.is_at_fault(design, ring, fault, depth)
-    == true_faults.is_at_fault(design, ring, fault, piece.span.top)
-
-  if depth > piece.span.top {
-    is_even(design, ring, fault, piece, depth - step)
-    rules_agree(design, ring, fault, depth - step)
-    rules_agree(design, ring, fault, depth)
-  }
-}
-
 // Returns the stretches that have the fault, with neighboring pieces joined into one.
 fn spans_with(fault: Fault, ring: Ring, pieces: [Piece], design: ProofOnly<Design>) -> List<Span> {
   proved require profile.is_unbroken(pieces)
-  proved require every piece in pieces { describes(piece, design, ring, fault) }
+  proved require every piece in pieces { fault_lemmas.describes(piece, design, ring, fault) }
   proved require every depth: Depth {
     (depth < profile.reach(pieces)) == true_rings.goes_below(design, ring, depth)
   }
@@ -158,8 +75,9 @@ fn spans_with(fault: Fault, ring: Ring, pieces: [Piece], design: ProofOnly<Desig
 
   var spans = List<Span>(), above = Level {}, has_fault = false
   for at, piece in pieces {
-    invariant above == level_above(design, ring, fault, profile.reach(pieces[..at]))
-    invariant has_fault == is_at_fault_above(design, ring, fault, profile.reach(pieces[..at]))
+    invariant above == fault_lemmas.level_above(design, ring, fault, profile.reach(pieces[..at]))
+    invariant has_fault
+      == fault_lemmas.is_at_fault_above(design, ring, fault, profile.reach(pieces[..at]))
     invariant every depth: Depth {
       spans.any(span => span.covers(depth))
         == (depth < profile.reach(pieces[..at])
@@ -168,7 +86,7 @@ fn spans_with(fault: Fault, ring: Ring, pieces: [Piece], design: ProofOnly<Desig
 
     has_fault = fault.is_at(ring, piece.level, above, has_fault)
     prove has_fault == true_faults.is_at_fault(design, ring, fault, piece.span.top) by {
-      rules_agree(design, ring, fault, piece.span.top)
+      fault_lemmas.rules_agree(design, ring, fault, piece.span.top)
     }
 
     prove every depth: Depth {
@@ -176,7 +94,7 @@ fn spans_with(fault: Fault, ring: Ring, pieces: [Piece], design: ProofOnly<Desig
         true_faults.is_at_fault(design, ring, fault, depth) == has_fault
       }
     } by {
-      if piece.span.covers(depth) { is_even(design, ring, fault, piece, depth) }
+      if piece.span.covers(depth) { fault_lemmas.is_even(design, ring, fault, piece, depth) }
     }
 
     above = piece.level
