@@ -1,74 +1,81 @@
 // Things that the spec allows, but that a driller should look at twice.
-import ./design { BagVolume, Depth, Diameter, Length, Material, Span, Units }
+import ./design { BagVolume, Depth, Diameter, Length, Material, Quantity, Span, Units }
 import ./estimate { Estimate, RingEstimate }
+import ./rings { Ring }
 import ./rows { Row }
 
+// A figure is questioned if it's on this side of the value, and not if it's exactly at it.
+pub data Limit<T: Decimal> { side: Side, value: T }
+pub type Side = over | under
+
 pub type Caution =
-  | hole_over(limit: Diameter)
-  | hole_under(limit: Diameter)
+  | unlikely_hole(Limit<Length>)
   | large_bag(Material, BagVolume)
   | grout_meets_screen(Depth)
   | seal_on_screen(Span)
   | open_hole(Span)
   | screen_in_outer(Span, name: Text)
-  | thin_ring(Span, outside: Text?)
+  | thin_ring(Span, outside: Text?, Limit<Length>)
   | plugged_hole(Span)
   | no_surface_seal
 
+fn Limit.questions(self, figure: T) -> Bool {
+  match @side {
+    :over => figure > @value
+    :under => figure < @value
+  }
+}
+
 // Millimeters that are read as inches make a hole very wide, and the reverse makes it very narrow.
-const widest_in_inches: Diameter = 60
-const narrowest_in_millimeters: Diameter = 50
+table hole_limit(units: Units) -> Limit<Length> {
+  :us     => Limit { side: :over, value: 60 }
+  :metric => Limit { side: :under, value: 50 }
+}
+
+// A larger figure is more likely to be the weight on the sack.
+table bag_limit(units: Units) -> Limit<Quantity> {
+  :us     => Limit { side: :over, value: 10 }
+  :metric => Limit { side: :over, value: 300 }
+}
+
+// A thinner ring is more likely to be a slip in one of its diameters.
+table ring_limit(units: Units) -> Limit<Length> {
+  :us     => Limit { side: :under, value: 1 }
+  :metric => Limit { side: :under, value: 25 }
+}
 
 fn about_units(result: Estimate, units: Units) -> Caution? {
   // Every hole line is some ring's wall.
   holes = result.rings.flat_map(figures => figures.rows.filter_map(row => row.hole()))
-  match units {
-    :us if holes.any(hole => hole > widest_in_inches) => :hole_over(widest_in_inches)
-    :metric if holes.any(hole => hole < narrowest_in_millimeters) =>
-      :hole_under(narrowest_in_millimeters)
-    :us | :metric => none
-  }
+  limit = hole_limit(units)
+  if holes.any(hole => limit.questions(hole)) { :unlikely_hole(limit) } else { none }
 }
 
-// A larger figure is more likely to be the weight on the sack.
-table largest_bag(units: Units) -> BagVolume {
-  :us     => 10
-  :metric => 300
-}
+fn about_thickness(row: Row, ring: Ring, units: Units) -> Caution? {
+  pipe = try row.pipe
 
-// A thinner ring is more likely to be a slip in one of its diameters.
-pub table thinnest_ring(units: Units) -> Length {
-  :us     => 1
-  :metric => 25
-}
-
-fn is_thin(row: Row, units: Units) -> Bool {
-  row.pipe is some(pipe) and row.wall - pipe < 2 * thinnest_ring(units)
+  // Halving rounds down, so a ring that's half a millionth too thin is still under the limit.
+  thickness = (row.wall - pipe).div(2, :down)
+  limit = ring_limit(units)
+  if limit.questions(thickness) { :thin_ring(row.span, ring.pipe?.name, limit) } else { none }
 }
 
 fn is_grout_beside_screen(row: Row, neighbor: Row) -> Bool {
   row.material == :grout and neighbor.has_screen
 }
 
-// Returns the cautions from the top down. In the wrong units every row may look thin, which would
-// bury the caution about them.
-fn about_depths(figures: RingEstimate, units: Units, doubts_units: Bool) -> List<Caution> {
+// Returns the cautions about what lies against a screen, and about open hole.
+fn about_fill(row: Row, above: read Row?, ring: Ring) -> List<Caution> {
   var cautions = List<Caution>()
-  for at, row in figures.rows {
-    if figures.rows.get(at - 1) is some(above)
-        and (is_grout_beside_screen(above, row) or is_grout_beside_screen(row, above)) {
-      cautions.push(:grout_meets_screen(row.span.top))
-    }
+  if above is some(upper)
+      and (is_grout_beside_screen(upper, row) or is_grout_beside_screen(row, upper)) {
+    cautions.push(:grout_meets_screen(row.span.top))
+  }
 
-    if row.material == :seal and row.has_screen { cautions.push(:seal_on_screen(row.span)) }
-    if row.material is none { cautions.push(:open_hole(row.span)) }
-    if row.has_screen and row.is_in_outer {
-      cautions.push(:screen_in_outer(row.span, figures.ring.upper_wall()))
-    }
-
-    if not doubts_units and is_thin(row, units) {
-      cautions.push(:thin_ring(row.span, figures.ring.pipe?.name))
-    }
+  if row.material == :seal and row.has_screen { cautions.push(:seal_on_screen(row.span)) }
+  if row.material is none { cautions.push(:open_hole(row.span)) }
+  if row.has_screen and row.is_in_outer {
+    cautions.push(:screen_in_outer(row.span, ring.upper_wall()))
   }
 
   cautions
@@ -108,10 +115,20 @@ pub fn find(result: Estimate, units: Units) -> List<Caution> {
   if doubt is some(caution) { cautions.push(caution) }
   for total in result.totals {
     size = total.supply.bag_volume
-    if size > largest_bag(units) { cautions.push(:large_bag(total.material, size)) }
+    if bag_limit(units).questions(size) { cautions.push(:large_bag(total.material, size)) }
   }
 
-  cautions += result.rings.flat_map(figures => about_depths(figures, units, doubt is not none))
+  for figures in result.rings {
+    for at, row in figures.rows {
+      cautions += about_fill(row, figures.rows.get(at - 1), figures.ring)
+
+      // In the wrong units every row may look thin, which would bury the caution about them.
+      if doubt is none and about_thickness(row, figures.ring, units) is some(caution) {
+        cautions.push(caution)
+      }
+    }
+  }
+
   if result.rings.last() is some(main_ring) { cautions += about_whole_well(main_ring) }
   cautions
 }

@@ -3,6 +3,8 @@ import ./samples { deep_well, job_for, layer, outer, section, sound_well, span }
 
 fn cautions_for(design: Design) -> List<Caution> { find(estimate.of(job_for(design)), :us) }
 
+fn under(value: Length) -> Limit<Length> { Limit { side: :under, value } }
+
 expect cautions_for(sound_well()) == []
 
 test "grout that meets either end of a screen" {
@@ -46,9 +48,9 @@ fn with_hole(units: Units, diameter: Diameter) -> List<Caution> {
 
 test "a hole past the limit for its units is questioned once, and one at the limit isn't" {
   expect with_hole(:us, each(0.000001, 49, 60)) == []
-  expect with_hole(:us, 60.000001) == [:hole_over(60)]
+  expect with_hole(:us, 60.000001) == [:unlikely_hole(Limit { side: :over, value: 60 })]
   expect with_hole(:metric, each(50, 61, 5000)) == []
-  expect with_hole(:metric, 49.999999) == [:hole_under(50)]
+  expect with_hole(:metric, 49.999999) == [:unlikely_hole(under(50))]
 }
 
 // The sound well's layers are grout, seal and gravel, in that order. Its hole is made wide enough
@@ -77,16 +79,16 @@ test "the units are questioned by any ring's hole, and never by a pipe's inside"
 
   // Every row is thin, but that's said only if the units aren't questioned.
   thin: List<Caution> = [
-    :thin_ring(span(0, 10), "conductor"),
-    :thin_ring(span(10, 40), "conductor"),
-    :thin_ring(span(0, 40), "surface"),
-    :thin_ring(span(40, 90), "surface"),
-    :thin_ring(span(0, 90), none),
-    :thin_ring(span(90, 160), none),
-    :thin_ring(span(160, 170), none),
-    :thin_ring(span(170, 200), none),
+    :thin_ring(span(0, 10), "conductor", under(25)),
+    :thin_ring(span(10, 40), "conductor", under(25)),
+    :thin_ring(span(0, 40), "surface", under(25)),
+    :thin_ring(span(40, 90), "surface", under(25)),
+    :thin_ring(span(0, 90), none, under(25)),
+    :thin_ring(span(90, 160), none, under(25)),
+    :thin_ring(span(160, 170), none, under(25)),
+    :thin_ring(span(170, 200), none, under(25)),
   ]
-  expected: List<Caution> = if diameter < 50 { [:hole_under(50)] } else { thin }
+  expected: List<Caution> = if diameter < 50 { [:unlikely_hole(under(50))] } else { thin }
   expect find(estimate.of(job), :metric) == expected
 }
 
@@ -163,10 +165,16 @@ test "a well with an outer casing needs no surface seal in its main ring" {
 
 test "a ring under the limit for its units is thin, and one at the limit isn't" {
   units = each(Units.all)
+  thinnest: Length = if units == :us { 1 } else { 25 }
   limit: Diameter = if units == :us { 8 } else { 56 }
   hole: Diameter = each(limit, limit - 0.000001)
   design = Design { ..sound_well(), holes: [section(0, 20, hole), section(20, 100, 58)] }
-  expected: List<Caution> = if hole < limit { [:thin_ring(span(0, 20), none)] } else { [] }
+  expected: List<Caution> = if hole < limit {
+    [:thin_ring(span(0, 20), none, under(thinnest))]
+  } else {
+    []
+  }
+
   expect find(estimate.of(Job { ..job_for(design), units }), units) == expected
 }
 
@@ -181,12 +189,12 @@ test "a thin ring comes after its row's other cautions" {
   }
 
   expect cautions_for(design) == [
-    :thin_ring(span(0, 10), none),
+    :thin_ring(span(0, 10), none, under(1)),
     :grout_meets_screen(10),
     :seal_on_screen(span(10, 20)),
     :screen_in_outer(span(10, 20), "top"),
-    :thin_ring(span(10, 20), none),
+    :thin_ring(span(10, 20), none, under(1)),
     :grout_meets_screen(20),
-    :thin_ring(span(20, 30), none),
+    :thin_ring(span(20, 30), none, under(1)),
   ]
 }

@@ -1,8 +1,8 @@
 // The words and tables that the driller sees.
 import big { Integer }
 import unicode
-import ./cautions { Caution }
-import ./design { Span, Units }
+import ./cautions { Caution, Limit }
+import ./design { Length, Span, Units }
 import ./estimate { Estimate, Order, RingEstimate, Total }
 import ./faults { Finding }
 import ./rings { Ring }
@@ -97,12 +97,12 @@ fn tables(result: Estimate, units: Units) -> Text {
   text + "Bags to buy\n{total_table(result.totals)}"
 }
 
+fn past(limit: Limit<Length>) -> Text { "{limit.side.name} {plain(limit.value)}" }
+
 fn describe(caution: Caution, units: Units) -> Text {
   match caution {
-    :hole_over(limit) =>
-      "a hole diameter is over {plain(limit)} {units.diameter}; check the units line"
-    :hole_under(limit) =>
-      "a hole diameter is under {plain(limit)} {units.diameter}; check the units line"
+    :unlikely_hole(limit) =>
+      "a hole diameter is {past(limit)} {units.diameter}; check the units line"
     :large_bag(material, size) =>
       "a bag of {material.name} is given as {plain(size)} {units.volume}; "
         + "check that this is its volume, not its weight"
@@ -113,8 +113,8 @@ fn describe(caution: Caution, units: Units) -> Text {
       "{depths(span, units)}, the hole is left open; no bags allow for fill that falls in"
     :screen_in_outer(span, name) =>
       "{depths(span, units)}, a screen is inside {name}, which shuts the water out"
-    :thin_ring(span, outside) => "{depths_in_ring(span, outside, units)}, the ring is under "
-      + "{plain(cautions.thinnest_ring(units))} {units.diameter} thick; check both diameters"
+    :thin_ring(span, outside, limit) => "{depths_in_ring(span, outside, units)}, the ring is "
+      + "{past(limit)} {units.diameter} thick; check both diameters"
     :plugged_hole(span) => "{depths(span, units)}, the hole is plugged, and no screen lets water in"
     :no_surface_seal => "no seal or grout keeps surface water out of the well"
   }
