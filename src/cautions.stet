@@ -74,8 +74,8 @@ fn about_fill(row: Row, above: read Row?, ring: Ring) -> List<Caution> {
 
   if row.material == :seal and row.has_screen { cautions.push(:seal_on_screen(row.span)) }
   if row.material is none { cautions.push(:open_hole(row.span)) }
-  if row.has_screen and row.is_in_outer {
-    cautions.push(:screen_in_outer(row.span, ring.upper_wall()))
+  if row.has_screen and row.is_in_outer and ring.next_out is some(outer) {
+    cautions.push(:screen_in_outer(row.span, outer.name))
   }
 
   cautions

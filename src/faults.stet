@@ -25,6 +25,7 @@ pub type Fault =
   | open_under_gravel
 
 pub data Finding { ring: Frozen<Ring>, fault: Fault, span: Span }
+  where fault != :no_fit or ring.next_out is not none
 
 // These are about the drilled hole, whichever ring's wall it is.
 pub fn Fault.is_about_hole(self) -> Bool { self is :no_hole | :hole_twice }

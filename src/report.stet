@@ -30,7 +30,7 @@ fn depths_in_ring(span: Span, outside: Text?, units: Units) -> Text {
 fn remark(row: Row, ring: Ring) -> Text {
   var words = List<Text>()
   if row.has_screen { words.push("screen") }
-  if row.is_in_outer { words.push("in {ring.upper_wall()}") }
+  if row.is_in_outer and ring.next_out is some(outer) { words.push("in {outer.name}") }
   words.join(" ")
 }
 
@@ -144,7 +144,10 @@ fn describe_finding(finding: Finding, units: Units) -> Text {
     :no_casing => "{place}, no casing diameter is given"
     :casing_twice => "{place}, more than one casing diameter is given"
     :casing_too_wide => "{place}, {pipe} is as wide as the hole or wider"
-    :no_fit => "{place}, {pipe} doesn't fit inside {ring.upper_wall()}"
+    :no_fit => {
+      outer = ring.next_out else panic("only a ring inside an outer casing has this fault")
+      "{place}, {pipe} doesn't fit inside {outer.name}"
+    }
     :screen_off_casing => "{place}, a screen has no casing line to give its diameter"
     :unfilled => "{in_ring}, the annulus is unfilled"
     :filled_twice => "{in_ring}, the annulus is filled more than once"

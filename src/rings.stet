@@ -14,11 +14,6 @@ pub data Ring {
 
 pub fn Ring.is_main(self) -> Bool { @pipe is none }
 
-// The name of the wall that the ring has at the ground.
-pub fn Ring.upper_wall(self) -> Str {
-  if @next_out is some(outer) { outer.name } else { "the hole" }
-}
-
 pub data RingPieces { ring: Ring, pieces: List<Piece> }
 
 // The drilled hole by itself, and the rings from the outermost in.
