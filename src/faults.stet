@@ -150,5 +150,3 @@ pub fn of(well: WellPieces, design: ProofOnly<Design>) -> List<Finding> {
   findings.sort_by(finding => finding.span.top)
   findings
 }
-
-// These state the harms directly, in case the rules above leave a way around them.
