@@ -75,6 +75,7 @@ pub proof fn rules_agree(design: Design, ring: Ring, fault: Fault, depth: Depth)
   true_rings.outer_ring_has_one_pipe(design, ring)
   prove level.has_second_layer == (layers > 1)
   prove (not level.is_filled()) == (layers == 0 and true_rings.rest_at(design, ring, depth) is none)
+  prove level.has_grout == true_rings.is_filled_with(design, ring, :grout, depth)
   if fault == :open_under_gravel { gravel_rules_agree(design, ring, depth) }
 }
 

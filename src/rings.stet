@@ -100,6 +100,14 @@ fn cut_hole(design: Design) -> List<Piece> {
   )
 
   var pieces = profile.cut(Lines { holes: design.holes })
+  prove every depth: Depth {
+    every piece in pieces {
+      if piece.span.covers(depth) { hole_at(design, depth) == piece.level }
+    }
+  } by {
+    profile.is_covered_once(pieces, depth)
+  }
+
   top = profile.end(pieces)
   if top < floor {
     pieces.push(Piece { span: Span { top, bottom: floor }, level: Level {} })
