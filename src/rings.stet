@@ -140,18 +140,16 @@ fn cut_wall(ring: Ring, hole: [Piece], design: ProofOnly<Design>) -> List<Piece>
   while top < floor {
     decreases hole.size - at
     invariant profile.is_unbroken(pieces) and top == profile.reach(pieces) and top <= floor
+
+    // The hole's next piece takes up where the wall has got to.
     invariant if top < floor { 0 <= at < hole.size and hole[at].span.covers(top) }
+
     invariant every depth: Depth {
       profile.level_in(pieces, depth)
         == if depth < top { wall_at(design, ring, depth) } else { Level {} }
     }
 
     bottom = min(hole[at].span.bottom, floor)
-    prove every depth: Depth {
-      if top <= depth < bottom { wall_at(design, ring, depth) == hole[at].level }
-    } by {
-      prove if top <= depth < bottom { hole_at(design, depth) == hole[at].level }
-    }
 
     pieces.push(Piece { span: Span { top, bottom }, level: hole[at].level })
     top = bottom
