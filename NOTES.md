@@ -32,10 +32,3 @@ None.
 - A `rest` line fills the main ring wherever there's a casing line, even where the hole has no diameter. It puts nothing in a gap between casing lines.
 - The casing's end is the bottom of its deepest line. Where the main ring's wall just below it, or the casing just above it, has no diameter or more than one, there's no ledge.
 - Faults are listed from the top down, and neighboring stretches with the same fault are joined. Among those that start at one depth, the outermost ring's come first and the main ring's last. An outer ring's are in the order: as wide as the hole, doesn't fit, unfilled, filled twice, fill below the pipe's end, below the casing's end. In the main ring, open hole under gravel comes last.
-
-### Cautions
-- Grout may end exactly at either end of a screen, with a caution, which comes first among those of the row below that depth. There's no least clearance, since codes differ, so grout that stops short of a screen by any distance gets none.
-- The caution for a screen inside an outer casing names the innermost one, and comes after the one for seal against a screen.
-- A caution about depths is given for each row that it applies to.
-- The cautions for unlikely figures come before the others: the one on the units, given once, and then one for each bag that any ring uses, in the order gravel, seal, grout.
-- A bag that's needed only by a `rest` line with nothing left to fill is never questioned.

@@ -1,6 +1,11 @@
 # annulus
 
-Works out the gravel, clay seal and cement grout around a well's casing, and the bags to buy. It rejects a design that leaves part of the annulus unfilled, fills it twice, puts grout or a `rest` line's seal against a screen, or leaves open hole under gravel. A well may have outer casings, each with a ring of its own to fill, and one `rest` line can fill whatever the layers leave.
+This command tells a well driller how many bags of gravel, clay seal and cement grout to load. They fill the *annulus*, which is the space between the drilled hole and the pipe, or *casing*, inside it. You describe the well in a short text file, and the command prints the volumes by depth and the bags to buy.
+
+It rejects a design that leaves part of the annulus unfilled, fills it twice, or leaves open hole under gravel. It also rejects one that puts grout against a *screen*, which is a slotted stretch of the casing that lets the water in.
+
+## Running it
+Build the command, and give it a well's file:
 
     stet build
     tmp/main examples/farm.well
@@ -75,32 +80,34 @@ A number may start with its point, as `.5` does. One that ends in its point, as 
 | `casing TOP BOTTOM OUTSIDE_DIAMETER` | The pipe, from 0 to its end, **including its screens**. Give the outside width, not the nominal size. |
 | `screen TOP BOTTOM` | A slotted stretch of the casing. If it has a width of its own, give it a casing line of its own. |
 | `gravel TOP BOTTOM`, and the same for `seal` and `grout` | A layer around the casing. Below the casing, it fills the whole hole. |
-| `outer NAME BOTTOM OUTSIDE_DIAMETER INSIDE_DIAMETER` | A conductor or surface casing, from the ground to BOTTOM. NAME is ASCII letters and digits, and starts with a letter. No two may have the same name or bottom. |
+| `outer NAME BOTTOM OUTSIDE_DIAMETER INSIDE_DIAMETER` | A wider pipe around the casing, from the ground to BOTTOM. NAME is ASCII letters and digits, and starts with a letter. No two may have the same name or bottom. |
 | `grout TOP BOTTOM outside NAME` or `seal TOP BOTTOM outside NAME` | A layer around that outer casing. Gravel can't go there. |
-| `rest grout` or `rest seal` | The material for every stretch along a pipe that no layer line covers. A file may have one such line. |
-| `bag MATERIAL VOLUME waste PERCENT%` | The volume that one bag fills, and how much extra to allow. Each material in a layer or `rest` line needs one. |
+| `rest grout` or `rest seal` | The material for every stretch along a pipe that no layer line covers. |
+| `bag MATERIAL VOLUME waste PERCENT%` | The volume that one bag fills, and how much extra to allow. |
 
-Each pipe is compared only with its wall, the hole or the next pipe out, at its own depth. Nothing checks whether it can be lowered there, past a narrower hole above.
+A file needs exactly one `units` line, at least one `hole` line and one `casing` line, and a `bag` line for each material that a layer or `rest` line names. A second `rest` line, or a second `bag` line for a material, is a mistake.
 
-Each printed volume is rounded up by itself, so the rows may add up to a little more than the total. Bags are counted from each ring's exact total.
+Each pipe is compared only with what's around it at its own depth. Nothing checks whether it can be lowered there, past a narrower hole above.
+
+Each printed volume is rounded up by itself, so the rows may add up to a little more than the total. Bags are counted from the exact total.
 
 ## Outer casings
-examples/deep.well has a 14 in conductor around its top 40 ft:
+An *outer casing* is a wider pipe, such as a conductor or a surface casing, around the upper part of the well's own. examples/deep.well has a 14 in conductor around its top 40 ft:
 
 ```
 outer conductor 40 14 13.5
 grout 0 40 outside conductor
 ```
 
-Outer casings nest by depth, the shallowest outermost, with the well's casing innermost. Each pipe has a ring around it. The ring's wall is the inside of the next pipe out, down to that pipe's bottom, and otherwise the hole. Hole lines still give the drilled hole. Layers without `outside` fill the main ring, around and below the well's casing.
+Outer casings nest by depth, the shallowest outermost, with the well's casing innermost. They divide the annulus into *rings*, one around each pipe. A ring's *wall* is the inside of the next pipe out, down to that pipe's bottom, and otherwise the hole. Hole lines still give the drilled hole. Layers without `outside` fill the *main ring*, around and below the well's casing. A well with no outer casing has only that ring.
 
 - Every ring must be filled exactly once along its whole pipe, and each pipe must be narrower than its wall. An outer casing can't go below the casing's end, and its fill can't run below its own end.
-- Fill outside an outer casing touches no screen. A screen inside an outer casing is accepted, with a caution.
+- Fill outside an outer casing touches no screen.
 - The report has both tables for each ring, outermost first. Where the wall is a pipe, the Hole column gives its inside diameter, and the row ends `in NAME`.
 - Each ring's bags are rounded up by themselves, since each is filled on its own day. "Bags to buy" adds them up. In that example, the grout is 25 bags outside the conductor and 149 in the main ring, or 174.
 
 ## Filling the rest
-In examples/farm.well, this could stand in for `grout 0 140`, and in examples/deep.well for both grout lines:
+A `rest` line fills whatever your layers leave, with seal or with grout, so that you needn't work out those depths. In examples/farm.well, this could stand in for `grout 0 140`, and in examples/deep.well for both grout lines:
 
 ```
 rest grout
@@ -110,36 +117,36 @@ It gives its material to every stretch of every ring, along that ring's pipe, th
 
 - Its stretches are ordinary rows in the report. In each ring, they're added to that material's layers before the bags are rounded up.
 - If nothing is left to fill, the report is the same as without the line. The material still needs its `bag` line.
-- It doesn't skip screens. If the main ring's layers leave any part of one uncovered, even inside an outer casing, either `rest` line gets the design rejected, with the depths named. A `seal` line of your own against a screen is accepted, with a caution.
+- It doesn't skip screens. If the main ring's layers leave any part of one uncovered, even inside an outer casing, either `rest` line gets the design rejected, with the depths named. A `seal` line of your own may lie against a screen.
 - Overlapping layers and missing diameters are still rejected.
 
 ## Open hole
 Below the casing's end, the hole needn't be filled. An open stretch runs down to the next layer, or to the deepest depth in the file.
 - If gravel ends exactly at its top, the gravel would fall in. The design is rejected, and the whole stretch is named once.
 - The exception is a casing that stands on a ledge and shuts the gravel out: the stretch starts exactly at the casing's end, and the hole just below is no wider than the casing just above.
-- Open hole under a ledge, grout or seal is accepted with a caution, even with a layer deeper down. No bags allow for it.
+- Open hole under a ledge, grout or seal is accepted, even with a layer deeper down. No bags allow for it.
 - Seal or grout of any thickness holds gravel up.
 
-## Unlikely figures
-The report questions these, under "Check before you load". That changes no figure and no exit code.
+## Cautions
+A report may end with cautions, under "Check before you load". They point out what's allowed but may be a slip, and change no figure and no exit code. They come in the order given here. A figure exactly at a limit gets none.
 
-| What's questioned | `units us` | `units metric` | The likely slip |
-|-|-|-|-|
-| Any hole line's diameter | over 60 in | under 50 mm | The wrong units line |
-| The bag of a material that's used | over 10 cu ft | over 300 L | Its weight given as its volume |
+The first two question a figure. A slip inside their limits, such as 25 kg given as 25 L, can't be noticed.
+- **The wrong units.** Some hole line's diameter is over 60 in, or in a metric file under 50 mm. This is said once.
+- **A bag's weight for its volume.** The bag of a material that fills something is over 10 cu ft or 300 L. This is said once for each such bag, in the order gravel, seal, grout.
 
-A figure exactly at a limit gets no caution. A slip inside the limits, such as 25 kg given as 25 L, can't be noticed.
+The next five are given for each row of the report that they apply to, ring by ring from the outermost, and from the top down.
+- **Grout that meets a screen.** Grout ends exactly at a screen's top, or starts exactly at its bottom. This counts as a caution of the row below that depth. Codes differ on the clearance, so grout that stops short by any distance gets none.
+- **Seal against a screen.** A `seal` line lies against part of a screen.
+- **Open hole.** The hole below the casing is left open.
+- **A screen inside an outer casing.** That pipe shuts the water out. The caution names the innermost one.
+- **A thin ring.** The space between a pipe and its wall is under 1 in or 25 mm thick, so their diameters differ by less than 2 in or 50 mm. A report that questions the units gives none of these.
 
-## Unlikely designs
-These get a caution too, which likewise changes no figure and no exit code.
-- **A thin ring.** A row of any ring has a pipe, and its wall's diameter is less than 2 in, or 50 mm, above the pipe's. Exactly that much gets no caution. Each such row gets one, after its other cautions, ring by ring from the outermost. A report that questions the units line gives none of these.
+The last two are about the whole well.
 - **A plugged hole.** The well has no screen, its hole goes below the casing's end, and seal, grout or both fill all of that stretch. One caution names the stretch.
 - **No surface seal.** The well has no outer casing, and no seal or grout lies above the top of its highest screen, or above the casing's end if it has no screen. Any thickness counts, and so does a `rest` line's fill.
 
-The cautions for a plugged hole and for no surface seal come after all others, in that order.
-
 ## What's proved and what's tested
-These are proved for every input.
+The compiler proves the following for every input. src/promises.stet gathers the promises about what can't go wrong with a design.
 
 **Reading the file.** src/true_reading.stet says what each line means.
 - Every hole, casing, outer, screen and layer line is read as you wrote it. So are the units, the `rest` line's material, the bag volumes and the waste. No line is lost or made up.
@@ -167,13 +174,14 @@ These are proved for every input.
 
 The proofs stop where figures become text. They say which figures and units src/report.stet is given, but not how it writes them. They also rely on Stet's own libraries for splitting lines and words, reading decimals and large numbers.
 
-**Only tested:**
-- The text of the report and of a rejection: its words, its units' names, its layout and which figure goes in which column.
-- Which cautions are given and in what order, where the rows break, the order of the faults, and the joining of neighboring faults into one stretch.
-- Printing the mistakes in a file, their words, and which missing lines are listed.
-- That the input is the file named on the command line, and that the figure for pi is above the true one.
-- That the rules for `outer` and `rest` lines change no report or rejection for a well that doesn't use them.
-- That a `rest` line with nothing to fill leaves the report the same, word for word.
-- That 100,000 lines or outer casings get a prompt answer, whether they lie end to end or overlap, and that the largest numbers get one too.
+**The following are only tested.**
+- A report or a rejection has the right words, names of units and layout, with each figure in its own column.
+- The right cautions are given, in the right order. The rows break where they should, the faults are in order, and neighboring faults are joined into one stretch.
+- The mistakes in a file are printed in the right words, and the right missing lines are listed.
+- The input is the file named on the command line, and the figure for pi is above the true one.
+- A `rest` line with nothing to fill leaves the report the same, word for word.
+- A file with 100,000 lines or outer casings gets a prompt answer, whether they lie end to end or overlap. So does one with the largest numbers.
 
-The tests compare the whole command with a separate model, src/model, on generated wells. Those have up to three outer casings or none, either `rest` line or none, both units, the wrong units line, unlikely bags, fractional depths, every fault, overlapping screens, thin rings, no surface seal, ledges, and open or plugged hole below the casing, and every word and figure of the output has to match.
+The tests in src/cases run the command on worked examples, with a file for each subject. Those in src/model compare it with a separate model on generated wells. Those have up to three outer casings or none, either `rest` line or none, both units, the wrong units line, unlikely bags, fractional depths, every fault, overlapping screens, thin rings, no surface seal, ledges, and open or plugged hole below the casing, and every word and figure of the output has to match.
+
+To check all of this, run `stet prove --thorough` and then `stet test --thorough --scripts`.
